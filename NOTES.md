@@ -1,0 +1,25 @@
+# Notes
+
+## Open questions
+SPEC.md is a brief, so these were decided without the owner.
+
+- **What makes two readings the same?** Here it's the moment of the shot and the cable's channel,
+  whatever the pass is called, so a renamed file can't count twice. That assumes one vessel to a
+  survey, and a clock that isn't corrected between two uploads.
+- **Is the grid ever rotated?** Here positions arrive in the grid's own frame, with x along its rows
+  and y along its columns. A rotated survey has to be converted before it's loaded.
+- **May an extra pass have any heading?** Here it follows a row or a column, and never a diagonal.
+- **What does an extra pass record?** Here the caller says how many readings it adds to each cell
+  under its swath. Currents that push the cables aside aren't modelled.
+- **What is a minute of sailing?** Here it's the time on the line, plus a fixed time for the turn and
+  the run-in. The distance from one proposal to the next isn't counted.
+- **Do cells that touch at a corner form one patch?** Here they don't. They have to share an edge.
+
+## Rules that must always hold
+1. A surplus in one cable range never makes up for a shortage in another.
+2. Each accepted reading counts in exactly one cell, even if its pass is uploaded twice.
+3. A reading in a rejected stretch doesn't count, whether it was loaded before or after the rejection.
+4. Every deficient cell is in exactly one patch, along with the deficient cells that it borders.
+5. A proposed pass gets no credit for gaps filled by earlier proposals.
+6. No pass removes more shortfall per minute than the one that's proposed next.
+7. Only navigators load readings, and only quality staff reject them.
