@@ -1,7 +1,8 @@
 // Who is calling, and which tables they may change. A statement takes each table from one of these
 // functions.
+import json { Json }
 import keys
-import sql
+import sql { Row }
 import server/auth
 import server/http { Staff }
 import server/tables
@@ -10,22 +11,41 @@ import server/tables
 
 // The library knows a role by its number, and `admin` is what it calls staff.
 pub type Role = navigator | quality | admin
+pub Role is Json
+pub Role is Row
 
+// The migration that creates the accounts adds this one.
 const admin_id: Str = "1"
 
-// The admin's token is a setting.
+data TokenOwner is Row { id: Int, role: Role }
+
+// The admin's token is a setting. Every other is stored, as its hash.
 pub fn sign_in(request: http.SignInRequest, admin_token: keys.Key) -> auth.SignIn<Text> {
   proof = auth.verify_key("ADMIN_TOKEN", request.bearer(), admin_token) catch e {
     return auth.key_unavailable(e)
   }
 
-  auth.by_proof_lookup(proof, _ => :found(copy admin_id, Int(Role.admin)))
+  if proof is not none {
+    return auth.by_proof_lookup(proof, _ => :found(copy admin_id, Int(Role.admin)))
+  }
+
+  auth.by_hash(request.bearer(), hash => {
+    owner = Accounts.whole().find_by_token<TokenOwner>("token_hash", hash) else return :unknown
+    :found("{owner.id}", Int(owner.role))
+  })
 }
 
 // ## Tables
 // The whole crew works on the same surveys, so no row has an owner.
 
+pub type Accounts {}
+Accounts is tables.Shared { name = "account" }
+
+pub fn accounts(_: Staff<Text>) -> sql.Writable<Accounts, sql.Everyone> { Accounts.rows() }
+
 pub type Surveys {}
 Surveys is tables.Shared { name = "survey" }
+
+pub fn surveys() -> sql.Rows<Surveys> { Surveys.rows().read_only() }
 
 pub fn surveys_to_add(_: Staff<Text>) -> sql.Writable<Surveys, sql.Everyone> { Surveys.rows() }

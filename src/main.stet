@@ -9,12 +9,14 @@ import server/config
 import server/db { Db }
 import server/http
 import ./access { Role }
+import ./accounts
 import ./database
 import ./surveys
 
 fn add_routes(edit router: http.Router<Text>) {
   // Whatever a write adds has a unique key of its own, so a repeat needs no idempotency key.
   router.ignore_idempotency_keys()
+  accounts.add_routes(edit router)
   surveys.add_routes(edit router)
   router.health("/healthz", () => true)
 }

@@ -2,14 +2,19 @@
 import error
 import json { Json }
 import sql { Row }
-import server/db { Tx }
-import server/http { Created, Staff }
+import server/db { Page, Tx }
+import server/http { Created, SignedIn, Staff }
+import server/owned
 import server/verbs { Verbs }
 import ./access
 import ./cable { Cable, Mix }
 import ./grid { Grid }
 
-pub fn add_routes(edit router: http.Router<Text>) { router.change("POST /surveys", add_survey) }
+pub fn add_routes(edit router: http.Router<Text>) {
+  router.change("POST /surveys", add_survey)
+  router.read("GET /surveys", list_surveys)
+  router.read("GET /surveys/:survey", show_survey)
+}
 
 type Name = Text where 1 <= it.char_count() <= 100
 data NewSurvey is Json { name: Name, grid: Grid, cable: Cable, required: Mix }
@@ -31,3 +36,11 @@ fn add_survey(admin: Staff<Text>, edit tx: Tx, new: NewSurvey) -> Created<Survey
     """)
   Created(added else fail error.conflict("A survey has that name already.", code: "name_taken"))
 }
+
+fn list_surveys(_: SignedIn<Text>, paging: owned.Wanted<100>) -> Page<Survey> {
+  db.page<Survey>(access.surveys(), "id", paging.page())
+}
+
+fn show_survey(_: SignedIn<Text>, survey: Int) -> Survey { find(survey) }
+
+pub fn find(id: Int) -> Survey { error.found(db.find<Survey>(access.surveys(), id)) }
