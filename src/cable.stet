@@ -13,7 +13,45 @@ pub data Cable { middle_from: Offset, far_from: Offset }
 pub Cable is Json
 pub Cable is Row
 
+pub type Range = near | middle | far
+pub Range is Row
+
+pub fn Cable.range_at(self, offset: Offset) -> Range {
+  claim (result is :near) == (offset < @middle_from)
+  claim (result is :far) == (offset >= @far_from)
+
+  if offset < @middle_from { :near } else if offset < @far_from { :middle } else { :far }
+}
+
 // Readings in one cell: those that it requires, those that it lacks, or those that a pass adds.
 pub data Mix { near: u16, middle: u16, far: u16 }
 pub Mix is Json
 pub Mix is Row
+
+pub fn Mix.is_empty(self) -> Bool { @near == 0 and @middle == 0 and @far == 0 }
+
+// A count of readings that may be of any size, such as those in a cell, or a sum over many cells.
+pub data Tally { near: Size = 0, middle: Size = 0, far: Size = 0 }
+pub Tally is Json
+pub Tally is Row
+
+// Returns what a cell lacks, if this is the mix that it requires.
+pub fn Mix.shortfall(self, accepted: Tally) -> Mix {
+  claim result.near == max(@near - accepted.near, 0)
+  claim result.middle == max(@middle - accepted.middle, 0)
+  claim result.far == max(@far - accepted.far, 0)
+
+  // No surplus hides a shortage: a cell passes only when each range has enough by itself.
+  claim result.is_empty()
+    == (accepted.near >= @near and accepted.middle >= @middle and accepted.far >= @far)
+
+  Mix {
+    near: lacking(@near, accepted.near),
+    middle: lacking(@middle, accepted.middle),
+    far: lacking(@far, accepted.far),
+  }
+}
+
+fn lacking(required: u16, accepted: Size) -> u16 {
+  if accepted >= required { 0 } else { required - u16(accepted) }
+}

@@ -23,3 +23,32 @@ pub data Grid {
 
 pub Grid is Json
 pub Grid is Row
+
+pub data Cell is Json { column: Size, row: Size }
+
+// A cell has its lower edges and not its upper ones, so neighbours share no point.
+spec fn Grid.holds(self, column: Int, row: Int, x: Coordinate, y: Coordinate) -> Bool {
+  (left, bottom) =
+    (@origin_x.units + column * @cell_width.units, @origin_y.units + row * @cell_height.units)
+  0 <= column < @columns
+    and left <= x.units < left + @cell_width.units
+    and 0 <= row < @rows
+    and bottom <= y.units < bottom + @cell_height.units
+}
+
+// Returns none for a point outside the grid.
+pub fn Grid.cell_at(self, x: Coordinate, y: Coordinate) -> Cell? {
+  claim if result is some(cell) { @holds(cell.column, cell.row, x, y) }
+
+  // No other cell holds the point, and if there's no result, none does.
+  claim every column: Int, row: Int {
+    if @holds(column, row, x, y) {
+      result is some(cell) and cell.column == column and cell.row == row
+    }
+  }
+
+  if x < @origin_x or y < @origin_y { return none }
+  column = (x - @origin_x).units / @cell_width.units
+  row = (y - @origin_y).units / @cell_height.units
+  if column < @columns and row < @rows { Cell { column, row } } else { none }
+}
