@@ -1,0 +1,84 @@
+// What a navigator uploads, and which of it is new.
+import json { Json }
+import sql { Row }
+import ./cable { Offset }
+import ./grid { Coordinate }
+
+// Channels are numbered across all of the vessel's cables.
+pub type Channel = Int where 1 <= it <= 1_000_000
+
+// One vessel fires one shot at a time, so this names a reading whatever its pass is called.
+pub data ReadingId is Row { fired_at: Moment, channel: Channel }
+
+// x and y are the point that was sounded, halfway between the source and the channel.
+pub data Reading is Row { id: ReadingId, x: Coordinate, y: Coordinate, offset: Offset }
+pub data Echo is Json { channel: Channel, x: Coordinate, y: Coordinate, offset: Offset }
+pub data Shot is Json { fired_at: Moment, readings: List<Echo> }
+
+pub fn of_shots(shots: [Shot]) -> List<Reading> {
+  shots.flat_map(shot => shot.readings.map(echo => Reading {
+    id: ReadingId { fired_at: shot.fired_at, channel: echo.channel },
+    x: echo.x,
+    y: echo.y,
+    offset: echo.offset,
+  }))
+}
+
+// Two readings have this id, and disagree about the position or the offset.
+pub data Mismatch { id: ReadingId }
+
+// Returns the readings that have to be added, given the stored ones that share an id with any of
+// them.
+pub fn new_among(sent: [Reading], stored: [Reading]) -> List<Reading> {
+  // Nothing is added twice.
+  claim if succeeds {
+    every reading in result { not stored.any(other => other.id == reading.id) }
+  }
+
+  claim if succeeds {
+    every i in 0..result.size {
+      every j in 0..i { result[i].id != result[j].id }
+    }
+  }
+
+  // Nothing is lost or made up.
+  claim if succeeds {
+    every reading in sent { stored.has(reading) or result.has(reading) }
+  }
+
+  claim if succeeds {
+    every reading in result { sent.has(reading) }
+  }
+
+  // An upload is only refused over two readings that disagree.
+  claim if fails {
+    any reading in sent {
+      stored.any(other => disagree(reading, other)) or sent.any(other => disagree(reading, other))
+    }
+  }
+
+  var known = Map<ReadingId, Reading>(), new = List<Reading>()
+  for at, reading in stored {
+    invariant every other in stored[..at] { known.has(other.id) }
+    invariant every id, other in known { other.id == id and stored.has(other) }
+
+    known[reading.id] = reading
+  }
+
+  for at, reading in sent {
+    invariant every other in stored { known.has(other.id) }
+    invariant every id, other in known { other.id == id and (stored.has(other) or new.has(other)) }
+    invariant every other in sent[..at] { stored.has(other) or new.has(other) }
+
+    if known.get(reading.id) is some(earlier) {
+      if earlier != reading { fail Mismatch { id: reading.id } }
+    } else {
+      known[reading.id] = reading
+      new.push(reading)
+    }
+  }
+
+  new
+}
+
+spec fn disagree(a: Reading, b: Reading) -> Bool { a.id == b.id and a != b }
