@@ -1,11 +1,14 @@
 // Who is calling, and which tables they may change. A statement takes each table from one of these
 // functions.
+import error
 import json { Json }
 import keys
 import sql { Row }
 import server/auth
-import server/http { Staff }
+import server/db { Tx }
+import server/http { SignedIn, Staff }
 import server/tables
+import server/verbs { NoDatabase }
 
 // ## Callers
 
@@ -35,6 +38,28 @@ pub fn sign_in(request: http.SignInRequest, admin_token: keys.Key) -> auth.SignI
   })
 }
 
+pub check Navigator {}
+
+pub Navigator is verbs.Caller<Text> {
+  checks = ["navigator"]
+  fn admit(take by: SignedIn<Text>, _given: (), edit _tx: NoDatabase) -> Navigator {
+    if by.role != Int(Role.navigator) { fail error.forbidden() }
+    Navigator {}
+  }
+}
+
+// ## Turns
+
+// Transactions run at read committed, so the changes to a survey's data have to take turns. Each
+// table that holds such data can only be written with a Turn.
+pub check Turn { pub readonly survey: Int }
+
+// Waits for the survey's other changes, and holds them off until the commit.
+pub fn take_turn(edit tx: Tx, survey: Int) -> Turn {
+  _ = error.found(tx.one<Int>("select id from {Surveys.rows()} where id = {survey} for update"))
+  Turn { survey }
+}
+
 // ## Tables
 // The whole crew works on the same surveys, so no row has an owner.
 
@@ -49,3 +74,25 @@ Surveys is tables.Shared { name = "survey" }
 pub fn surveys() -> sql.Rows<Surveys> { Surveys.rows().read_only() }
 
 pub fn surveys_to_add(_: Staff<Text>) -> sql.Writable<Surveys, sql.Everyone> { Surveys.rows() }
+
+pub type Passes {}
+Passes is tables.Shared { name = "pass" }
+
+pub fn passes(survey: Int) -> sql.Rows<Passes> {
+  Passes.rows().where("survey_id = {survey}").read_only()
+}
+
+pub fn passes_to_load(_: Navigator, turn: Turn) -> sql.Writable<Passes, sql.Everyone> {
+  Passes.rows().where("survey_id = {turn.survey}")
+}
+
+pub type Readings {}
+Readings is tables.Shared { name = "reading" }
+
+pub fn readings(survey: Int) -> sql.Rows<Readings> {
+  Readings.rows().where("survey_id = {survey}").read_only()
+}
+
+pub fn readings_to_load(_: Navigator, turn: Turn) -> sql.Writable<Readings, sql.Everyone> {
+  Readings.rows().where("survey_id = {turn.survey}")
+}

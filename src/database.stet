@@ -39,5 +39,30 @@ pub Migrations is db.Schema {
         insert into account (name, role) values ('admin', 'admin')
         """,
     ),
+    // A reading's key is what stops it from being stored twice.
+    db.step(
+      "create_pass_and_reading",
+      """
+        create table pass (
+          id bigserial primary key,
+          survey_id bigint not null references survey,
+          name text not null,
+          unique (survey_id, name));
+        create table reading (
+          survey_id bigint not null,
+          fired_at timestamptz not null,
+          pass_id bigint not null references pass,
+          channel integer not null,
+          cell_column integer,
+          cell_row integer,
+          cable_range text not null check (cable_range in ('near', 'middle', 'far')),
+          x numeric(12, 3) not null,
+          y numeric(12, 3) not null,
+          cable_offset numeric(9, 3) not null,
+          primary key (survey_id, fired_at, channel),
+          check ((cell_column is null) = (cell_row is null)));
+        create index reading_by_pass on reading (pass_id)
+        """,
+    ),
   ]
 }

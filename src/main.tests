@@ -2,7 +2,7 @@
 import json
 import keys { FakeKeys }
 import server/db { Schema }
-import server/scenarios { TestClient, anonymous, as_user }
+import server/scenarios { Reply, TestClient, anonymous, as_user }
 import server/test_db
 
 with scenarios
@@ -92,5 +92,103 @@ test "a survey that makes no sense is refused" {
     ] {
       expect admin().post("/surveys", small_survey.replace(good, bad)).status() == 400
     }
+  })
+}
+
+// ## Passes
+
+data Crew { navigator: TestClient, quality: TestClient }
+
+// Adds small_survey as survey 1, and the people who work on it.
+fn set_up() -> Crew {
+  expect admin().post("/surveys", small_survey).status() == 201
+  Crew { navigator: add_account("nils", :navigator), quality: add_account("kari", :quality) }
+}
+
+fn at(second: Int) -> Moment { Moment.from_seconds(1_800_000_000 + second) }
+
+// A reading in the middle of a cell of small_survey. Column 4 is outside the grid.
+data Sounding { second: Int, channel: Int, column: Int = 0, row: Int = 0, offset: Int = 100 }
+
+fn upload_body(name: Str, soundings: [Sounding]) -> Text {
+  shots = soundings.map(s => """
+    \{"fired_at": "{at(s.second)}", "readings": [\{"channel": {s.channel},
+      "x": {1012 + 25 * s.column}.5, "y": {50 * s.row - 25}, "offset": {s.offset}}]}
+    """)
+  "\{\"name\": {json.quote(name)}, \"shots\": [{shots.join(",")}]}"
+}
+
+fn Crew.load(self, name: Str, soundings: [Sounding], survey: Int = 1) -> Reply {
+  @navigator.post("/surveys/{survey}/passes", upload_body(name, soundings))
+}
+
+// The first cell gets a near, a middle and a far reading, and its neighbour a near one.
+const line_one: List<Sounding> = [
+  Sounding { second: 0, channel: 1 },
+  Sounding { second: 0, channel: 2, offset: 2000 },
+  Sounding { second: 10, channel: 2, offset: 4000 },
+  Sounding { second: 20, channel: 1, column: 1 },
+  Sounding { second: 30, channel: 1, column: 4 },
+]
+
+fn added_and_repeated(reply: Reply) -> (Int, Int) {
+  (reply.int_at("added"), reply.int_at("repeated"))
+}
+
+test "a pass can be loaded in pieces, and again" {
+  with_server(() => {
+    crew = set_up()
+    expect added_and_repeated(crew.load("L1", line_one[..2] + line_one[..1])) == (2, 1)
+    whole = crew.load("L1", line_one)
+    expect added_and_repeated(whole) == (3, 2) and whole.int_at("outside_grid") == 1
+    expect added_and_repeated(crew.load("L1", line_one)) == (0, 5)
+    expect crew.quality.get("/surveys/1/passes").json_at("items") == `[{"id":1,"name":"L1"}]`
+  })
+}
+
+test "an upload that contradicts what's loaded is refused as a whole" {
+  with_server(() => {
+    crew = set_up()
+    _ = crew.load("L1", line_one)
+    fresh = Sounding { second: 99, channel: 1 }
+    renamed = crew.load("L1 copy", [fresh, line_one[0]])
+    expect renamed.status() == 409 and renamed.text_at("code") == "in_another_pass"
+    moved = crew.load("L1", [fresh, Sounding { ..line_one[0], column: 4 }])
+    expect moved.status() == 409 and moved.text_at("code") == "readings_differ"
+    expect moved.text_at("error") == "Channel 1 at {at(0)} has two different readings."
+    expect crew.quality.get("/surveys/1/passes").int_at("items.size") == 1
+    expect added_and_repeated(crew.load("L1", [fresh])) == (1, 0)
+  })
+}
+
+test "a shot is known again however its time is written" {
+  with_server(() => {
+    crew = set_up()
+    body = upload_body("L1", line_one[..1])
+    for (first, again) in [
+      ("2027-01-15T08:00:00.123456789Z", "2027-01-15T09:00:00.123456789+01:00"),
+      ("1969-12-31T23:59:59.9999999Z", "1969-12-31T23:59:59.9999999Z"),
+      ("0000-01-01T00:00:00Z", "0000-01-01T00:00:00.000Z"),
+      ("9999-12-31T23:59:59.999999Z", "9999-12-31T23:59:59.999999Z"),
+    ] {
+      for (time, counts) in [(first, (1, 0)), (again, (0, 1))] {
+        reply = crew.navigator.post("/surveys/1/passes", body.replace("{at(0)}", time))
+        expect added_and_repeated(reply) == counts
+      }
+    }
+  })
+}
+
+test "only a navigator loads a pass, and only a sound one" {
+  with_server(() => {
+    crew = set_up()
+    body = upload_body("L1", line_one)
+    expect anonymous().post("/surveys/1/passes", body).status() == 401
+    expect crew.quality.post("/surveys/1/passes", body).status() == 403
+    expect admin().post("/surveys/1/passes", body).status() == 403
+    expect crew.load("L1", line_one, survey: 2).status() == 404
+    expect crew.load("L1", []).status() == 400
+    expect crew.load("L1", [Sounding { second: 0, channel: 0 }]).status() == 400
+    expect crew.load("L1", [Sounding { second: 0, channel: 1, offset: -1 }]).status() == 400
   })
 }

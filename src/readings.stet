@@ -11,7 +11,9 @@ pub type Channel = Int where 1 <= it <= 1_000_000
 pub data ReadingId is Row { fired_at: Moment, channel: Channel }
 
 // x and y are the point that was sounded, halfway between the source and the channel.
-pub data Reading is Row { id: ReadingId, x: Coordinate, y: Coordinate, offset: Offset }
+pub data Reading { id: ReadingId, x: Coordinate, y: Coordinate, offset: Offset }
+pub Reading is Row { offset as "cable_offset" }
+
 pub data Echo is Json { channel: Channel, x: Coordinate, y: Coordinate, offset: Offset }
 pub data Shot is Json { fired_at: Moment, readings: List<Echo> }
 

@@ -1,0 +1,112 @@
+// Navigators load the readings of each pass, all at once or in pieces.
+import error
+import json { Json }
+import sql { Row }
+import server/db { Page, Tx }
+import server/http { SignedIn }
+import server/owned
+import server/row
+import server/verbs { Verbs }
+import ./access { Navigator, Turn }
+import ./cable { Range }
+import ./readings { Reading, Shot }
+import ./surveys { Survey }
+
+pub fn add_routes(edit router: http.Router<Text>) {
+  // That's room for over 100,000 readings.
+  router.with(http.Options { max_body: 8 << 20, cpu: 2s, time_limit: 5m }, group => {
+    group.change("POST /surveys/:survey/passes", load)
+  })
+
+  router.read("GET /surveys/:survey/passes", list_passes)
+}
+
+type Name = Text where 1 <= it.char_count() <= 100
+data Upload is Json { name: Name, shots: List<Shot> }
+data Pass is Json, Row { id: Int, name: Text }
+
+// Of the readings that were added, `outside_grid` are in no cell.
+data Receipt is Json { pass: Pass, added: Int, repeated: Int, outside_grid: Int }
+
+// A reading as it's stored. One that's outside the grid has no cell.
+data Placed is Row {
+  survey_id: Int,
+  pass_id: Int,
+  reading: Reading,
+  cell_column: Int?,
+  cell_row: Int?,
+  cable_range: Range,
+}
+
+fn load(navigator: Navigator, edit tx: Tx, survey: Int, upload: Upload) -> Receipt {
+  turn = access.take_turn(edit tx, survey)
+  found = error.found(tx.find<Survey>(access.surveys(), survey))
+  sent = readings.of_shots(upload.shots)
+  if sent.is_empty() {
+    fail error.bad_request("An upload needs at least one reading.")
+  }
+
+  pass = find_or_add(edit tx, navigator, turn, upload.name)
+  stored = tx.all<Placed>("select * from {stored_like(survey, sent)}")
+  if stored.first_where(placed => placed.pass_id != pass.id) is some(placed) {
+    id = placed.reading.id
+    fail error.conflict(
+      "Channel {id.channel} at {id.fired_at} was loaded with pass {placed.pass_id}.",
+      code: "in_another_pass",
+    )
+  }
+
+  new = readings.new_among(sent, stored.map(placed => placed.reading)) catch e {
+    fail error.conflict(
+      "Channel {e.id.channel} at {e.id.fired_at} has two different readings.",
+      code: "readings_differ",
+    )
+  }
+
+  added = new.map(reading => place(found, pass, reading))
+  _ = tx.insert_all(access.readings_to_load(navigator, turn), added)
+  Receipt {
+    pass,
+    added: added.size,
+    repeated: sent.size - added.size,
+    outside_grid: added.count(placed => placed.cell_column is none),
+  }
+}
+
+fn find_or_add(edit tx: Tx, navigator: Navigator, turn: Turn, name: Str) -> Pass {
+  passes = access.passes_to_load(navigator, turn)
+  tx.one<Pass>("select * from {passes} where name = {name}")
+    else row.required(tx.execute_one<Pass>("""
+      insert into {passes} (survey_id, name) values ({turn.survey}, {name}) returning *
+      """))
+}
+
+fn place(survey: Survey, pass: Pass, reading: Reading) -> Placed {
+  cell = survey.grid.cell_at(reading.x, reading.y)
+  Placed {
+    survey_id: survey.id,
+    pass_id: pass.id,
+    reading,
+    cell_column: cell?.column,
+    cell_row: cell?.row,
+    cable_range: survey.cable.range_at(reading.offset),
+  }
+}
+
+// The stored readings that have the ids of these. The `limit` makes Postgres look each one up by
+// its key. Otherwise it may take a new survey to be empty, and compare every pair.
+fn stored_like(survey: Int, wanted: [Reading]) -> sql.Rows<Placed> {
+  times = wanted.map(reading => reading.id.fired_at)
+  channels = wanted.map(reading => reading.id.channel)
+  """
+    select found.*
+    from unnest({times}::timestamptz[], {channels}::integer[]) as wanted (fired_at, channel),
+    lateral (
+      select * from {access.readings(survey)}
+      where reading.fired_at = wanted.fired_at and reading.channel = wanted.channel limit 1) found
+    """
+}
+
+fn list_passes(_: SignedIn<Text>, survey: Int, paging: owned.Wanted<1000>) -> Page<Pass> {
+  db.page<Pass>(access.passes(surveys.find(survey).id), "id", paging.page())
+}
