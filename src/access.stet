@@ -96,3 +96,14 @@ pub fn readings(survey: Int) -> sql.Rows<Readings> {
 pub fn readings_to_load(_: Navigator, turn: Turn) -> sql.Writable<Readings, sql.Everyone> {
   Readings.rows().where("survey_id = {turn.survey}")
 }
+
+pub type Coverage {}
+Coverage is tables.Shared { name = "coverage" }
+
+pub fn coverage(survey: Int) -> sql.Rows<Coverage> {
+  Coverage.rows().where("survey_id = {survey}").read_only()
+}
+
+pub fn coverage_to_change(turn: Turn) -> sql.Writable<Coverage, sql.Everyone> {
+  Coverage.rows().where("survey_id = {turn.survey}")
+}

@@ -64,5 +64,18 @@ pub Migrations is db.Schema {
         create index reading_by_pass on reading (pass_id)
         """,
     ),
+    db.step(
+      "create_coverage",
+      """
+        create table coverage (
+          survey_id bigint not null,
+          cell_row integer not null,
+          cell_column integer not null,
+          near bigint not null check (near >= 0),
+          middle bigint not null check (middle >= 0),
+          far bigint not null check (far >= 0),
+          primary key (survey_id, cell_row, cell_column))
+        """,
+    ),
   ]
 }

@@ -1,8 +1,9 @@
 // These tests run the real server beside an empty database, on a simulated network and clock.
-import json
+import json { Json }
 import keys { FakeKeys }
+import tasks
 import server/db { Schema }
-import server/scenarios { Reply, TestClient, anonymous, as_user }
+import server/scenarios { Reply, TestClient, anonymous, as_user, kill, start }
 import server/test_db
 
 with scenarios
@@ -190,5 +191,69 @@ test "only a navigator loads a pass, and only a sound one" {
     expect crew.load("L1", []).status() == 400
     expect crew.load("L1", [Sounding { second: 0, channel: 0 }]).status() == 400
     expect crew.load("L1", [Sounding { second: 0, channel: 1, offset: -1 }]).status() == 400
+  })
+}
+
+// ## Coverage
+
+data Counts is Json { near: Int = 0, middle: Int = 0, far: Int = 0 }
+data SeenCell is Json { column: Int, row: Int, accepted: Counts }
+
+// The cells that have any accepted readings, row by row.
+fn covered(survey: Int = 1) -> List<SeenCell> {
+  cells = json.decode<List<SeenCell>>(admin().get("/surveys/{survey}/cells").json_at("items"))
+  cells.filter(cell => cell.accepted != Counts {})
+}
+
+const line_one_covers: List<SeenCell> = [
+  SeenCell { column: 0, row: 0, accepted: Counts { near: 1, middle: 1, far: 1 } },
+  SeenCell { column: 1, row: 0, accepted: Counts { near: 1 } },
+]
+
+test "a pass that's uploaded twice counts once, and outlasts a restart" {
+  with_server(() => {
+    crew = set_up()
+    for name in ["L1", "L1", "L1 copy"] {
+      _ = crew.load(name, line_one)
+      expect covered() == line_one_covers
+    }
+
+    kill()
+    start([])
+    expect covered() == line_one_covers
+  })
+}
+
+test "a pass that several navigators upload at once counts once" {
+  with_server(() => {
+    crew = set_up()
+    replies = tasks.map_index(4, i => crew.load("L1", line_one[i % 2..]))
+    expect replies.sum(reply => reply.int_at("added")) == 5
+    expect covered() == line_one_covers
+  })
+}
+
+test "an upload that's cut off counts wholly or not at all, and once after a retry" {
+  set_time_limit(5m)
+  with_server(() => {
+    crew = set_up()
+    _ = simulate(() => crew.load("L1", line_one))
+    expect covered().is_empty() or covered() == line_one_covers
+    expect crew.load("L1", line_one).status() == 200
+    expect covered() == line_one_covers
+  })
+}
+
+test "cells are shown for a window of the grid, with what each lacks" {
+  with_server(() => {
+    crew = set_up()
+    _ = crew.load("L1", line_one + [Sounding { second: 40, channel: 1, column: 3, row: 2 }])
+    corner = crew.quality.get("/surveys/1/cells?column=3&row=1")
+    expect corner.int_at("items.size") == 2 and corner.int_at("items.1.accepted.near") == 1
+    first = crew.quality.get("/surveys/1/cells?columns=1&rows=1")
+    expect first.int_at("items.size") == 1
+    expect first.json_at("items.0.shortfall") == `{"near":1,"middle":0,"far":0}`
+    expect crew.quality.get("/surveys/1/cells?column=4").status() == 400
+    expect crew.quality.get("/surveys/2/cells").status() == 404
   })
 }

@@ -8,7 +8,7 @@ import server/owned
 import server/row
 import server/verbs { Verbs }
 import ./access { Navigator, Turn }
-import ./cable { Range }
+import ./coverage { Placed }
 import ./readings { Reading, Shot }
 import ./surveys { Survey }
 
@@ -27,16 +27,6 @@ data Pass is Json, Row { id: Int, name: Text }
 
 // Of the readings that were added, `outside_grid` are in no cell.
 data Receipt is Json { pass: Pass, added: Int, repeated: Int, outside_grid: Int }
-
-// A reading as it's stored. One that's outside the grid has no cell.
-data Placed is Row {
-  survey_id: Int,
-  pass_id: Int,
-  reading: Reading,
-  cell_column: Int?,
-  cell_row: Int?,
-  cable_range: Range,
-}
 
 fn load(navigator: Navigator, edit tx: Tx, survey: Int, upload: Upload) -> Receipt {
   turn = access.take_turn(edit tx, survey)
@@ -65,6 +55,7 @@ fn load(navigator: Navigator, edit tx: Tx, survey: Int, upload: Upload) -> Recei
 
   added = new.map(reading => place(found, pass, reading))
   _ = tx.insert_all(access.readings_to_load(navigator, turn), added)
+  coverage.add(edit tx, turn, stored_like(survey, new))
   Receipt {
     pass,
     added: added.size,
