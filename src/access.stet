@@ -48,6 +48,16 @@ pub Navigator is verbs.Caller<Text> {
   }
 }
 
+pub check Quality { pub readonly account: Int }
+
+pub Quality is verbs.Caller<Text> {
+  checks = ["quality"]
+  fn admit(take by: SignedIn<Text>, _given: (), edit _tx: NoDatabase) -> Quality {
+    if by.role != Int(Role.quality) { fail error.forbidden() }
+    Quality { account: by.id.to_int() else panic("sign_in gives an account's number") }
+  }
+}
+
 // ## Turns
 
 // Transactions run at read committed, so the changes to a survey's data have to take turns. Each
@@ -95,6 +105,17 @@ pub fn readings(survey: Int) -> sql.Rows<Readings> {
 
 pub fn readings_to_load(_: Navigator, turn: Turn) -> sql.Writable<Readings, sql.Everyone> {
   Readings.rows().where("survey_id = {turn.survey}")
+}
+
+pub type Rejections {}
+Rejections is tables.Shared { name = "rejection" }
+
+pub fn rejections(survey: Int) -> sql.Rows<Rejections> {
+  Rejections.rows().where("survey_id = {survey}").read_only()
+}
+
+pub fn rejections_to_change(_: Quality, turn: Turn) -> sql.Writable<Rejections, sql.Everyone> {
+  Rejections.rows().where("survey_id = {turn.survey}")
 }
 
 pub type Coverage {}

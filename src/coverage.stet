@@ -17,21 +17,41 @@ pub data Placed is Row {
   cable_range: Range,
 }
 
-// Counts these readings, which weren't counted before.
-pub fn add(edit tx: Tx, turn: Turn, which: sql.Rows<Placed>) {
+// Those of these readings that count: they're on the grid, and no rejected stretch has them.
+pub fn accepted_among(survey: Int, which: sql.Rows<Placed>) -> sql.Rows<Placed> {
+  """
+    select * from (select * from {which}) candidate
+    where candidate.cell_row is not null and not exists (
+      select 1 from {access.rejections(survey)}
+      where tstzrange(rejection.first_shot, rejection.last_shot, '[]') @> candidate.fired_at
+        and candidate.channel between rejection.first_channel and rejection.last_channel)
+    """
+}
+
+// Counts the accepted ones of these readings. Call it after the change that made them count.
+pub fn add(edit tx: Tx, turn: Turn, which: sql.Rows<Placed>) { adjust(edit tx, turn, which, 1) }
+
+// Stops counting the accepted ones of these readings. Call it before the change that takes them
+// out.
+pub fn subtract(edit tx: Tx, turn: Turn, which: sql.Rows<Placed>) {
+  adjust(edit tx, turn, which, -1)
+}
+
+// A subtraction never inserts, since a cell got its row when those readings were added.
+fn adjust(edit tx: Tx, turn: Turn, which: sql.Rows<Placed>, sign: Int) {
   tx.execute("""
-    insert into {access.coverage_to_change(turn)} (survey_id, cell_row, cell_column, near, middle, far)
-    select {turn.survey}, placed.cell_row, placed.cell_column,
-      count(*) filter (where placed.cable_range = 'near'),
-      count(*) filter (where placed.cable_range = 'middle'),
-      count(*) filter (where placed.cable_range = 'far')
-    from (select * from {which}) placed
-    where placed.cell_row is not null
-    group by placed.cell_row, placed.cell_column
+    insert into {access.coverage_to_change(turn)} (
+      survey_id, cell_row, cell_column, near, middle, far)
+    select {turn.survey}, accepted.cell_row, accepted.cell_column,
+      count(*) filter (where accepted.cable_range = 'near'),
+      count(*) filter (where accepted.cable_range = 'middle'),
+      count(*) filter (where accepted.cable_range = 'far')
+    from (select * from {accepted_among(turn.survey, which)}) accepted
+    group by accepted.cell_row, accepted.cell_column
     on conflict (survey_id, cell_row, cell_column) do update set
-      near = coverage.near + excluded.near,
-      middle = coverage.middle + excluded.middle,
-      far = coverage.far + excluded.far
+      near = coverage.near + {sign} * excluded.near,
+      middle = coverage.middle + {sign} * excluded.middle,
+      far = coverage.far + {sign} * excluded.far
     """)
 }
 

@@ -77,5 +77,21 @@ pub Migrations is db.Schema {
           primary key (survey_id, cell_row, cell_column))
         """,
     ),
+    db.step(
+      "create_rejection",
+      """
+        create table rejection (
+          id bigserial primary key,
+          survey_id bigint not null references survey,
+          first_shot timestamptz not null,
+          last_shot timestamptz not null,
+          first_channel integer not null,
+          last_channel integer not null,
+          reason text not null,
+          rejected_by bigint not null references account,
+          unique (survey_id, first_shot, last_shot, first_channel, last_channel));
+        create index rejection_by_time on rejection using gist (tstzrange(first_shot, last_shot, '[]'))
+        """,
+    ),
   ]
 }

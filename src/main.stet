@@ -12,6 +12,7 @@ import ./access { Role }
 import ./accounts
 import ./database
 import ./passes
+import ./rejections
 import ./reports
 import ./surveys
 
@@ -21,6 +22,7 @@ fn add_routes(edit router: http.Router<Text>) {
   accounts.add_routes(edit router)
   surveys.add_routes(edit router)
   passes.add_routes(edit router)
+  rejections.add_routes(edit router)
   reports.add_routes(edit router)
   router.health("/healthz", () => true)
 }

@@ -257,3 +257,90 @@ test "cells are shown for a window of the grid, with what each lacks" {
     expect crew.quality.get("/surveys/2/cells").status() == 404
   })
 }
+
+// ## Rejections
+
+fn rejection_body(seconds: (Int, Int), channels: (Int, Int)? = none) -> Text {
+  var stretch = json.object().put("first_shot", at(seconds.0)).put("last_shot", at(seconds.1))
+  if channels is some((first, last)) {
+    stretch = stretch.put("first_channel", first).put("last_channel", last)
+  }
+
+  json.object().object("stretch", stretch).put("reason", "swell").finish()
+}
+
+fn Crew.reject(self, seconds: (Int, Int), channels: (Int, Int)? = none, survey: Int = 1) -> Reply {
+  @quality.post("/surveys/{survey}/rejections", rejection_body(seconds, channels))
+}
+
+fn Crew.withdraw(self, id: Int, survey: Int = 1) -> Reply {
+  @quality.delete("/surveys/{survey}/rejections/{id}")
+}
+
+test "a rejected reading stays out, whether it's loaded before, after or again" {
+  with_server(() => {
+    crew = set_up()
+    _ = crew.load("L1", line_one[..2])
+    expect crew.reject((0, 10), (2, 2)).int_at("readings") == 1
+    for _ in 0..2 {
+      _ = crew.load("L1", line_one)
+      expect covered().map(cell => cell.accepted) == [Counts { near: 1 }, Counts { near: 1 }]
+    }
+  })
+}
+
+test "a reading comes back when the last rejection that has it is withdrawn" {
+  with_server(() => {
+    crew = set_up()
+    _ = crew.load("L1", line_one)
+    first = crew.reject((0, 10)).int_at("rejection.id")
+    second = crew.reject((10, 30)).int_at("rejection.id")
+    expect crew.reject((0, 10)).text_at("code") == "already_rejected"
+    expect covered().is_empty()
+    expect crew.withdraw(first).status() == 204 and crew.withdraw(first).status() == 404
+    expect covered().map(cell => cell.accepted) == [Counts { near: 1, middle: 1 }]
+    expect crew.navigator.get("/surveys/1/rejections").int_at("items.0.rejected_by") == 3
+    expect crew.withdraw(second).status() == 204
+    expect covered() == line_one_covers
+  })
+}
+
+// Sends an upload, two rejections that overlap and the withdrawal of rejection 1, all at once.
+fn Crew.race(self) {
+  _ = tasks.map_index(4, i => match i {
+    0 => @load("L1", line_one)
+    1 => @reject((0, 10), (2, 2))
+    2 => @reject((10, 15))
+    else => @withdraw(1)
+  })
+}
+
+test "changes that race, fail and are retried leave the right counts" {
+  set_time_limit(5m)
+  with_server(() => {
+    crew = set_up()
+    _ = crew.reject((10, 20))
+    _ = crew.load("L1", line_one[2..])
+    simulate(() => crew.race())
+    crew.race()
+    expect covered().map(cell => cell.accepted) == [Counts { near: 1 }, Counts { near: 1 }]
+  })
+}
+
+test "only quality staff reject, and a survey's rejections are its own" {
+  with_server(() => {
+    crew = set_up()
+    _ = admin().post("/surveys", small_survey.replace("Troll", "Oseberg"))
+    for survey in [1, 2] { _ = crew.load("L1", line_one, survey) }
+    id = crew.reject((0, 30)).int_at("rejection.id")
+    for other in [crew.navigator, admin()] {
+      expect other.post("/surveys/2/rejections", rejection_body((0, 30))).status() == 403
+      expect other.delete("/surveys/1/rejections/{id}").status() == 403
+    }
+
+    expect crew.withdraw(id, survey: 2).status() == 404
+    expect crew.reject((10, 0), survey: 2).status() == 400
+    expect crew.reject((0, 10), (2, 1), survey: 2).status() == 400
+    expect covered(1).is_empty() and covered(2) == line_one_covers
+  })
+}

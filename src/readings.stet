@@ -5,7 +5,8 @@ import ./cable { Offset }
 import ./grid { Coordinate }
 
 // Channels are numbered across all of the vessel's cables.
-pub type Channel = Int where 1 <= it <= 1_000_000
+pub type Channel = Int where 1 <= it <= max_channel
+pub const max_channel = 1_000_000
 
 // One vessel fires one shot at a time, so this names a reading whatever its pass is called.
 pub data ReadingId is Row { fired_at: Moment, channel: Channel }
