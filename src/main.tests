@@ -344,3 +344,34 @@ test "only quality staff reject, and a survey's rejections are its own" {
     expect covered(1).is_empty() and covered(2) == line_one_covers
   })
 }
+
+// ## Looking at a pass, and removing it
+
+test "a pass says what became of its readings" {
+  with_server(() => {
+    crew = set_up()
+    _ = crew.load("L1", line_one)
+    _ = crew.load("L2", [Sounding { second: 25, channel: 1 }])
+    _ = crew.reject((20, 30))
+    pass = crew.quality.get("/surveys/1/passes/1")
+    expect ["accepted", "rejected", "outside_grid"].map(name => pass.int_at(name)) == [3, 1, 1]
+    expect pass.text_at("first_shot") == "{at(0)}" and pass.text_at("last_shot") == "{at(30)}"
+    expect crew.quality.get("/surveys/2/passes/1").status() == 404
+  })
+}
+
+test "a pass can be removed and loaded with new positions, and its rejections still apply" {
+  with_server(() => {
+    crew = set_up()
+    _ = admin().post("/surveys", small_survey.replace("Troll", "Oseberg"))
+    _ = crew.load("L1", line_one)
+    _ = crew.reject((10, 30))
+    expect crew.quality.delete("/surveys/1/passes/1").status() == 403
+    expect crew.navigator.delete("/surveys/2/passes/1").status() == 404
+    expect crew.navigator.delete("/surveys/1/passes/1").status() == 204
+    expect crew.navigator.delete("/surveys/1/passes/1").status() == 404
+    expect covered().is_empty()
+    _ = crew.load("L1", line_one.map(sounding => Sounding { ..sounding, row: 2 }))
+    expect covered() == [SeenCell { column: 0, row: 2, accepted: Counts { near: 1, middle: 1 } }]
+  })
+}

@@ -18,6 +18,11 @@ pub fn add_routes(edit router: http.Router<Text>) {
     group.change("POST /surveys/:survey/passes", load)
   })
 
+  router.with(http.Options { time_limit: 5m }, group => {
+    group.query("GET /surveys/:survey/passes/:id", show_pass)
+    group.change("DELETE /surveys/:survey/passes/:id", remove)
+  })
+
   router.read("GET /surveys/:survey/passes", list_passes)
 }
 
@@ -100,4 +105,49 @@ fn stored_like(survey: Int, wanted: [Reading]) -> sql.Rows<Placed> {
 
 fn list_passes(_: SignedIn<Text>, survey: Int, paging: owned.Wanted<1000>) -> Page<Pass> {
   db.page<Pass>(access.passes(surveys.find(survey).id), "id", paging.page())
+}
+
+// Each reading is in just one of the three counts.
+data Summary is Json {
+  pass: Pass,
+  first_shot: Moment,
+  last_shot: Moment,
+  accepted: Int,
+  rejected: Int,
+  outside_grid: Int,
+}
+
+data Totals is Row { first_shot: Moment?, last_shot: Moment?, loaded: Int, on_grid: Int }
+
+fn show_pass(_: SignedIn<Text>, edit tx: Tx, survey: Int, id: Int) -> Summary {
+  pass = error.found(tx.find<Pass>(access.passes(survey), id))
+  loaded = readings_of(survey, id)
+  totals = row.required(tx.one<Totals>("""
+    select min(fired_at) as first_shot, max(fired_at) as last_shot,
+      count(*) as loaded, count(cell_row) as on_grid
+    from {loaded}
+    """))
+  accepted =
+    row.required(tx.one<Int>("select count(*) from {coverage.accepted_among(survey, loaded)}"))
+  Summary {
+    pass,
+    first_shot: totals.first_shot else panic("a pass is only added with a reading"),
+    last_shot: totals.last_shot else panic("a pass is only added with a reading"),
+    accepted,
+    rejected: totals.on_grid - accepted,
+    outside_grid: totals.loaded - totals.on_grid,
+  }
+}
+
+// This is how wrong positions are corrected. Rejections stay, and apply when the pass is loaded
+// again.
+fn remove(navigator: Navigator, edit tx: Tx, survey: Int, id: Int) {
+  turn = access.take_turn(edit tx, survey)
+  coverage.subtract(edit tx, turn, readings_of(survey, id))
+  tx.execute("delete from {access.readings_to_load(navigator, turn)} where pass_id = {id}")
+  tx.must_change("delete from {access.passes_to_load(navigator, turn)} where id = {id}")
+}
+
+fn readings_of(survey: Int, pass: Int) -> sql.Rows<Placed> {
+  "select * from {access.readings(survey)} where pass_id = {pass}"
 }
