@@ -1,6 +1,7 @@
 // These tests run the real server beside an empty database, on a simulated network and clock.
 import json { Json }
 import keys { FakeKeys }
+import random
 import tasks
 import server/db { Schema }
 import server/scenarios { Reply, TestClient, anonymous, as_user, kill, start }
@@ -373,5 +374,96 @@ test "a pass can be removed and loaded with new positions, and its rejections st
     expect covered().is_empty()
     _ = crew.load("L1", line_one.map(sounding => Sounding { ..sounding, row: 2 }))
     expect covered() == [SeenCell { column: 0, row: 2, accepted: Counts { near: 1, middle: 1 } }]
+  })
+}
+
+// ## A model of the counts
+// It keeps plain lists, and counts from scratch after each step.
+
+data Loaded { pass: Int, sounding: Sounding }
+data Rejected { id: Int, seconds: (Int, Int), channels: (Int, Int) }
+data Model { loaded: List<Loaded> = [], rejected: List<Rejected> = [] }
+
+fn Rejected.has(self, sounding: Sounding) -> Bool {
+  @seconds.0 <= sounding.second <= @seconds.1 and @channels.0 <= sounding.channel <= @channels.1
+}
+
+// Returns false if the upload has to be refused.
+fn Model.load(edit self, pass: Int, soundings: [Sounding]) -> Bool {
+  var after = @loaded
+  for sounding in soundings { after.push_unique(Loaded { pass, sounding }) }
+  ids = Set.of(after.map(one => (one.sounding.second, one.sounding.channel)))
+  if ids.size < after.size { return false }
+  @loaded = after
+  true
+}
+
+fn Model.covered(self) -> List<SeenCell> {
+  kept = @loaded.map(one => one.sounding).filter(s => not @rejected.any(stretch => stretch.has(s)))
+  var cells = List<SeenCell>()
+  for row in 0..3 {
+    for column in 0..4 {
+      here = kept.filter(s => s.column == column and s.row == row)
+      accepted = Counts {
+        near: here.count(s => s.offset < 2000),
+        middle: here.count(s => 2000 <= s.offset < 4000),
+        far: here.count(s => s.offset >= 4000),
+      }
+
+      if not here.is_empty() { cells.push(SeenCell { column, row, accepted }) }
+    }
+  }
+
+  cells
+}
+
+// It's mostly in the pass's own time, and in the same place whenever it's drawn again.
+fn random_sounding(edit rng: random.Rng, pass: Int) -> Sounding {
+  (second, channel) = (4 * pass + rng.below(5), 1 + rng.below(3))
+  row = if rng.below(20) == 0 { 2 } else { second % 2 }
+  Sounding { second, channel, column: 2 + second % 3, row, offset: 2000 * channel - 2000 }
+}
+
+fn random_span(edit rng: random.Rng, from: Int, size: Size) -> (Int, Int) {
+  (a, b) = (from + rng.below(size), from + rng.below(size))
+  (min(a, b), max(a, b))
+}
+
+test "the counts agree with a model after any mix of changes" {
+  set_time_limit(5m)
+  var rng = random.new(each(0..8))
+  with_server(() => {
+    crew = set_up()
+    var model = Model {}, pass_ids = Map<Int, Int>()
+    for _ in 0..60 {
+      pass = rng.below(3)
+      match rng.below(10) {
+        0..=4 => {
+          soundings = List.filled_by(1 + rng.below(6), _ => random_sounding(edit rng, pass))
+          reply = crew.load("L{pass}", soundings)
+          expect reply.status() == if model.load(pass, soundings) { 200 } else { 409 }
+          if reply.status() == 200 { pass_ids[pass] = reply.int_at("pass.id") }
+        }
+        5 | 6 => {
+          (seconds, channels) = (random_span(edit rng, 0, 13), random_span(edit rng, 1, 3))
+          reply = crew.reject(seconds, channels)
+          if model.rejected.any(other => other.seconds == seconds and other.channels == channels) {
+            expect reply.status() == 409
+          } else {
+            model.rejected.push(Rejected { id: reply.int_at("rejection.id"), seconds, channels })
+          }
+        }
+        7 | 8 => if not model.rejected.is_empty() {
+          withdrawn = model.rejected.remove(rng.below(model.rejected.size))
+          expect crew.withdraw(withdrawn.id).status() == 204
+        }
+        else => if pass_ids.swap_remove(pass) is some(id) {
+          expect crew.navigator.delete("/surveys/1/passes/{id}").status() == 204
+          model.loaded.retain(one => one.pass != pass)
+        }
+      }
+
+      expect covered() == model.covered()
+    }
   })
 }
