@@ -35,6 +35,14 @@ pub data Tally { near: Size = 0, middle: Size = 0, far: Size = 0 }
 pub Tally is Json
 pub Tally is Row
 
+pub fn Tally.total(self) -> Int { @near + @middle + @far }
+
+pub fn Tally.add(edit self, mix: Mix) {
+  @near += mix.near
+  @middle += mix.middle
+  @far += mix.far
+}
+
 // Returns what a cell lacks, if this is the mix that it requires.
 pub fn Mix.shortfall(self, accepted: Tally) -> Mix {
   claim result.near == max(@near - accepted.near, 0)

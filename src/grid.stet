@@ -26,6 +26,32 @@ pub Grid is Row
 
 pub data Cell is Json { column: Size, row: Size }
 
+// Returns none if the grid has no such cell.
+pub fn Grid.cell(self, column: Int, row: Int) -> Cell? {
+  if 0 <= column < @columns and 0 <= row < @rows { Cell { column, row } } else { none }
+}
+
+// A cell's place in a list that goes row by row.
+pub fn Grid.index_of(self, cell: Cell) -> Size {
+  require cell.column < @columns and cell.row < @rows
+
+  cell.row * @columns + cell.column
+}
+
+pub fn Grid.cell_of(self, index: Size) -> Cell {
+  Cell { column: index % @columns, row: index / @columns }
+}
+
+// A rectangle of cells, which includes both corners.
+pub data Area is Json { first: Cell, last: Cell }
+
+pub fn Area.of(cell: Cell) -> Area { Area { first: cell, last: cell } }
+
+pub fn Area.extend_to(edit self, cell: Cell) {
+  @first = Cell { column: min(@first.column, cell.column), row: min(@first.row, cell.row) }
+  @last = Cell { column: max(@last.column, cell.column), row: max(@last.row, cell.row) }
+}
+
 // A cell has its lower edges and not its upper ones, so neighbours share no point.
 spec fn Grid.holds(self, column: Int, row: Int, x: Coordinate, y: Coordinate) -> Bool {
   (left, bottom) =
