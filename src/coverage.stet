@@ -4,8 +4,10 @@ import sql { Row }
 import server/db { Tx }
 import ./access { Turn }
 import ./cable { Range, Tally }
+import ./gaps { Gaps }
 import ./grid { Cell }
 import ./readings { Reading }
+import ./surveys { Survey }
 
 // A reading as it's stored. One that's outside the grid has no cell.
 pub data Placed is Row {
@@ -57,6 +59,20 @@ fn adjust(edit tx: Tx, turn: Turn, which: sql.Rows<Placed>, sign: Int) {
 
 data Covered is Row { cell_column: Size, cell_row: Size, accepted: Tally }
 
+fn Covered.cell(self) -> Cell { Cell { column: @cell_column, row: @cell_row } }
+
+// What each of the survey's cells lacked at one moment.
+pub fn gaps_of(survey: Survey) -> Gaps {
+  var found = Gaps.new(survey.grid, survey.required)
+  db.each_batch<Covered>(
+    "select cell_column, cell_row, near, middle, far from {access.coverage(survey.id)}",
+    batch => for covered in batch {
+      found.set(covered.cell(), survey.required.shortfall(covered.accepted))
+    },
+  )
+  found
+}
+
 // The counts in the rectangle from `first` to `last`. A cell that never had a reading is left out.
 pub fn between(survey: Int, first: Cell, last: Cell) -> Map<Cell, Tally> {
   found = db.all<Covered>("""
@@ -64,5 +80,5 @@ pub fn between(survey: Int, first: Cell, last: Cell) -> Map<Cell, Tally> {
     where cell_row between {first.row} and {last.row}
       and cell_column between {first.column} and {last.column}
     """)
-  Map.of(found, cell => (Cell { column: cell.cell_column, row: cell.cell_row }, cell.accepted))
+  Map.of(found, covered => (covered.cell(), covered.accepted))
 }

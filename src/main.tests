@@ -467,3 +467,40 @@ test "the counts agree with a model after any mix of changes" {
     }
   })
 }
+
+// ## Patches
+
+// All that one column requires, with each row's readings at a second of their own.
+fn full_column(column: Int) -> List<Sounding> {
+  var soundings = List<Sounding>()
+  for row in 0..3 {
+    for i, offset in [100, 200, 3000, 5000] {
+      soundings.push(Sounding { second: 100 * column + row, channel: i + 1, column, row, offset })
+    }
+  }
+
+  soundings
+}
+
+test "a full column splits a patch, and rejecting its far readings joins it again" {
+  with_server(() => {
+    crew = set_up()
+    expect crew.quality.get("/surveys/1/patches").int_at("items.0.cells") == 12
+
+    surplus = List.filled_by(9, i => Sounding { second: 101, channel: 10 + i, column: 1, row: 1 })
+    _ = crew.load("L1", full_column(1) + surplus)
+    split = crew.quality.get("/surveys/1/patches")
+    expect split.int_at("total_patches") == 2 and split.int_at("deficient_cells") == 9
+    expect split.json_at("items.0.shortfall") == `{"near":12,"middle":6,"far":6}`
+    expect crew.quality.get("/surveys/1/patches?skip=1").int_at("items.0.cells") == 3
+    expect crew.quality.get("/surveys/1/patches?skip=9").int_at("items.size") == 0
+    expect crew.quality.get("/surveys/1/patches/1/1").text_at("code") == "not_deficient"
+    expect crew.quality.get("/surveys/1/patches/4/0").status() == 404
+
+    _ = crew.reject((101, 101), (4, 4))
+    joined = crew.quality.get("/surveys/1/patches/3/2?skip=2&limit=1")
+    expect joined.json_at("patch.shortfall") == `{"near":18,"middle":9,"far":10}`
+    expect joined.int_at("total_runs") == 5
+    expect joined.json_at("runs") == `[{"first":{"column":0,"row":1},"last":{"column":3,"row":1}}]`
+  })
+}

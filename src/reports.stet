@@ -5,12 +5,21 @@ import server/http { SignedIn }
 import server/verbs { Verbs }
 import ./cable { Mix, Tally }
 import ./coverage
-import ./grid { Cell }
+import ./grid { Area, Cell }
+import ./patches { Patch }
 import ./surveys
 
 pub fn add_routes(edit router: http.Router<Text>) {
   router.read("GET /surveys/:survey/cells", list_cells)
+
+  // These work on a whole grid.
+  router.with(http.Options { memory: 1 << 30, time_limit: 2m }, group => {
+    group.read("GET /surveys/:survey/patches", list_patches)
+    group.read("GET /surveys/:survey/patches/:column/:row", show_patch)
+  })
 }
+
+// ## Cells
 
 // A rectangle of cells, which may reach past the grid's far edges.
 type WindowSize = Int where 1 <= it <= 200
@@ -47,4 +56,49 @@ fn list_cells(_: SignedIn<Text>, survey: Int, window: Window) -> Cells {
   }
 
   Cells { items }
+}
+
+// ## Patches
+
+// Patches aren't stored, so a page of them goes by position.
+type PageSize = Int where 1 <= it <= 10_000
+data Paging is http.Query { skip: Size = 0, limit: PageSize = 100 }
+
+fn Paging.of<T: Copy>(self, all: [T]) -> List<T> {
+  copy all[min(@skip, all.size)..].first_items(@limit)
+}
+
+// The totals are for the whole survey.
+data Patches is Json { total_patches: Size, deficient_cells: Int, items: List<Patch> }
+
+fn list_patches(_: SignedIn<Text>, request: http.Request, survey: Int, paging: Paging) -> Patches {
+  gaps = coverage.gaps_of(surveys.find(survey))
+  request.compute(() => {
+    all = patches.find_all(gaps)
+    Patches {
+      total_patches: all.size,
+      deficient_cells: all.sum(patch => patch.cells),
+      items: paging.of(all),
+    }
+  })
+}
+
+data PatchView is Json { patch: Patch, total_runs: Size, runs: List<Area> }
+
+fn show_patch(
+  _: SignedIn<Text>,
+  request: http.Request,
+  survey: Int,
+  column: Int,
+  row: Int,
+  paging: Paging,
+) -> PatchView {
+  found = surveys.find(survey)
+  cell = error.found(found.grid.cell(column, row))
+  gaps = coverage.gaps_of(found)
+  request.compute(() => {
+    outline = patches.outline_at(gaps, cell)
+      else fail error.new(404, "That cell lacks nothing.", code: "not_deficient")
+    PatchView { patch: outline.patch, total_runs: outline.runs.size, runs: paging.of(outline.runs) }
+  })
 }
