@@ -30,6 +30,17 @@ pub Mix is Row
 
 pub fn Mix.is_empty(self) -> Bool { @near == 0 and @middle == 0 and @far == 0 }
 
+pub fn Mix.total(self) -> Int { Int(@near) + @middle + @far }
+
+// The part of this shortfall that these extra readings would remove. Each fills only its own range.
+pub fn Mix.filled_by(self, adds: Mix) -> Mix {
+  Mix { near: min(@near, adds.near), middle: min(@middle, adds.middle), far: min(@far, adds.far) }
+}
+
+pub fn Mix.without(self, part: Mix) -> Mix {
+  Mix { near: @near - part.near, middle: @middle - part.middle, far: @far - part.far }
+}
+
 // A count of readings that may be of any size, such as those in a cell, or a sum over many cells.
 pub data Tally { near: Size = 0, middle: Size = 0, far: Size = 0 }
 pub Tally is Json

@@ -1,0 +1,156 @@
+import ./cable { Mix }
+import ./drawings { Side, drawn, scattered }
+import ./grid { Area, Cell }
+import ./vessel { Swath }
+
+// On a drawn grid its swath is one row or two columns wide.
+const slow_vessel = Vessel {
+  knots: 1,
+  turn_minutes: 10,
+  swath: 92.6,
+  adds: Mix { near: 2, middle: 1, far: 1 },
+}
+
+fn plan(rows: [Str], vessel: Vessel = slow_vessel) -> List<Proposal> {
+  var gaps = drawn(rows)
+  propose(edit gaps, vessel, Direction.all, 100)
+}
+
+test "of two passes that cross, only the first is credited with the cell that they share" {
+  proposals = plan([
+    "..1....",
+    "2222222",
+    "..1....",
+  ])
+  expect proposals.map(p => (p.course.direction, p.removes.near))
+    == [(:along_rows, 14), (:along_columns, 2)]
+}
+
+test "a deep hole is sailed again until it's full" {
+  expect plan([".5."]).map(p => p.removes.near) == [2, 2, 1]
+}
+
+test "a short rich pass ranks above a long one that removes more" {
+  proposals = plan(["1.1.1.1.1.1.1", ".............", "......222...."])
+  expect proposals.map(p => p.removes.near) == [6, 7]
+}
+
+test "a vessel that records only near readings gets no credit for other gaps" {
+  near_only = Vessel { ..slow_vessel, adds: Mix { near: 9, middle: 0, far: 0 } }
+  expect plan(["fm1mf"], near_only).map(p => p.removes) == [Tally { near: 1 }]
+  expect plan(["..", ".."]).is_empty()
+}
+
+// ## A model that tries every pass
+
+data Tried { direction: Direction, area: Area, removes: Tally, minutes: F64 }
+
+fn Tried.per_minute(self) -> F64 {
+  F64(@removes.near + @removes.middle + @removes.far) / @minutes
+}
+
+// Lowers the shortfalls in an area, and returns by how much.
+fn sail(edit cells: List<Mix>, columns: Int, area: Area, adds: Mix) -> Tally {
+  var removes = Tally {}
+  for row in area.first.row..=area.last.row {
+    for column in area.first.column..=area.last.column {
+      edit cell = cells[row * columns + column]
+      for _ in 0..adds.near {
+        if cell.near > 0 {
+          cell.near -= 1
+          removes.near += 1
+        }
+      }
+
+      for _ in 0..adds.middle {
+        if cell.middle > 0 {
+          cell.middle -= 1
+          removes.middle += 1
+        }
+      }
+
+      for _ in 0..adds.far {
+        if cell.far > 0 {
+          cell.far -= 1
+          removes.far += 1
+        }
+      }
+    }
+  }
+
+  removes
+}
+
+// Every range of `count` cells, as its first and its last.
+fn ranges(count: Int) -> List<(Int, Int)> {
+  List.filled_by(count, last => List.filled_by(last + 1, first => (first, last))).flat_map(r => r)
+}
+
+// Every rectangle that fits under the swath, including those that are narrower.
+fn every_pass(gaps: Gaps, vessel: Vessel, directions: [Direction]) -> List<Tried> {
+  var tried = List<Tried>()
+  for (left, right) in ranges(gaps.grid.columns) {
+    for (bottom, top) in ranges(gaps.grid.rows) {
+      area = Area {
+        first: Cell { column: left, row: bottom },
+        last: Cell { column: right, row: top },
+      }
+
+      size = (gaps.grid.cell_width * (right - left + 1), gaps.grid.cell_height * (top - bottom + 1))
+      for direction in directions {
+        (length, width) = if direction is :along_rows { size } else { (size.1, size.0) }
+        if width > vessel.swath { continue }
+        metres_per_minute = F64(vessel.knots.units) / 100.0 * 1852.0 / 60.0
+        minutes = F64(vessel.turn_minutes) + F64(length.units) / 1000.0 / metres_per_minute
+        var cells = copy gaps.cells
+        removes = sail(edit cells, gaps.grid.columns, area, vessel.adds)
+        tried.push(Tried { direction, area, removes, minutes })
+      }
+    }
+  }
+
+  tried
+}
+
+type Few = u16 where it <= 3
+type Turn = Int where 1 <= it <= 30
+type Narrow = Int where 40 <= it <= 400
+
+test "each proposal is the best of all passes on the gaps that are left" (
+  columns: Side,
+  rows: Side,
+  seed: u32,
+  adds: (Few, Few, Few),
+  turn: Turn,
+  swath: Narrow,
+  only: Direction?,
+) {
+  vessel = Vessel {
+    knots: 1.25,
+    turn_minutes: turn,
+    swath: Swath.units(1000 * swath),
+    adds: Mix { near: adds.0, middle: adds.1, far: adds.2 },
+  }
+
+  directions = Direction.all.filter(direction => only is none or only == direction)
+  var planned = scattered(columns, rows, seed), left = copy planned, last_rate = F64.infinity()
+  proposals = propose(edit planned, vessel, directions, 8)
+
+  for proposal in proposals {
+    passes = every_pass(left, vessel, directions)
+    course = proposal.course
+    same = passes.first_where(
+      pass => pass.direction == course.direction and pass.area == course.area()
+    ) else panic("the vessel can't sail that")
+    expect (vessel.minutes(course.span.rate) - same.minutes).abs() < 1e-9
+    expect 0.0 < same.per_minute() <= last_rate + 1e-9
+    expect passes.all(pass => pass.per_minute() <= same.per_minute() + 1e-9)
+    expect proposal.removes == sail(edit left.cells, columns, same.area, vessel.adds)
+    last_rate = same.per_minute()
+  }
+
+  expect planned == left and proposals.size <= 8
+  if proposals.size < 8 {
+    expect every_pass(left, vessel, directions).all(pass => pass.removes == Tally {})
+  }
+}

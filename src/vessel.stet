@@ -1,0 +1,86 @@
+// How the vessel sails an extra pass, and how long that takes.
+import json { Json }
+import ./cable { Mix }
+import ./grid { Area, Cell, CellSize, Grid, Metres }
+import ./spans { Pace, Rate, Ticks }
+
+// A pass follows lanes, which are rows or columns, and each cell of a lane is a step.
+pub type Direction = along_rows | along_columns
+pub Direction is Json
+
+pub fn Direction.lanes(self, grid: Grid) -> Size {
+  match self {
+    :along_rows => grid.rows
+    :along_columns => grid.columns
+  }
+}
+
+pub fn Direction.steps(self, grid: Grid) -> Size {
+  match self {
+    :along_rows => grid.columns
+    :along_columns => grid.rows
+  }
+}
+
+pub fn Direction.cell(self, lane: Size, step: Size) -> Cell {
+  match self {
+    :along_rows => Cell { column: step, row: lane }
+    :along_columns => Cell { column: lane, row: step }
+  }
+}
+
+fn Direction.lane_width(self, grid: Grid) -> CellSize {
+  match self {
+    :along_rows => grid.cell_height
+    :along_columns => grid.cell_width
+  }
+}
+
+fn Direction.step_length(self, grid: Grid) -> CellSize {
+  match self {
+    :along_rows => grid.cell_width
+    :along_columns => grid.cell_height
+  }
+}
+
+pub type Knots = Decimal(2) where 0 < it <= 100
+pub type TurnMinutes = Int where 1 <= it <= 10_000
+pub type Swath = Metres where 0 < it <= 100_000
+
+// A pass covers a strip that's `swath` wide, and gives each cell in it the readings in `adds`.
+pub data Vessel { knots: Knots, turn_minutes: TurnMinutes, swath: Swath, adds: Mix }
+
+// How many lanes a pass covers. One that the swath only partly covers doesn't count.
+pub fn Vessel.lanes(self, grid: Grid, direction: Direction) -> Size {
+  min(@swath.units / direction.lane_width(grid).units, direction.lanes(grid))
+}
+
+// A tick is the time to sail a third of a millimetre. A knot is 1,852 m an hour, so each hundredth
+// of a knot makes exactly 926 of them a minute.
+const ticks_per_millimetre = 3
+
+fn Vessel.ticks_per_minute(self) -> Ticks { 926 * @knots.units }
+
+pub fn Vessel.pace(self, grid: Grid, direction: Direction) -> Pace {
+  Pace {
+    turn: @turn_minutes * @ticks_per_minute(),
+    per_cell: direction.step_length(grid).units * ticks_per_millimetre,
+  }
+}
+
+pub fn Vessel.minutes(self, rate: Rate) -> F64 { F64(rate.ticks) / F64(@ticks_per_minute()) }
+
+pub data Point is Json { x: Metres, y: Metres }
+
+// The ends of the line down the middle of an area, to the millimetre below.
+pub fn Direction.line_through(self, grid: Grid, area: Area) -> (Point, Point) {
+  left = grid.origin_x + grid.cell_width * area.first.column
+  right = grid.origin_x + grid.cell_width * (area.last.column + 1)
+  bottom = grid.origin_y + grid.cell_height * area.first.row
+  top = grid.origin_y + grid.cell_height * (area.last.row + 1)
+  (x, y) = (left + (right - left).div(2, :down), bottom + (top - bottom).div(2, :down))
+  match self {
+    :along_rows => (Point { x: left, y }, Point { x: right, y })
+    :along_columns => (Point { x, y: bottom }, Point { x, y: top })
+  }
+}
