@@ -504,3 +504,53 @@ test "a full column splits a patch, and rejecting its far readings joins it agai
     expect joined.json_at("runs") == `[{"first":{"column":0,"row":1},"last":{"column":3,"row":1}}]`
   })
 }
+
+// ## Proposals
+
+const ask_for_plan: Str =
+  "/surveys/1/proposals?knots=5&turn_minutes=10&swath=50&near=2&middle=1&far=1"
+
+test "proposals are ranked, and sailing one takes it off the list" {
+  with_server(() => {
+    crew = set_up()
+    _ = crew.load("L1", full_column(1))
+    plan = crew.navigator.get(ask_for_plan)
+    expect plan.json_at("shortfall") == `{"near":18,"middle":9,"far":9}`
+    expect plan.json_at("remaining") == `{"near":0,"middle":0,"far":0}`
+    expect plan.int_at("items.size") == 2 and plan.int_at("items.1.rank") == 2
+    expect plan.text_at("items.0.direction") == "along_columns"
+    expect plan.json_at("items.0.start") == `{"x":1075.000,"y":-50.000}`
+    expect plan.json_at("items.0.end") == `{"x":1075.000,"y":100.000}`
+    expect plan.json_at("items.0.removes") == `{"near":12,"middle":6,"far":6}`
+
+    // 150 m at five knots, and the turn.
+    expect plan.json_at("items.0.minutes") == "10.972"
+    expect plan.json_at("items.0.removed_per_minute") == "2.187"
+
+    _ = crew.load("infill", full_column(2) + full_column(3))
+    after = crew.navigator.get(ask_for_plan)
+    expect after.int_at("items.size") == 1
+    expect after.json_at("items.0.covers") == plan.json_at("items.1.covers")
+  })
+}
+
+test "a plan can be limited in its direction and its length" {
+  with_server(() => {
+    crew = set_up()
+    plan = crew.quality.get("{ask_for_plan}&direction=along_rows&limit=2")
+    expect plan.int_at("items.size") == 2 and not plan.contains("along_columns")
+    expect plan.json_at("remaining") == `{"near":8,"middle":4,"far":4}`
+  })
+}
+
+test "a plan needs a vessel that could sail it" {
+  with_server(() => {
+    crew = set_up()
+    narrow = ask_for_plan.replace("swath=50", "swath=49")
+    expect crew.quality.get(narrow).text_at("items.0.direction") == "along_columns"
+    expect crew.quality.get("{narrow}&direction=along_rows").text_at("code") == "swath_too_narrow"
+    expect crew.quality.get(ask_for_plan.replace("knots=5", "knots=0")).status() == 400
+    expect crew.quality.get(ask_for_plan.replace("&far=1", "")).status() == 400
+    expect anonymous().get(ask_for_plan).status() == 401
+  })
+}

@@ -5,9 +5,11 @@ import server/http { SignedIn }
 import server/verbs { Verbs }
 import ./cable { Mix, Tally }
 import ./coverage
-import ./grid { Area, Cell }
+import ./grid { Area, Cell, Grid }
 import ./patches { Patch }
+import ./planner { Proposal }
 import ./surveys
+import ./vessel { Direction, Knots, Point, Swath, TurnMinutes, Vessel }
 
 pub fn add_routes(edit router: http.Router<Text>) {
   router.read("GET /surveys/:survey/cells", list_cells)
@@ -16,6 +18,7 @@ pub fn add_routes(edit router: http.Router<Text>) {
   router.with(http.Options { memory: 1 << 30, time_limit: 2m }, group => {
     group.read("GET /surveys/:survey/patches", list_patches)
     group.read("GET /surveys/:survey/patches/:column/:row", show_patch)
+    group.read("GET /surveys/:survey/proposals", list_proposals)
   })
 }
 
@@ -101,4 +104,81 @@ fn show_patch(
       else fail error.new(404, "That cell lacks nothing.", code: "not_deficient")
     PatchView { patch: outline.patch, total_runs: outline.runs.size, runs: paging.of(outline.runs) }
   })
+}
+
+// ## Proposals
+
+type ProposalCount = Int where 1 <= it <= 100
+
+// The vessel is described afresh each time, since its speed and its cables change during a survey.
+data PlanRequest is http.Query {
+  knots: Knots,
+  turn_minutes: TurnMinutes,
+  swath: Swath,
+  near: u16,
+  middle: u16,
+  far: u16,
+  direction: Direction? = none,
+  limit: ProposalCount = 10,
+}
+
+type Rounded = Decimal(3)
+
+data ProposalView is Json {
+  rank: Int,
+  direction: Direction,
+  start: Point,
+  end: Point,
+  covers: Area,
+  removes: Tally,
+  minutes: Rounded,
+  removed_per_minute: Rounded,
+}
+
+// `remaining` is the shortfall that would be left once all of the proposals were sailed.
+data Plan is Json { shortfall: Tally, remaining: Tally, items: List<ProposalView> }
+
+fn list_proposals(
+  _: SignedIn<Text>,
+  request: http.Request,
+  survey: Int,
+  asked: PlanRequest,
+) -> Plan {
+  found = surveys.find(survey)
+  adds = Mix { near: asked.near, middle: asked.middle, far: asked.far }
+  ship = Vessel { knots: asked.knots, turn_minutes: asked.turn_minutes, swath: asked.swath, adds }
+  directions = Direction.all.filter(direction => (asked.direction else direction) == direction)
+  if directions.all(direction => ship.lanes(found.grid, direction) == 0) {
+    fail error.bad_request("The swath is narrower than a cell.", code: "swath_too_narrow")
+  }
+
+  gaps = coverage.gaps_of(found)
+  request.compute(() => {
+    var left = copy gaps, items = List<ProposalView>()
+    for i, proposal in planner.propose(edit left, ship, directions, asked.limit) {
+      items.push(view_of(proposal, i + 1, ship, found.grid))
+    }
+
+    Plan { shortfall: gaps.total(), remaining: left.total(), items }
+  })
+}
+
+fn view_of(proposal: Proposal, rank: Int, ship: Vessel, on: Grid) -> ProposalView {
+  Proposal { course, removes } = proposal
+  (start, end) = course.direction.line_through(on, course.area())
+  minutes = ship.minutes(course.span.rate)
+  ProposalView {
+    rank,
+    direction: course.direction,
+    start,
+    end,
+    covers: course.area(),
+    removes,
+    minutes: rounded(minutes),
+    removed_per_minute: rounded(F64(removes.total()) / minutes),
+  }
+}
+
+fn rounded(number: F64) -> Rounded {
+  Rounded.from_float(number, :half_even) else panic("a pass's time and rate are under 10^15")
 }
