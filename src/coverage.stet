@@ -19,14 +19,25 @@ pub data Placed is Row {
   cable_range: Range,
 }
 
+pub data Accepted is Row { cell_column: Int?, cell_row: Int?, cable_range: Range? }
+
 // Those of these readings that count: they're on the grid, and no rejected stretch has them.
-pub fn accepted_among(survey: Int, which: sql.Rows<Placed>) -> sql.Rows<Placed> {
+// They're grouped by shot so that the rejections are searched once for each shot, and not for each
+// reading.
+pub fn accepted_among(survey: Int, which: sql.Rows<Placed>) -> sql.Rows<Accepted> {
   """
-    select * from (select * from {which}) candidate
-    where candidate.cell_row is not null and not exists (
-      select 1 from {access.rejections(survey)}
-      where tstzrange(rejection.first_shot, rejection.last_shot, '[]') @> candidate.fired_at
-        and candidate.channel between rejection.first_channel and rejection.last_channel)
+    select echo.cell_column, echo.cell_row, echo.cable_range
+    from (
+      select fired_at, array_agg(channel) as channels, array_agg(cell_column) as cell_columns,
+        array_agg(cell_row) as cell_rows, array_agg(cable_range) as cable_ranges
+      from {which} where cell_row is not null group by fired_at) shot,
+    lateral (
+      select range_agg(int4range(first_channel, last_channel, '[]')) as channels
+      from {access.rejections(survey)}
+      where tstzrange(first_shot, last_shot, '[]') @> shot.fired_at) rejected,
+    unnest(shot.channels, shot.cell_columns, shot.cell_rows, shot.cable_ranges)
+      as echo (channel, cell_column, cell_row, cable_range)
+    where (rejected.channels @> echo.channel) is not true
     """
 }
 
