@@ -14,7 +14,13 @@ pub fn Gaps.at(self, cell: Cell) -> Mix { @cells[@grid.index_of(cell)] }
 
 pub fn Gaps.set(edit self, cell: Cell, shortfall: Mix) { @cells[@grid.index_of(cell)] = shortfall }
 
+pub spec fn Gaps.near(self) -> Int { @cells.sum(cell => cell.near) }
+pub spec fn Gaps.middle(self) -> Int { @cells.sum(cell => cell.middle) }
+pub spec fn Gaps.far(self) -> Int { @cells.sum(cell => cell.far) }
+
 pub fn Gaps.total(self) -> Tally {
+  claim result.near == @near() and result.middle == @middle() and result.far == @far()
+
   var total = Tally {}
   for shortfall in @cells { total.add(shortfall) }
   total
@@ -22,9 +28,43 @@ pub fn Gaps.total(self) -> Tally {
 
 // Gives each cell in an area these extra readings, and returns the shortfall that they removed.
 pub fn Gaps.fill(edit self, area: Area, adds: Mix) -> Tally {
+  // The credit is just what the gaps shrank by, in each range.
+  claim result.near == (old self).near() - @near()
+  claim result.middle == (old self).middle() - @middle()
+  claim result.far == (old self).far() - @far()
+  claim @grid == old @grid and every index in 0..@cells.size {
+    is_after(@cells[index], (old @cells)[index], adds, is_in(area, @grid, index))
+  }
+
   var removed = Tally {}
   for row in area.first.row..area.last.row + 1 {
+    invariant removed.near == (old self).near() - @near()
+    invariant removed.middle == (old self).middle() - @middle()
+    invariant removed.far == (old self).far() - @far()
+    invariant @grid == old @grid and every index in 0..@cells.size {
+      is_after(
+        @cells[index],
+        (old @cells)[index],
+        adds,
+        is_in(area, @grid, index) and index / @grid.columns < row,
+      )
+    }
+
     for column in area.first.column..area.last.column + 1 {
+      invariant removed.near == (old self).near() - @near()
+      invariant removed.middle == (old self).middle() - @middle()
+      invariant removed.far == (old self).far() - @far()
+      invariant @grid == old @grid and every index in 0..@cells.size {
+        is_after(
+          @cells[index],
+          (old @cells)[index],
+          adds,
+          is_in(area, @grid, index)
+            and (index / @grid.columns < row
+              or index / @grid.columns == row and index % @grid.columns < column),
+        )
+      }
+
       edit shortfall = @cells[@grid.index_of(Cell { column, row })]
       filled = shortfall.filled_by(adds)
       shortfall = shortfall.without(filled)
@@ -33,4 +73,20 @@ pub fn Gaps.fill(edit self, area: Area, adds: Mix) -> Tally {
   }
 
   removed
+}
+
+pub spec fn is_in(area: Area, grid: Grid, index: Int) -> Bool {
+  area.first.column <= index % grid.columns <= area.last.column
+    and area.first.row <= index / grid.columns <= area.last.row
+}
+
+// A cell that's covered lacks less in each range, by that range's extra readings alone.
+spec fn is_after(after: Mix, before: Mix, adds: Mix, is_covered: Bool) -> Bool {
+  if is_covered {
+    after.near == max(before.near - adds.near, 0)
+      and after.middle == max(before.middle - adds.middle, 0)
+      and after.far == max(before.far - adds.far, 0)
+  } else {
+    after == before
+  }
 }

@@ -13,6 +13,11 @@ pub fn propose(
   directions: [Direction],
   limit: Size,
 ) -> List<Proposal> {
+  // Each missing reading is credited to one proposal or is still missing, and never both.
+  claim result.sum(proposal => proposal.removes.near) + gaps.near() == (old gaps).near()
+  claim result.sum(proposal => proposal.removes.middle) + gaps.middle() == (old gaps).middle()
+  claim result.sum(proposal => proposal.removes.far) + gaps.far() == (old gaps).far()
+
   var proposals = List<Proposal>()
   while proposals.size < limit {
     course = courses.best_course(gaps, vessel, directions) else break
