@@ -2,7 +2,7 @@
 import ./cable { Mix }
 import ./gaps { Gaps }
 import ./grid { Area }
-import ./spans { Rate, Span, beats, is_within }
+import ./spans { Pace, Rate, Span, beats, is_within }
 import ./vessel { Direction, Vessel }
 
 // A pass over the lanes from `first_lane` up to `end_lane`, which isn't included.
@@ -19,9 +19,33 @@ pub fn Course.area(self) -> Area {
 // Returns the best course in any of these directions, or none if no course would remove anything.
 // Of several that are as good, it's one in the earliest direction and the lowest lanes.
 pub fn best_course(gaps: Gaps, vessel: Vessel, directions: [Direction]) -> Course? {
+  claim if result is some(course) {
+    directions.has(course.direction)
+      and is_sailable(course, gaps, vessel)
+      and course.span.rate.gain > 0
+  }
+
+  claim every direction in directions { none_along_beats(gaps, vessel, direction, rate_of(result)) }
+
   var best: Course? = none
-  for direction in directions {
-    if best_along(gaps, vessel, direction, rate_of(best)) is some(better) { best = better }
+  for at, direction in directions {
+    invariant if best is some(course) {
+      directions.has(course.direction)
+        and is_sailable(course, gaps, vessel)
+        and course.span.rate.gain > 0
+    }
+
+    invariant every done in directions[..at] { none_along_beats(gaps, vessel, done, rate_of(best)) }
+
+    if best_along(gaps, vessel, direction, rate_of(best)) is some(better) {
+      prove every done in directions[..at] {
+        none_along_beats(gaps, vessel, done, better.span.rate)
+      } by {
+        raise_along(gaps, vessel, done, rate_of(best), better.span.rate)
+      }
+
+      best = better
+    }
   }
 
   best
@@ -31,21 +55,68 @@ pub fn rate_of(course: Course?) -> Rate { course?.span.rate else Rate { gain: 0,
 
 // Slides the swath across the grid a lane at a time, so its width doesn't add to the work.
 fn best_along(gaps: Gaps, vessel: Vessel, direction: Direction, floor: Rate) -> Course? {
+  claim if result is some(course) {
+    course.direction == direction
+      and is_sailable(course, gaps, vessel)
+      and beats(course.span.rate, floor)
+  }
+
+  claim none_along_beats(
+    gaps,
+    vessel,
+    direction,
+    if result is some(course) { course.span.rate } else { floor },
+  )
+
   (width, pace) = (vessel.lanes(gaps.grid, direction), vessel.pace(gaps.grid, direction))
   if width == 0 { return none }
 
   var totals = List.filled(direction.steps(gaps.grid) + 1, 0)
   var best: Course? = none, rate = floor
   for lane in 0..direction.lanes(gaps.grid) {
+    invariant totals.size == direction.steps(gaps.grid) + 1
+    invariant every n in 0..totals.size {
+      totals[n] == gain_of(gaps, vessel.adds, direction, max(lane + 1 - width, 0), lane, 0, n)
+    }
+
+    invariant if best is some(course) {
+      course.direction == direction
+        and is_sailable(course, gaps, vessel)
+        and rate == course.span.rate
+        and beats(rate, floor)
+    } else {
+      rate == floor
+    }
+
+    invariant every first in 0..lane + 1 - width {
+      none_from_beats(gaps, vessel, direction, first, rate)
+    }
+
     add_lane(edit totals, gaps, vessel.adds, direction, lane, sign: 1)
     first_lane = lane + 1 - width
     if first_lane < 0 { continue }
 
+    prove every end in 0..totals.size {
+      every start in 0..end {
+        gain_of(gaps, vessel.adds, direction, first_lane, lane + 1, start, end)
+          == totals[end] - totals[start]
+      }
+    } by {
+      split_gain(gaps, vessel.adds, direction, first_lane, lane + 1, start, end)
+    }
+
     if spans.best_span(totals, pace, rate) is some(span) {
+      prove every first in 0..first_lane {
+        none_from_beats(gaps, vessel, direction, first, span.rate)
+      } by {
+        raise_from(gaps, vessel, direction, first, rate, span.rate)
+      }
+
       best = Course { direction, first_lane, end_lane: lane + 1, span }
       rate = span.rate
     }
 
+    prove none_from_beats(gaps, vessel, direction, first_lane, rate)
     add_lane(edit totals, gaps, vessel.adds, direction, first_lane, sign: -1)
   }
 
@@ -61,9 +132,141 @@ fn add_lane(
   lane: Size,
   sign: Int,
 ) {
+  require totals.size == direction.steps(gaps.grid) + 1 and (sign == 1 or sign == -1)
+  claim every n in 0..totals.size {
+    totals[n] == (old totals)[n] + sign * lane_gain(gaps, adds, direction, lane, 0, n)
+  }
+
   var gain = 0
   for step in 0..direction.steps(gaps.grid) {
+    invariant gain == lane_gain(gaps, adds, direction, lane, 0, step)
+    invariant every n in 0..totals.size {
+      totals[n]
+        == (old totals)[n]
+          + if n <= step { sign * lane_gain(gaps, adds, direction, lane, 0, n) } else { 0 }
+    }
+
     gain += gaps.at(direction.cell(lane, step)).filled_by(adds).total()
     totals[step + 1] += sign * gain
+  }
+}
+
+// ## What the claims mean
+
+spec fn lane_gain(
+  gaps: Gaps,
+  adds: Mix,
+  direction: Direction,
+  lane: Int,
+  start: Int,
+  end: Int,
+) -> Int {
+  range_list(start, end).sum(step => match direction {
+    :along_rows => gaps.gain_at(adds, column: step, row: lane)
+    :along_columns => gaps.gain_at(adds, column: lane, row: step)
+  })
+}
+
+// The shortfall that a pass over these lanes and steps would remove.
+pub spec fn gain_of(
+  gaps: Gaps,
+  adds: Mix,
+  direction: Direction,
+  first_lane: Int,
+  end_lane: Int,
+  start: Int,
+  end: Int,
+) -> Int {
+  range_list(first_lane, end_lane).sum(lane => lane_gain(gaps, adds, direction, lane, start, end))
+}
+
+// The course is on the grid, is as wide as the swath, and has its true gain and time.
+pub spec fn is_sailable(course: Course, gaps: Gaps, vessel: Vessel) -> Bool {
+  Course { direction, first_lane, end_lane, span } = course
+  pace = vessel.pace(gaps.grid, direction)
+  end_lane == first_lane + vessel.lanes(gaps.grid, direction)
+    and end_lane <= direction.lanes(gaps.grid)
+    and span.end <= direction.steps(gaps.grid)
+    and span.rate.gain
+      == gain_of(gaps, vessel.adds, direction, first_lane, end_lane, span.start, span.end)
+    and span.rate.ticks == pace.turn + (span.end - span.start) * pace.per_cell
+}
+
+// No pass whose swath begins at this lane is better than `rate`, wherever it starts and ends.
+spec fn none_from_beats(
+  gaps: Gaps,
+  vessel: Vessel,
+  direction: Direction,
+  first_lane: Int,
+  rate: Rate,
+) -> Bool {
+  end_lane = first_lane + vessel.lanes(gaps.grid, direction)
+  every end in 0..direction.steps(gaps.grid) + 1 {
+    every start in 0..end {
+      is_within(
+        gain_of(gaps, vessel.adds, direction, first_lane, end_lane, start, end),
+        end - start,
+        vessel.pace(gaps.grid, direction),
+        rate,
+      )
+    }
+  }
+}
+
+pub spec fn none_along_beats(gaps: Gaps, vessel: Vessel, direction: Direction, rate: Rate) -> Bool {
+  width = vessel.lanes(gaps.grid, direction)
+  width == 0 or every first_lane in 0..direction.lanes(gaps.grid) + 1 - width {
+    none_from_beats(gaps, vessel, direction, first_lane, rate)
+  }
+}
+
+// ## Lemmas
+
+// A span's gain is the difference of two running totals.
+proof fn split_gain(
+  gaps: Gaps,
+  adds: Mix,
+  direction: Direction,
+  first_lane: Int,
+  end_lane: Int,
+  start: Int,
+  end: Int,
+) {
+  require 0 <= start <= end
+  decreases end_lane - first_lane
+  claim gain_of(gaps, adds, direction, first_lane, end_lane, start, end)
+    == gain_of(gaps, adds, direction, first_lane, end_lane, 0, end)
+      - gain_of(gaps, adds, direction, first_lane, end_lane, 0, start)
+
+  if first_lane < end_lane {
+    split_gain(gaps, adds, direction, first_lane, end_lane - 1, start, end)
+    prove range_list(0, end) == range_list(0, start) + range_list(start, end)
+  }
+}
+
+// What doesn't beat one rate doesn't beat a higher one.
+proof fn raise_from(
+  gaps: Gaps,
+  vessel: Vessel,
+  direction: Direction,
+  first_lane: Int,
+  low: Rate,
+  high: Rate,
+) {
+  require beats(high, low) and none_from_beats(gaps, vessel, direction, first_lane, low)
+  claim none_from_beats(gaps, vessel, direction, first_lane, high)
+}
+
+proof fn raise_along(gaps: Gaps, vessel: Vessel, direction: Direction, low: Rate, high: Rate) {
+  require beats(high, low) and none_along_beats(gaps, vessel, direction, low)
+  claim none_along_beats(gaps, vessel, direction, high)
+
+  width = vessel.lanes(gaps.grid, direction)
+  if width > 0 {
+    prove every first_lane in 0..direction.lanes(gaps.grid) + 1 - width {
+      none_from_beats(gaps, vessel, direction, first_lane, high)
+    } by {
+      raise_from(gaps, vessel, direction, first_lane, low, high)
+    }
   }
 }

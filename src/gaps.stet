@@ -26,6 +26,12 @@ pub fn Gaps.total(self) -> Tally {
   total
 }
 
+// How much of one cell's shortfall these extra readings would remove.
+pub spec fn Gaps.gain_at(self, adds: Mix, column: Int, row: Int) -> Int {
+  lacks = @cells.get(row * @grid.columns + column) else return 0
+  min(lacks.near, adds.near) + min(lacks.middle, adds.middle) + min(lacks.far, adds.far)
+}
+
 // Gives each cell in an area these extra readings, and returns the shortfall that they removed.
 pub fn Gaps.fill(edit self, area: Area, adds: Mix) -> Tally {
   // The credit is just what the gaps shrank by, in each range.
