@@ -270,3 +270,22 @@ proof fn raise_along(gaps: Gaps, vessel: Vessel, direction: Direction, low: Rate
     }
   }
 }
+
+// A course gains what its area does, whichever way its cells are added up.
+pub proof fn gain_of_area(course: Course, gaps: Gaps, adds: Mix) {
+  claim gain_of(
+    gaps, adds, course.direction, course.first_lane, course.end_lane, course.span.start,
+    course.span.end,
+  ) == gaps.gain_in(adds, course.area(), course.area().last.row + 1)
+
+  Course { direction, first_lane, end_lane, span } = course
+  if direction is :along_columns {
+    sum_by_rows_or_columns(
+      range_list(span.start, span.end),
+      range_list(first_lane, end_lane),
+      (row, column) => gaps.gain_at(adds, column, row),
+      row => gaps.gain_in_row(adds, row, first_lane, end_lane),
+      column => lane_gain(gaps, adds, direction, column, span.start, span.end),
+    )
+  }
+}

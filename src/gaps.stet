@@ -32,12 +32,24 @@ pub spec fn Gaps.gain_at(self, adds: Mix, column: Int, row: Int) -> Int {
   min(lacks.near, adds.near) + min(lacks.middle, adds.middle) + min(lacks.far, adds.far)
 }
 
+pub spec fn Gaps.gain_in_row(self, adds: Mix, row: Int, start: Int, end: Int) -> Int {
+  range_list(start, end).sum(column => @gain_at(adds, column, row))
+}
+
+// The same for an area's rows up to `end_row`.
+pub spec fn Gaps.gain_in(self, adds: Mix, area: Area, end_row: Int) -> Int {
+  range_list(area.first.row, end_row)
+    .sum(row => @gain_in_row(adds, row, area.first.column, area.last.column + 1))
+}
+
 // Gives each cell in an area these extra readings, and returns the shortfall that they removed.
 pub fn Gaps.fill(edit self, area: Area, adds: Mix) -> Tally {
   // The credit is just what the gaps shrank by, in each range.
   claim result.near == (old self).near() - @near()
   claim result.middle == (old self).middle() - @middle()
   claim result.far == (old self).far() - @far()
+  claim result.near + result.middle + result.far
+    == (old self).gain_in(adds, area, area.last.row + 1)
   claim @grid == old @grid and every index in 0..@cells.size {
     is_after(@cells[index], (old @cells)[index], adds, is_in(area, @grid, index))
   }
@@ -47,6 +59,7 @@ pub fn Gaps.fill(edit self, area: Area, adds: Mix) -> Tally {
     invariant removed.near == (old self).near() - @near()
     invariant removed.middle == (old self).middle() - @middle()
     invariant removed.far == (old self).far() - @far()
+    invariant removed.near + removed.middle + removed.far == (old self).gain_in(adds, area, row)
     invariant @grid == old @grid and every index in 0..@cells.size {
       is_after(
         @cells[index],
@@ -60,6 +73,9 @@ pub fn Gaps.fill(edit self, area: Area, adds: Mix) -> Tally {
       invariant removed.near == (old self).near() - @near()
       invariant removed.middle == (old self).middle() - @middle()
       invariant removed.far == (old self).far() - @far()
+      invariant removed.near + removed.middle + removed.far
+        == (old self).gain_in(adds, area, row)
+          + (old self).gain_in_row(adds, row, area.first.column, column)
       invariant @grid == old @grid and every index in 0..@cells.size {
         is_after(
           @cells[index],
