@@ -3,6 +3,7 @@ import json { Json }
 import keys { FakeKeys }
 import random
 import tasks
+import server/access_test { Customer }
 import server/db { Schema }
 import server/scenarios { Reply, TestClient, anonymous, as_user, kill, start }
 import server/test_db
@@ -553,4 +554,51 @@ test "a plan needs a vessel that could sail it" {
     expect crew.quality.get(ask_for_plan.replace("&far=1", "")).status() == 400
     expect anonymous().get(ask_for_plan).status() == 401
   })
+}
+
+test "the longest, slowest pass that the limits allow has a time" {
+  with_server(() => {
+    vast = small_survey
+      .replace(`"cell_width": 25`, `"cell_width": 10000`)
+      .replace(`"columns": 4, "rows": 3`, `"columns": 4000000, "rows": 1`)
+      .replace(`"near": 2`, `"near": 65535`)
+    expect admin().post("/surveys", vast).status() == 201
+    vessel = "knots=0.01&turn_minutes=10000&swath=50&near=65535&middle=0&far=0"
+    plan = admin().get("/surveys/1/proposals?{vessel}")
+    expect plan.int_at("items.0.removes.near") == 65535 * 4_000_000
+    expect plan.json_at("items.0.minutes") == "129589642829.374"
+  })
+}
+
+// ## Roles
+
+fn set_up_crew(name: Str) -> Customer {
+  survey = admin().post("/surveys", small_survey.replace("Troll", name)).int_at("id")
+  crew = Crew {
+    navigator: add_account("{name} navigator", :navigator),
+    quality: add_account("{name} quality", :quality),
+  }
+
+  pass = crew.load(name, line_one, survey).int_at("pass.id")
+  _ = crew.reject((0, 10), survey: survey)
+  for report in ["passes/{pass}", "patches/0/0"] {
+    _ = crew.quality.get("/surveys/{survey}/{report}")
+  }
+
+  _ = crew.quality.get(ask_for_plan.replace("/1/", "/{survey}/"))
+  Customer {
+    people: [crew.navigator, crew.quality],
+    staff: [admin()],
+    staff_only: ["/accounts/*", "POST /surveys"],
+    never_changes: [
+      ([crew.navigator, admin()], "select * from rejection"),
+      ([crew.quality, admin()], "select * from reading"),
+    ],
+  }
+}
+
+// This finds each route by itself, including any that are added later.
+test "no route lets one role do another's work" {
+  set_time_limit(5m)
+  access_test.run(with_server, set_up_crew, [:shared("/*")], read_rows: test_db.rows)
 }

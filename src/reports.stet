@@ -14,8 +14,8 @@ import ./vessel { Direction, Knots, Point, Swath, TurnMinutes, Vessel }
 pub fn add_routes(edit router: http.Router<Text>) {
   router.read("GET /surveys/:survey/cells", list_cells)
 
-  // These work on a whole grid.
-  router.with(http.Options { memory: 1 << 30, time_limit: 2m }, group => {
+  // These work on a whole grid. They do that in `compute`, so other requests still get their turns.
+  router.with(http.Options { memory: 1 << 30, cpu: 60s, time_limit: 2m }, group => {
     group.read("GET /surveys/:survey/patches", list_patches)
     group.read("GET /surveys/:survey/patches/:column/:row", show_patch)
     group.read("GET /surveys/:survey/proposals", list_proposals)
