@@ -580,6 +580,9 @@ fn set_up_crew(name: Str) -> Customer {
   }
 
   pass = crew.load(name, line_one, survey).int_at("pass.id")
+  _ = crew.load("{name} again", [Sounding { second: 40, channel: 1 }], survey)
+  next = crew.quality.get("/surveys/{survey}/passes?limit=1").text_at("next")
+  _ = crew.quality.get("/surveys/{survey}/passes?after={next}")
   _ = crew.reject((0, 10), survey: survey)
   for report in ["passes/{pass}", "patches/0/0"] {
     _ = crew.quality.get("/surveys/{survey}/{report}")
