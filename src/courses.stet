@@ -35,6 +35,7 @@ pub fn best_course(gaps: Gaps, vessel: Vessel, directions: [Direction]) -> Cours
         and course.span.rate.gain > 0
     }
 
+    // Nothing in the directions that have been searched beats the best so far.
     invariant every done in directions[..at] { none_along_beats(gaps, vessel, done, rate_of(best)) }
 
     if best_along(gaps, vessel, direction, rate_of(best)) is some(better) {

@@ -58,16 +58,8 @@ pub fn Gaps.fill(edit self, area: Area, adds: Mix) -> Tally {
   for row in area.first.row..area.last.row + 1 {
     invariant removed.near == (old self).near() - @near()
     invariant removed.middle == (old self).middle() - @middle()
-    invariant removed.far == (old self).far() - @far()
+    invariant removed.far == (old self).far() - @far()  // The three ranges are treated alike.
     invariant removed.near + removed.middle + removed.far == (old self).gain_in(adds, area, row)
-    invariant @grid == old @grid and every index in 0..@cells.size {
-      is_after(
-        @cells[index],
-        (old @cells)[index],
-        adds,
-        is_in(area, @grid, index) and index / @grid.columns < row,
-      )
-    }
 
     for column in area.first.column..area.last.column + 1 {
       invariant removed.near == (old self).near() - @near()

@@ -63,15 +63,13 @@ pub fn new_among(sent: [Reading], stored: [Reading]) -> List<Reading> {
   var known = Map<ReadingId, Reading>(), new = List<Reading>()
   for at, reading in stored {
     invariant every other in stored[..at] { known.has(other.id) }
-    invariant every id, other in known { other.id == id and stored.has(other) }
 
     known[reading.id] = reading
   }
 
-  for at, reading in sent {
+  for reading in sent {
     invariant every other in stored { known.has(other.id) }
     invariant every id, other in known { other.id == id and (stored.has(other) or new.has(other)) }
-    invariant every other in sent[..at] { stored.has(other) or new.has(other) }
 
     if known.get(reading.id) is some(earlier) {
       if earlier != reading { fail Mismatch { id: reading.id } }

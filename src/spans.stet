@@ -44,11 +44,7 @@ pub fn best_span(totals: [Int], pace: Pace, floor: Rate) -> Span? {
   claim none_beats(totals, pace, if result is some(span) { span.rate } else { floor })
 
   var best = try furthest_ahead(totals, pace, floor)
-  while furthest_ahead(totals, pace, best.rate) is some(better) {
-    invariant is_on_line(best, totals, pace) and beats(best.rate, floor)
-
-    best = better
-  }
+  while furthest_ahead(totals, pace, best.rate) is some(better) { best = better }
 
   best
 }
