@@ -23,3 +23,22 @@ SPEC.md is a brief, so these were decided without the owner.
 5. A proposed pass gets no credit for gaps filled by earlier proposals.
 6. No pass removes more shortfall per minute than the one that's proposed next.
 7. Only navigators load readings, and only quality staff reject them.
+
+## Other rules
+- A cell has its lower edges and not its upper ones, and a range has the offset at which it begins.
+- A reading outside the grid is kept and reported, but isn't accepted, and counts nowhere.
+- Times are kept to the microsecond. Channels are numbered from 1 to 1,000,000, across all cables.
+- An upload is saved whole or not at all, and needs at least one reading. It gets 409 if one of its
+  readings is in a pass of another name, or has a different position or offset than before.
+- A rejected stretch includes both of its ends, and applies to the whole survey. It stays when a pass
+  is removed. Stretches may overlap, but rejecting the very same one again gets 409.
+- A survey can't be changed or deleted. No two surveys, or accounts, have the same name.
+- A cell can require up to 65,535 readings of each range.
+- The admin can't load or reject readings. The token in ADMIN_TOKEN can't be revoked through the API.
+- A cell with no readings is deficient, so a new survey is one large patch.
+- A proposal may cross several patches, and the same line may be proposed again if gaps are left.
+- A proposal is credited only for rows or columns that its swath covers wholly. If the swath is too
+  narrow for one in each allowed direction, the request gets 400.
+- Passes are chosen one at a time, so the whole list may not be the quickest way to fill every gap.
+- Of passes that are equally good, one along rows comes first, and then the lowest row or column.
+- Proposals aren't stored, and change nothing. They stop when no pass would remove any shortfall.

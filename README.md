@@ -1,4 +1,99 @@
 # Holes in a Seabed Survey
 
-An HTTP service, on Postgres, that finds the grid cells of a survey that lack the required mix of
-readings, and ranks the extra passes that would fill them.
+An HTTP service, on Postgres, for a survey vessel. Navigators load the readings of each pass, and
+quality staff reject noisy stretches. It finds the connected patches of grid cells that lack the
+required near, middle or far readings, and proposes straight extra passes, ranked by the shortfall
+that they remove per minute of sailing.
+
+## Running it
+Build it with `stet build`. It needs Postgres 14 or later, and creates its own tables.
+
+    export ADMIN_TOKEN=$(openssl rand -hex 16)
+    DATABASE_URL=postgres://user:password@localhost/seabed tmp/main
+
+To try it on a development database, run `sh kit/bin/with-database tmp/main` instead. It listens on
+127.0.0.1:8080, unless you set HOST or PORT. HOSTS lists any other names that it's called by.
+
+## A short session
+This needs ADMIN_TOKEN, curl and jq.
+
+```sh
+api() { token=$1 path=$2; shift 2; curl -s "127.0.0.1:8080$path" -H "Authorization: Bearer $token" "$@"; echo; }
+
+api $ADMIN_TOKEN /accounts --json '{"name": "nils", "role": "navigator"}'
+api $ADMIN_TOKEN /accounts --json '{"name": "kari", "role": "quality"}'
+NILS=$(api $ADMIN_TOKEN /accounts/2/token -X POST | jq -r .token)
+KARI=$(api $ADMIN_TOKEN /accounts/3/token -X POST | jq -r .token)
+
+api $ADMIN_TOKEN /surveys --json '{"name": "Troll",
+  "grid": {"origin_x": 0, "origin_y": 0, "cell_width": 25, "cell_height": 25, "columns": 40, "rows": 8},
+  "cable": {"middle_from": 2000, "far_from": 4000},
+  "required": {"near": 1, "middle": 1, "far": 1}}'
+
+api $NILS /surveys/1/passes --json '{"name": "L101", "shots": [
+  {"fired_at": "2027-01-07T10:00:00Z", "readings": [
+    {"channel": 1, "x": 10, "y": 12.5, "offset": 150},
+    {"channel": 240, "x": 510, "y": 14, "offset": 3100}]}]}'
+
+api $KARI /surveys/1/rejections --json '{"reason": "swell noise", "stretch": {
+  "first_shot": "2027-01-07T10:00:00Z", "last_shot": "2027-01-07T10:05:00Z", "first_channel": 200}}'
+
+api $NILS /surveys/1/patches
+api $NILS '/surveys/1/proposals?knots=4.5&turn_minutes=90&swath=100&near=1&middle=1&far=1'
+```
+
+## Routes
+Lengths are in metres, with up to three decimals. A reading's `x` and `y` are the point that was
+sounded, and its `offset` is the distance from the source to its channel, which decides its range.
+Columns count along x and rows along y, from 0. Anyone with a token may use a GET under /surveys.
+
+| Route | Who | What it does |
+|-|-|-|
+| `GET`, `POST /accounts` | admin | Lists or adds accounts. A role is `navigator`, `quality` or `admin` |
+| `POST`, `DELETE /accounts/:id/token` | admin | Replaces or revokes an account's token |
+| `POST /surveys` | admin | Adds a survey of up to 4,000,000 cells |
+| `GET /surveys`, `/surveys/:s` | | Shows surveys |
+| `POST /surveys/:s/passes` | navigator | Loads up to 8 MiB of readings. Send a longer pass in pieces, under one name |
+| `GET /surveys/:s/passes`, `…/passes/:id` | | Lists passes, or says how many of one's readings are accepted, rejected and outside the grid |
+| `DELETE /surveys/:s/passes/:id` | navigator | Removes a pass, so that it can be loaded with corrected positions |
+| `POST /surveys/:s/rejections` | quality | Rejects a stretch of time, on all channels or from `first_channel` to `last_channel` |
+| `DELETE /surveys/:s/rejections/:id` | quality | Withdraws a rejection |
+| `GET /surveys/:s/rejections` | | Lists rejections |
+| `GET /surveys/:s/cells` | | Shows counts and shortfalls, for `columns` by `rows` cells (50 each, up to 200) from `column` and `row` |
+| `GET /surveys/:s/patches` | | Lists patches, worst first |
+| `GET /surveys/:s/patches/:column/:row` | | Outlines the patch that has a cell, as runs of cells along its rows |
+| `GET /surveys/:s/proposals` | | Ranks extra passes |
+| `GET /healthz` | anyone | Says whether the server is up |
+
+Patches and runs are paged by `skip` and `limit`. Other lists take a `limit`, and the last page's
+`next` as `after`.
+
+To get proposals, describe the vessel: its `knots`, the `turn_minutes` that each pass costs, the
+width of its `swath`, and the `near`, `middle` and `far` readings that a pass adds to each cell
+under it. You may add a `direction` (`along_rows` or `along_columns`) and a `limit` (10, up to 100).
+Each proposal is the best on the gaps that the ones before it would leave.
+
+On the largest grid, on four cores, a full upload takes about 4 s, the patches 2 s, and each proposal
+0.1 s. Rejecting four million readings takes half a minute, and the survey's other changes wait.
+
+## What's proved, and what's only tested
+Proved, for every input on which the code returns an answer:
+- A point on the grid is given the one cell that holds it, and an offset its one range.
+- A cell's shortfall is worked out for each range alone, and it's empty only if each has enough.
+- Given the stored readings that an upload repeats, the readings that are chosen to be added are the
+  upload's others, each once. Looking up the stored ones is only tested. The database's key also
+  refuses a second copy.
+- A proposal is credited with just what it fills of the gaps that are left. In each range, the
+  credits and the remaining shortfall add up to the shortfall at the start.
+- Each time a pass is chosen, no pass of the swath's width along an allowed row or column would
+  remove more per minute. Working out that width, and the time for a turn and a cell, is only tested.
+
+The compiler checks that passes are written only for a navigator, rejections only for quality staff,
+and both only after a survey's lock is taken.
+
+Only tested:
+- The counts in the database, against a model, over random uploads, rejections and removals, and
+  with races, crashes and lost replies.
+- The patches, and the order and length of the list of proposals, against slow models.
+- Sign-in, roles, and what the routes read and reply.
+- The largest inputs, by test/largest.py and slow/full_grid.py.
