@@ -362,6 +362,18 @@ test "a pass says what became of its readings" {
   })
 }
 
+test "the times that a pass shows are exact enough to reject all of it" {
+  with_server(() => {
+    crew = set_up()
+    body = upload_body("L1", line_one[..1]).replace("{at(0)}", "2027-01-15T08:00:00.123456Z")
+    _ = crew.navigator.post("/surveys/1/passes", body)
+    shown = crew.quality.get("/surveys/1/passes/1").text_at("last_shot")
+    rejection = rejection_body((0, 0)).replace("{at(0)}", shown)
+    expect crew.quality.post("/surveys/1/rejections", rejection).int_at("readings") == 1
+    expect covered().is_empty()
+  })
+}
+
 test "a pass can be removed and loaded with new positions, and its rejections still apply" {
   with_server(() => {
     crew = set_up()
