@@ -5,6 +5,8 @@ import random
 import tasks
 import server/access_test { Customer }
 import server/db { Schema }
+import server/db_rules
+import server/request_search
 import server/scenarios { Reply, TestClient, anonymous, as_user, kill, start }
 import server/test_db
 
@@ -616,4 +618,55 @@ fn set_up_crew(name: Str) -> Customer {
 test "no route lets one role do another's work" {
   set_time_limit(5m)
   access_test.run(with_server, set_up_crew, [:shared("/*")], read_rows: test_db.rows)
+}
+
+// ## A recount at every commit
+
+// Counts a survey's readings from scratch, and refuses the commit if the stored counts differ. That
+// would be far too slow for a real survey.
+const recount = db_rules.always(
+  "counts_match_readings",
+  "survey",
+  """
+    not exists (
+      select 1 from (
+        select cell_column, cell_row, near, middle, far from coverage where survey_id = survey.id
+        union all
+        select cell_column, cell_row, -(cable_range = 'near')::int, -(cable_range = 'middle')::int,
+          -(cable_range = 'far')::int
+        from reading
+        where survey_id = survey.id and cell_row is not null and not exists (
+          select 1 from rejection
+          where rejection.survey_id = survey.id
+            and reading.fired_at between rejection.first_shot and rejection.last_shot
+            and reading.channel between rejection.first_channel and rejection.last_channel)) part
+      group by part.cell_column, part.cell_row
+      having sum(part.near) <> 0 or sum(part.middle) <> 0 or sum(part.far) <> 0)
+    """,
+)
+
+// Don't use this for races. It would refuse the wrong count of a missing lock, and a retry would
+// then hide it.
+fn with_recount(scene: fn()) {
+  test_db.run(main, database.Migrations.steps + [recount], scene)
+}
+
+test "the recount refuses a change that leaves the counts wrong" {
+  with_recount(() => {
+    crew = set_up()
+    _ = crew.load("L1", line_one)
+    _ = crew.reject((20, 20))
+    with db.Pool = db.new_pool(), Db = test_db.of_scene() {
+      expect db.execute("update coverage set far = far + 1") fails _
+      expect db.execute("delete from reading where channel = 2") fails _
+      expect db.execute("delete from rejection") fails _
+      expect db.execute("delete from reading where cell_row is null") == 1
+    }
+  })
+}
+
+// This finds each route by itself too, so one that's added later has to keep the counts right.
+test "no mix of requests leaves the counts wrong, or gets a 500" (seed: request_search.Seed) {
+  set_time_limit(5m)
+  request_search.run(with_recount, seed, set_up_crew, requests: 150)
 }
