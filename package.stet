@@ -7,5 +7,5 @@ limits src/main.stet
 
   // One file says which rows a statement can reach. Plain SQL can reach any (stet doc POSTGRES).
   only src/access may use server/tables
-  only src/coverage may use src/access.coverage_to_change
+  only src/coverage may use src/access.coverage_to_change, src/access.readings_to_load, src/access.rejections_to_change
   nobody may use db.unchecked

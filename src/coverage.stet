@@ -1,12 +1,16 @@
 // Each cell's count of accepted readings. It's kept up to date by the transaction that changes it,
 // so that a report takes time by the size of the grid, and not by the number of readings.
+//
+// So that the counts can't be forgotten, only this module writes readings and rejections.
+import error
+import json { Json }
 import sql { Row }
-import server/db { Tx }
-import ./access { Turn }
+import server/db { Db, Tx }
+import ./access { Navigator, Quality, Turn }
 import ./cable { Range, Tally }
 import ./gaps { Gaps }
 import ./grid { Cell }
-import ./readings { Reading }
+import ./readings { Reading, ReadingId, Stretch }
 import ./surveys { Survey }
 
 // A reading as it's stored. One that's outside the grid has no cell.
@@ -17,6 +21,35 @@ pub data Placed is Row {
   cell_column: Int?,
   cell_row: Int?,
   cable_range: Range,
+}
+
+pub data Rejection is Json, Row { id: Int, stretch: Stretch, reason: Text, rejected_by: Int }
+
+// ## Finding readings
+
+// Some of a survey's readings.
+pub type Selection = with_ids(List<ReadingId>) | of_pass(Int) | in_stretch(Stretch)
+
+pub fn stored(survey: Int, which: Selection) -> sql.Rows<Placed> {
+  match which {
+    // The `limit` makes Postgres look each one up by its key. Otherwise it may take a new survey to
+    // be empty, and compare every pair.
+    :with_ids(ids) => """
+      select found.*
+      from unnest(
+        {ids.map(id => id.fired_at)}::timestamptz[], {ids.map(id => id.channel)}::integer[]
+      ) as wanted (fired_at, channel),
+      lateral (
+        select * from {access.readings(survey)}
+        where reading.fired_at = wanted.fired_at and reading.channel = wanted.channel limit 1) found
+      """
+    :of_pass(pass) => "select * from {access.readings(survey)} where pass_id = {pass}"
+    :in_stretch(stretch) => """
+      select * from {access.readings(survey)}
+      where fired_at between {stretch.first_shot} and {stretch.last_shot}
+        and channel between {stretch.first_channel} and {stretch.last_channel}
+      """
+  }
 }
 
 pub data Accepted is Row { cell_column: Int?, cell_row: Int?, cable_range: Range? }
@@ -41,17 +74,117 @@ pub fn accepted_among(survey: Int, which: sql.Rows<Placed>) -> sql.Rows<Accepted
     """
 }
 
-// Counts the accepted ones of these readings. Call it after the change that made them count.
-pub fn add(edit tx: Tx, turn: Turn, which: sql.Rows<Placed>) { adjust(edit tx, turn, which, 1) }
+// ## Changes
+// `adjust` goes by what's accepted when it's called. So it has to come after a write that lets
+// readings in, and before one that takes them out. Each change claims that it adjusts the counts
+// once, in that order, and for just the readings that its write is about.
 
-// Stops counting the accepted ones of these readings. Call it before the change that takes them
-// out.
-pub fn subtract(edit tx: Tx, turn: Turn, which: sql.Rows<Placed>) {
-  adjust(edit tx, turn, which, -1)
+// None of these may be stored already.
+pub fn add_readings(edit tx: Tx, navigator: Navigator, turn: Turn, added: [Placed]) {
+  claim never uses Db.write except [insert_readings, adjust]
+  claim insert_readings.calls.size <= 1 and adjust.calls.size <= 1
+  claim before adjust(_, counted_in, which, sign) {
+    any insert_readings(_, _, written_in, written) returned _ {
+      counted_in == written_in
+        and which is :with_ids(ids)
+        and ids == written.map(placed => placed.reading.id)
+        and sign == 1
+    }
+  }
+
+  claim if succeeds { adjust returned _ }
+
+  insert_readings(edit tx, navigator, turn, added)
+  adjust(edit tx, turn, :with_ids(added.map(placed => placed.reading.id)), sign: 1)
 }
 
-// A subtraction never inserts, since a cell got its row when those readings were added.
-fn adjust(edit tx: Tx, turn: Turn, which: sql.Rows<Placed>, sign: Int) {
+pub fn remove_readings(edit tx: Tx, navigator: Navigator, turn: Turn, pass: Int) {
+  claim never uses Db.write except [delete_readings, adjust]
+  claim delete_readings.calls.size <= 1 and adjust.calls.size <= 1
+  claim before delete_readings(_, _, written_in, deleted) {
+    adjust(_, written_in, Selection.of_pass(deleted), -1) returned _
+  }
+
+  claim if succeeds { delete_readings returned _ }
+
+  adjust(edit tx, turn, :of_pass(pass), sign: -1)
+  delete_readings(edit tx, navigator, turn, pass)
+}
+
+// Returns none if that very stretch is rejected already. Then it has no accepted readings, so the
+// counts stay as they are.
+pub fn reject(
+  edit tx: Tx,
+  staff: Quality,
+  turn: Turn,
+  stretch: Stretch,
+  reason: Str,
+) -> Rejection? {
+  claim never uses Db.write except [insert_rejection, adjust]
+  claim insert_rejection.calls.size <= 1 and adjust.calls.size <= 1
+  claim before insert_rejection(_, _, written_in, rejected, _) {
+    adjust(_, written_in, Selection.in_stretch(rejected), -1) returned _
+  }
+
+  claim if succeeds { insert_rejection returned _ }
+
+  adjust(edit tx, turn, :in_stretch(stretch), sign: -1)
+  insert_rejection(edit tx, staff, turn, stretch, reason)
+}
+
+// A reading that's also in another rejected stretch stays out.
+pub fn withdraw(edit tx: Tx, staff: Quality, turn: Turn, id: Int) {
+  claim never uses Db.write except [delete_rejection, adjust]
+  claim delete_rejection.calls.size <= 1 and adjust.calls.size <= 1
+  claim before adjust(_, counted_in, which, sign) {
+    any delete_rejection(_, _, written_in, _) returned stretch {
+      counted_in == written_in and which == :in_stretch(stretch) and sign == 1
+    }
+  }
+
+  claim if succeeds { adjust returned _ }
+
+  stretch = delete_rejection(edit tx, staff, turn, id)
+  adjust(edit tx, turn, :in_stretch(stretch), sign: 1)
+}
+
+fn insert_readings(edit tx: Tx, navigator: Navigator, turn: Turn, added: [Placed]) {
+  _ = tx.insert_all(access.readings_to_load(navigator, turn), added)
+}
+
+fn delete_readings(edit tx: Tx, navigator: Navigator, turn: Turn, pass: Int) {
+  tx.execute("delete from {access.readings_to_load(navigator, turn)} where pass_id = {pass}")
+}
+
+fn insert_rejection(
+  edit tx: Tx,
+  staff: Quality,
+  turn: Turn,
+  stretch: Stretch,
+  reason: Str,
+) -> Rejection? {
+  tx.execute_one<Rejection>("""
+    insert into {access.rejections_to_change(staff, turn)} (
+      survey_id, first_shot, last_shot, first_channel, last_channel, reason, rejected_by)
+    values (
+      {turn.survey}, {stretch.first_shot}, {stretch.last_shot}, {stretch.first_channel},
+      {stretch.last_channel}, {reason}, {staff.account})
+    on conflict (survey_id, first_shot, last_shot, first_channel, last_channel) do nothing
+    returning *
+    """)
+}
+
+fn delete_rejection(edit tx: Tx, staff: Quality, turn: Turn, id: Int) -> Stretch {
+  error.found(
+    tx.execute_one<Stretch>(
+      "delete from {access.rejections_to_change(staff, turn)} where id = {id} returning *"
+    )
+  )
+}
+
+// Adds the accepted ones of these readings to the counts, or with a sign of -1 takes them out. That
+// never inserts, since a cell got its row when those readings were added.
+fn adjust(edit tx: Tx, turn: Turn, which: Selection, sign: Int) {
   tx.execute("""
     insert into {access.coverage_to_change(turn)} (
       survey_id, cell_row, cell_column, near, middle, far)
@@ -59,7 +192,7 @@ fn adjust(edit tx: Tx, turn: Turn, which: sql.Rows<Placed>, sign: Int) {
       count(*) filter (where accepted.cable_range = 'near'),
       count(*) filter (where accepted.cable_range = 'middle'),
       count(*) filter (where accepted.cable_range = 'far')
-    from (select * from {accepted_among(turn.survey, which)}) accepted
+    from (select * from {accepted_among(turn.survey, stored(turn.survey, which))}) accepted
     group by accepted.cell_row, accepted.cell_column
     on conflict (survey_id, cell_row, cell_column) do update set
       near = coverage.near + {sign} * excluded.near,
@@ -67,6 +200,8 @@ fn adjust(edit tx: Tx, turn: Turn, which: sql.Rows<Placed>, sign: Int) {
       far = coverage.far + {sign} * excluded.far
     """)
 }
+
+// ## Reading the counts
 
 data Covered is Row { cell_column: Size, cell_row: Size, accepted: Tally }
 

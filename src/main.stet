@@ -10,11 +10,27 @@ import server/db { Db }
 import server/http
 import ./access { Role }
 import ./accounts
+import ./coverage
 import ./database
 import ./passes
 import ./rejections
 import ./reports
 import ./surveys
+
+// Only these functions write to the database. Those of coverage keep the counts in step with the
+// readings and the rejections, and the others mustn't write to any of those three tables.
+claim never uses Db.write except [
+  coverage.add_readings,
+  coverage.remove_readings,
+  coverage.reject,
+  coverage.withdraw,
+  passes.find_or_add,
+  passes.delete_pass,
+  surveys.add_survey,
+  accounts.add_account,
+  accounts.replace_token,
+  accounts.revoke_token,
+]
 
 fn add_routes(edit router: http.Router<Text>) {
   // Whatever a write adds has a unique key of its own, so a repeat needs no idempotency key.

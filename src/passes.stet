@@ -42,7 +42,8 @@ fn load(navigator: Navigator, edit tx: Tx, survey: Int, upload: Upload) -> Recei
   }
 
   pass = find_or_add(edit tx, navigator, turn, upload.name)
-  stored = tx.all<Placed>("select * from {stored_like(survey, sent)}")
+  ids = sent.map(reading => reading.id)
+  stored = tx.all<Placed>("select * from {coverage.stored(survey, :with_ids(ids))}")
   if stored.first_where(placed => placed.pass_id != pass.id) is some(placed) {
     id = placed.reading.id
     fail error.conflict(
@@ -59,8 +60,7 @@ fn load(navigator: Navigator, edit tx: Tx, survey: Int, upload: Upload) -> Recei
   }
 
   added = new.map(reading => place(found, pass, reading))
-  _ = tx.insert_all(access.readings_to_load(navigator, turn), added)
-  coverage.add(edit tx, turn, stored_like(survey, new))
+  coverage.add_readings(edit tx, navigator, turn, added)
   Receipt {
     pass,
     added: added.size,
@@ -89,20 +89,6 @@ fn place(survey: Survey, pass: Pass, reading: Reading) -> Placed {
   }
 }
 
-// The stored readings that have the ids of these. The `limit` makes Postgres look each one up by
-// its key. Otherwise it may take a new survey to be empty, and compare every pair.
-fn stored_like(survey: Int, wanted: [Reading]) -> sql.Rows<Placed> {
-  times = wanted.map(reading => reading.id.fired_at)
-  channels = wanted.map(reading => reading.id.channel)
-  """
-    select found.*
-    from unnest({times}::timestamptz[], {channels}::integer[]) as wanted (fired_at, channel),
-    lateral (
-      select * from {access.readings(survey)}
-      where reading.fired_at = wanted.fired_at and reading.channel = wanted.channel limit 1) found
-    """
-}
-
 fn list_passes(_: SignedIn<Text>, survey: Int, paging: owned.Wanted<1000>) -> Page<Pass> {
   db.page<Pass>(access.passes(surveys.find(survey).id), "id", paging.page())
 }
@@ -121,7 +107,7 @@ data Totals is Row { first_shot: Moment?, last_shot: Moment?, loaded: Int, on_gr
 
 fn show_pass(_: SignedIn<Text>, edit tx: Tx, survey: Int, id: Int) -> Summary {
   pass = error.found(tx.find<Pass>(access.passes(survey), id))
-  loaded = readings_of(survey, id)
+  loaded = coverage.stored(survey, :of_pass(id))
   totals = row.required(tx.one<Totals>("""
     select min(fired_at) as first_shot, max(fired_at) as last_shot,
       count(*) as loaded, count(cell_row) as on_grid
@@ -143,11 +129,11 @@ fn show_pass(_: SignedIn<Text>, edit tx: Tx, survey: Int, id: Int) -> Summary {
 // again.
 fn remove(navigator: Navigator, edit tx: Tx, survey: Int, id: Int) {
   turn = access.take_turn(edit tx, survey)
-  coverage.subtract(edit tx, turn, readings_of(survey, id))
-  tx.execute("delete from {access.readings_to_load(navigator, turn)} where pass_id = {id}")
-  tx.must_change("delete from {access.passes_to_load(navigator, turn)} where id = {id}")
+  coverage.remove_readings(edit tx, navigator, turn, id)
+  delete_pass(edit tx, navigator, turn, id)
 }
 
-fn readings_of(survey: Int, pass: Int) -> sql.Rows<Placed> {
-  "select * from {access.readings(survey)} where pass_id = {pass}"
+// The database refuses this while the pass has readings.
+fn delete_pass(edit tx: Tx, navigator: Navigator, turn: Turn, id: Int) {
+  tx.must_change("delete from {access.passes_to_load(navigator, turn)} where id = {id}")
 }

@@ -27,6 +27,14 @@ pub fn of_shots(shots: [Shot]) -> List<Reading> {
   }))
 }
 
+// What some channels recorded over some time. It includes both ends of each.
+pub data Stretch is Json, Row {
+  first_shot: Moment,
+  last_shot: Moment,
+  first_channel: Channel = 1,
+  last_channel: Channel = max_channel,
+} where first_shot <= last_shot and first_channel <= last_channel, "can't end before it begins"
+
 // Two readings have this id, and disagree about the position or the offset.
 pub data Mismatch { id: ReadingId }
 
