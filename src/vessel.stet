@@ -52,6 +52,8 @@ pub data Vessel { knots: Knots, turn_minutes: TurnMinutes, swath: Swath, adds: M
 
 // How many lanes a pass covers. One that the swath only partly covers doesn't count.
 pub fn Vessel.lanes(self, grid: Grid, direction: Direction) -> Size {
+  claim @can_cover(grid, direction, result) and not @can_cover(grid, direction, result + 1)
+
   min(@swath.units / direction.lane_width(grid).units, direction.lanes(grid))
 }
 
@@ -59,9 +61,17 @@ pub fn Vessel.lanes(self, grid: Grid, direction: Direction) -> Size {
 // of a knot makes exactly 926 of them a minute.
 const ticks_per_millimetre = 3
 
-fn Vessel.ticks_per_minute(self) -> Ticks { 926 * @knots.units }
+fn Vessel.ticks_per_minute(self) -> Ticks {
+  claim result * parts_per_tick == @parts_per_minute()
+
+  926 * @knots.units
+}
 
 pub fn Vessel.pace(self, grid: Grid, direction: Direction) -> Pace {
+  claim every cells: Size {
+    (result.turn + cells * result.per_cell) * parts_per_tick == @time_for(grid, direction, cells)
+  }
+
   Pace {
     turn: @turn_minutes * @ticks_per_minute(),
     per_cell: direction.step_length(grid).units * ticks_per_millimetre,
@@ -83,4 +93,31 @@ pub fn Direction.line_through(self, grid: Grid, area: Area) -> (Point, Point) {
     :along_rows => (Point { x: left, y }, Point { x: right, y })
     :along_columns => (Point { x, y: bottom }, Point { x, y: top })
   }
+}
+
+// ## What the claims mean
+// These go by the lengths and the speed themselves, and share nothing with the code above.
+
+// The grid has this many lanes, and they all fit under the swath.
+pub spec fn Vessel.can_cover(self, grid: Grid, direction: Direction, lanes: Int) -> Bool {
+  match direction {
+    :along_rows => lanes <= grid.rows and lanes * grid.cell_height.units <= @swath.units
+    :along_columns => lanes <= grid.columns and lanes * grid.cell_width.units <= @swath.units
+  }
+}
+
+// To keep them whole, the claims count time in parts of a minute. A minute has as many parts as the
+// millimetres that the vessel sails in a hundred hours, since knots are in hundredths.
+spec fn Vessel.parts_per_minute(self) -> Int { @knots.units * 1852 * 1000 }
+
+pub const parts_per_tick = 2000
+
+// The time for a turn, and then for sailing the length of this many cells.
+pub spec fn Vessel.time_for(self, grid: Grid, direction: Direction, cells: Int) -> Int {
+  millimetres = match direction {
+    :along_rows => cells * grid.cell_width.units
+    :along_columns => cells * grid.cell_height.units
+  }
+
+  @turn_minutes * @parts_per_minute() + millimetres * 100 * 60
 }
