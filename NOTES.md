@@ -41,4 +41,5 @@ SPEC.md is a brief, so these were decided without the owner.
   narrow for one in each allowed direction, the request gets 400.
 - Passes are chosen one at a time, so the whole list may not be the quickest way to fill every gap.
 - Of passes that are equally good, one along rows comes first, and then the lowest row or column.
+  On the same line, the longer comes first, and then the one that starts nearer the grid's origin.
 - Proposals aren't stored, and change nothing. They stop when no pass would remove any shortfall.

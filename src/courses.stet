@@ -2,7 +2,7 @@
 import ./cable { Mix }
 import ./gaps { Gaps }
 import ./grid { Area }
-import ./spans { Pace, Rate, Span, beats, is_within }
+import ./spans { Pace, Rate, Span, beats, is_below, is_within }
 import ./vessel { Direction, Vessel }
 
 // A pass over the lanes from `first_lane` up to `end_lane`, which isn't included.
@@ -17,7 +17,6 @@ pub fn Course.area(self) -> Area {
 }
 
 // Returns the best course in any of these directions, or none if no course would remove anything.
-// Of several that are as good, it's one in the earliest direction and the lowest lanes.
 pub fn best_course(gaps: Gaps, vessel: Vessel, directions: [Direction]) -> Course? {
   claim if result is some(course) {
     directions.has(course.direction)
@@ -27,29 +26,23 @@ pub fn best_course(gaps: Gaps, vessel: Vessel, directions: [Direction]) -> Cours
 
   claim every direction in directions { none_along_beats(gaps, vessel, direction, rate_of(result)) }
 
-  var best: Course? = none
-  for at, direction in directions {
-    invariant if best is some(course) {
-      directions.has(course.direction)
-        and is_sailable(course, gaps, vessel)
-        and course.span.rate.gain > 0
-    }
-
-    // Nothing in the directions that have been searched beats the best so far.
-    invariant every done in directions[..at] { none_along_beats(gaps, vessel, done, rate_of(best)) }
-
-    if best_along(gaps, vessel, direction, rate_of(best)) is some(better) {
-      prove every done in directions[..at] {
-        none_along_beats(gaps, vessel, done, better.span.rate)
-      } by {
-        raise_along(gaps, vessel, done, rate_of(best), better.span.rate)
-      }
-
-      best = better
-    }
+  // Of several that are as good, one along rows comes first.
+  claim if result is some(course) { wins_ties(course, gaps, vessel) }
+  claim if result is some(course)
+      and course.direction is :along_columns
+      and directions.has(:along_rows) {
+    all_along_are_below(gaps, vessel, :along_rows, course.span.rate)
   }
 
-  best
+  var best: Course? = none
+  if directions.has(:along_rows) { best = best_along(gaps, vessel, :along_rows, rate_of(none)) }
+  if not directions.has(:along_columns) { return best }
+  better = best_along(gaps, vessel, :along_columns, rate_of(best)) else return best
+  proof if directions.has(:along_rows) {
+    raise_along(gaps, vessel, :along_rows, rate_of(best), better.span.rate)
+  }
+
+  better
 }
 
 pub fn rate_of(course: Course?) -> Rate { course?.span.rate else Rate { gain: 0, ticks: 1 } }
@@ -60,6 +53,7 @@ fn best_along(gaps: Gaps, vessel: Vessel, direction: Direction, floor: Rate) -> 
     course.direction == direction
       and is_sailable(course, gaps, vessel)
       and beats(course.span.rate, floor)
+      and wins_ties(course, gaps, vessel)
   }
 
   claim none_along_beats(
@@ -85,6 +79,7 @@ fn best_along(gaps: Gaps, vessel: Vessel, direction: Direction, floor: Rate) -> 
         and is_sailable(course, gaps, vessel)
         and rate == course.span.rate
         and beats(rate, floor)
+        and wins_ties(course, gaps, vessel)
     } else {
       rate == floor
     }
@@ -109,11 +104,13 @@ fn best_along(gaps: Gaps, vessel: Vessel, direction: Direction, floor: Rate) -> 
     if spans.best_span(totals, pace, rate) is some(span) {
       prove every first in 0..first_lane {
         none_from_beats(gaps, vessel, direction, first, span.rate)
+          and all_from_are_below(gaps, vessel, direction, first, span.rate)
       } by {
         raise_from(gaps, vessel, direction, first, rate, span.rate)
       }
 
       best = Course { direction, first_lane, end_lane: lane + 1, span }
+      prove best is some(course) and wins_ties(course, gaps, vessel)
       rate = span.rate
     }
 
@@ -221,6 +218,59 @@ pub spec fn none_along_beats(gaps: Gaps, vessel: Vessel, direction: Direction, r
   }
 }
 
+// Each pass whose swath begins at this lane is worse than `rate`.
+spec fn all_from_are_below(
+  gaps: Gaps,
+  vessel: Vessel,
+  direction: Direction,
+  first_lane: Int,
+  rate: Rate,
+) -> Bool {
+  end_lane = first_lane + vessel.lanes(gaps.grid, direction)
+  every end in 0..direction.steps(gaps.grid) + 1 {
+    every start in 0..end {
+      is_below(
+        gain_of(gaps, vessel.adds, direction, first_lane, end_lane, start, end),
+        end - start,
+        vessel.pace(gaps.grid, direction),
+        rate,
+      )
+    }
+  }
+}
+
+pub spec fn all_along_are_below(
+  gaps: Gaps,
+  vessel: Vessel,
+  direction: Direction,
+  rate: Rate,
+) -> Bool {
+  width = vessel.lanes(gaps.grid, direction)
+  width == 0 or every first_lane in 0..direction.lanes(gaps.grid) + 1 - width {
+    all_from_are_below(gaps, vessel, direction, first_lane, rate)
+  }
+}
+
+// Of the passes in its direction that are as good, it's on the lowest lanes, and wins the tie
+// there.
+pub spec fn wins_ties(course: Course, gaps: Gaps, vessel: Vessel) -> Bool {
+  Course { direction, first_lane, end_lane, span } = course
+  (every first in 0..first_lane {
+    all_from_are_below(gaps, vessel, direction, first, span.rate)
+  })
+    and every end in 0..direction.steps(gaps.grid) + 1 {
+      every start in 0..end {
+        span.wins_tie(start, end)
+          or is_below(
+            gain_of(gaps, vessel.adds, direction, first_lane, end_lane, start, end),
+            end - start,
+            vessel.pace(gaps.grid, direction),
+            span.rate,
+          )
+      }
+    }
+}
+
 // ## Lemmas
 
 // A span's gain is the difference of two running totals.
@@ -245,7 +295,12 @@ proof fn split_gain(
   }
 }
 
-// What doesn't beat one rate doesn't beat a higher one.
+// What doesn't beat one rate is worse than a higher one.
+proof fn raise(gain: Int, cells: Int, pace: Pace, low: Rate, high: Rate) {
+  require cells > 0 and beats(high, low) and is_within(gain, cells, pace, low)
+  claim is_below(gain, cells, pace, high)
+}
+
 proof fn raise_from(
   gaps: Gaps,
   vessel: Vessel,
@@ -256,16 +311,40 @@ proof fn raise_from(
 ) {
   require beats(high, low) and none_from_beats(gaps, vessel, direction, first_lane, low)
   claim none_from_beats(gaps, vessel, direction, first_lane, high)
+  claim all_from_are_below(gaps, vessel, direction, first_lane, high)
+
+  (end_lane, pace) =
+    (first_lane + vessel.lanes(gaps.grid, direction), vessel.pace(gaps.grid, direction))
+  prove every end in 0..direction.steps(gaps.grid) + 1 {
+    every start in 0..end {
+      is_below(
+        gain_of(gaps, vessel.adds, direction, first_lane, end_lane, start, end),
+        end - start,
+        pace,
+        high,
+      )
+    }
+  } by {
+    raise(
+      gain_of(gaps, vessel.adds, direction, first_lane, end_lane, start, end),
+      end - start,
+      pace,
+      low,
+      high,
+    )
+  }
 }
 
 proof fn raise_along(gaps: Gaps, vessel: Vessel, direction: Direction, low: Rate, high: Rate) {
   require beats(high, low) and none_along_beats(gaps, vessel, direction, low)
   claim none_along_beats(gaps, vessel, direction, high)
+  claim all_along_are_below(gaps, vessel, direction, high)
 
   width = vessel.lanes(gaps.grid, direction)
   if width > 0 {
     prove every first_lane in 0..direction.lanes(gaps.grid) + 1 - width {
       none_from_beats(gaps, vessel, direction, first_lane, high)
+        and all_from_are_below(gaps, vessel, direction, first_lane, high)
     } by {
       raise_from(gaps, vessel, direction, first_lane, low, high)
     }

@@ -41,12 +41,47 @@ test "a vessel that records only near readings gets no credit for other gaps" {
   expect plan(["..", ".."]).is_empty()
 }
 
+fn first_cells(proposals: [Proposal]) -> List<(Size, Size)> {
+  proposals.map(p => (p.course.area().first.column, p.course.area().first.row))
+}
+
+test "of passes that are as good, one along rows is first, however the directions are listed" {
+  var gaps = drawn(["11"])
+  proposals =
+    propose(edit gaps, slow_vessel, each([Direction.along_columns, :along_rows], Direction.all), 9)
+  expect proposals.map(p => p.course.direction) == [:along_rows]
+}
+
+test "and then the one on the lowest row, the longest, and the one that starts first" {
+  quick = Vessel { ..slow_vessel, turn_minutes: 3 }
+  expect first_cells(plan(["........1", ".........", ".........", "1........"], quick))
+    == [(8, 0), (0, 3)]
+  expect first_cells(plan(["1.......1"], quick)) == [(0, 0), (8, 0)]
+
+  // Two cells take 6 minutes and gain 4, as do five in 10.5 with 7. One alone is worse.
+  expect plan(["22111"], quick).map(p => p.removes.near) == [7]
+}
+
 // ## A model that tries every pass
 
 data Tried { direction: Direction, area: Area, removes: Tally, minutes: F64 }
 
 fn Tried.per_minute(self) -> F64 {
   F64(@removes.near + @removes.middle + @removes.far) / @minutes
+}
+
+// The first lane and the number of lanes, and then the same of the steps along them.
+fn Tried.extent(self) -> ((Int, Int), (Int, Int)) {
+  columns = (@area.first.column, @area.last.column + 1 - @area.first.column)
+  rows = (@area.first.row, @area.last.row + 1 - @area.first.row)
+  if @direction is :along_rows { (rows, columns) } else { (columns, rows) }
+}
+
+// Of passes that are as good, the least comes first. One that leaves some of the swath unused is
+// never proposed.
+fn Tried.tie_order(self) -> (Int, Int, Int, Int, Int) {
+  ((first_lane, lanes), (start, steps)) = @extent()
+  (Int(@direction), -lanes, first_lane, -steps, start)
 }
 
 // Lowers the shortfalls in an area, and returns by how much.
@@ -116,7 +151,7 @@ type Few = u16 where it <= 3
 type Turn = Int where 1 <= it <= 30
 type Narrow = Int where 40 <= it <= 400
 
-test "each proposal is the best of all passes on the gaps that are left" (
+test "each proposal is the first of the best of all passes on the gaps that are left" (
   columns: Side,
   rows: Side,
   seed: u32,
@@ -145,6 +180,8 @@ test "each proposal is the best of all passes on the gaps that are left" (
     expect (vessel.minutes(course.span.rate) - same.minutes).abs() < 1e-9
     expect 0.0 < same.per_minute() <= last_rate + 1e-9
     expect passes.all(pass => pass.per_minute() <= same.per_minute() + 1e-9)
+    as_good = passes.filter(pass => pass.per_minute() >= same.per_minute() - 1e-9)
+    expect as_good.all(pass => same.tie_order() <= pass.tie_order())
     expect proposal.removes == sail(edit left.cells, columns, same.area, vessel.adds)
     last_rate = same.per_minute()
   }
