@@ -1,9 +1,12 @@
 // The search for the one straight pass that removes the most shortfall per minute.
+part proofs/courses
+
 import ./cable { Mix }
 import ./gaps { Gaps }
-import ./grid { Area }
+import ./grid { Area, Grid }
+import ./ranking { Extent }
 import ./spans { Pace, Rate, Span, beats, is_below, is_within }
-import ./vessel { Direction, Vessel }
+import ./vessel { Direction, Vessel, parts_per_tick }
 
 // A pass over the lanes from `first_lane` up to `end_lane`, which isn't included.
 pub data Course { direction: Direction, first_lane: Size, end_lane: Size, span: Span }
@@ -18,6 +21,33 @@ pub fn Course.area(self) -> Area {
 
 // Returns the best course in any of these directions, or none if no course would remove anything.
 pub fn best_course(gaps: Gaps, vessel: Vessel, directions: [Direction]) -> Course? {
+  claim match result {
+    some(course) => ranking.is_best(course.direction, course.area(), gaps, vessel, directions)
+      and ranking.is_rate_of(course.span.rate, course.direction, course.area(), gaps, vessel)
+    none => ranking.nothing_helps(gaps, vessel, directions)
+  }
+
+  best = search(gaps, vessel, directions)
+  proof if best is some(course) {
+    has_true_rate(course, gaps, vessel)
+    prove every direction in directions {
+      every area: Area {
+        if ranking.can_sail(direction, area, gaps.grid, vessel) {
+          ranking.comes_first(course.direction, course.area(), direction, area, gaps, vessel)
+        }
+      }
+    } by {
+      comes_before(course, direction, area, gaps, vessel)
+    }
+  } else {
+    none_helps(gaps, vessel, directions)
+  }
+
+  best
+}
+
+// Tries each pass that's as wide as the swath, since a narrower one is no better.
+fn search(gaps: Gaps, vessel: Vessel, directions: [Direction]) -> Course? {
   claim if result is some(course) {
     directions.has(course.direction)
       and is_sailable(course, gaps, vessel)
@@ -45,7 +75,7 @@ pub fn best_course(gaps: Gaps, vessel: Vessel, directions: [Direction]) -> Cours
   better
 }
 
-pub fn rate_of(course: Course?) -> Rate { course?.span.rate else Rate { gain: 0, ticks: 1 } }
+fn rate_of(course: Course?) -> Rate { course?.span.rate else Rate { gain: 0, ticks: 1 } }
 
 // Slides the swath across the grid a lane at a time, so its width doesn't add to the work.
 fn best_along(gaps: Gaps, vessel: Vessel, direction: Direction, floor: Rate) -> Course? {
@@ -166,7 +196,7 @@ spec fn lane_gain(
 }
 
 // The shortfall that a pass over these lanes and steps would remove.
-pub spec fn gain_of(
+spec fn gain_of(
   gaps: Gaps,
   adds: Mix,
   direction: Direction,
@@ -179,7 +209,7 @@ pub spec fn gain_of(
 }
 
 // The course is on the grid, is as wide as the swath, and has its true gain and time.
-pub spec fn is_sailable(course: Course, gaps: Gaps, vessel: Vessel) -> Bool {
+spec fn is_sailable(course: Course, gaps: Gaps, vessel: Vessel) -> Bool {
   Course { direction, first_lane, end_lane, span } = course
   pace = vessel.pace(gaps.grid, direction)
   end_lane == first_lane + vessel.lanes(gaps.grid, direction)
@@ -211,7 +241,7 @@ spec fn none_from_beats(
   }
 }
 
-pub spec fn none_along_beats(gaps: Gaps, vessel: Vessel, direction: Direction, rate: Rate) -> Bool {
+spec fn none_along_beats(gaps: Gaps, vessel: Vessel, direction: Direction, rate: Rate) -> Bool {
   width = vessel.lanes(gaps.grid, direction)
   width == 0 or every first_lane in 0..direction.lanes(gaps.grid) + 1 - width {
     none_from_beats(gaps, vessel, direction, first_lane, rate)
@@ -239,12 +269,7 @@ spec fn all_from_are_below(
   }
 }
 
-pub spec fn all_along_are_below(
-  gaps: Gaps,
-  vessel: Vessel,
-  direction: Direction,
-  rate: Rate,
-) -> Bool {
+spec fn all_along_are_below(gaps: Gaps, vessel: Vessel, direction: Direction, rate: Rate) -> Bool {
   width = vessel.lanes(gaps.grid, direction)
   width == 0 or every first_lane in 0..direction.lanes(gaps.grid) + 1 - width {
     all_from_are_below(gaps, vessel, direction, first_lane, rate)
@@ -253,7 +278,7 @@ pub spec fn all_along_are_below(
 
 // Of the passes in its direction that are as good, it's on the lowest lanes, and wins the tie
 // there.
-pub spec fn wins_ties(course: Course, gaps: Gaps, vessel: Vessel) -> Bool {
+spec fn wins_ties(course: Course, gaps: Gaps, vessel: Vessel) -> Bool {
   Course { direction, first_lane, end_lane, span } = course
   (every first in 0..first_lane {
     all_from_are_below(gaps, vessel, direction, first, span.rate)
@@ -269,103 +294,4 @@ pub spec fn wins_ties(course: Course, gaps: Gaps, vessel: Vessel) -> Bool {
           )
       }
     }
-}
-
-// ## Lemmas
-
-// A span's gain is the difference of two running totals.
-proof fn split_gain(
-  gaps: Gaps,
-  adds: Mix,
-  direction: Direction,
-  first_lane: Int,
-  end_lane: Int,
-  start: Int,
-  end: Int,
-) {
-  require 0 <= start <= end
-  decreases end_lane - first_lane
-  claim gain_of(gaps, adds, direction, first_lane, end_lane, start, end)
-    == gain_of(gaps, adds, direction, first_lane, end_lane, 0, end)
-      - gain_of(gaps, adds, direction, first_lane, end_lane, 0, start)
-
-  if first_lane < end_lane {
-    split_gain(gaps, adds, direction, first_lane, end_lane - 1, start, end)
-    prove range_list(0, end) == range_list(0, start) + range_list(start, end)
-  }
-}
-
-// What doesn't beat one rate is worse than a higher one.
-proof fn raise(gain: Int, cells: Int, pace: Pace, low: Rate, high: Rate) {
-  require cells > 0 and beats(high, low) and is_within(gain, cells, pace, low)
-  claim is_below(gain, cells, pace, high)
-}
-
-proof fn raise_from(
-  gaps: Gaps,
-  vessel: Vessel,
-  direction: Direction,
-  first_lane: Int,
-  low: Rate,
-  high: Rate,
-) {
-  require beats(high, low) and none_from_beats(gaps, vessel, direction, first_lane, low)
-  claim none_from_beats(gaps, vessel, direction, first_lane, high)
-  claim all_from_are_below(gaps, vessel, direction, first_lane, high)
-
-  (end_lane, pace) =
-    (first_lane + vessel.lanes(gaps.grid, direction), vessel.pace(gaps.grid, direction))
-  prove every end in 0..direction.steps(gaps.grid) + 1 {
-    every start in 0..end {
-      is_below(
-        gain_of(gaps, vessel.adds, direction, first_lane, end_lane, start, end),
-        end - start,
-        pace,
-        high,
-      )
-    }
-  } by {
-    raise(
-      gain_of(gaps, vessel.adds, direction, first_lane, end_lane, start, end),
-      end - start,
-      pace,
-      low,
-      high,
-    )
-  }
-}
-
-proof fn raise_along(gaps: Gaps, vessel: Vessel, direction: Direction, low: Rate, high: Rate) {
-  require beats(high, low) and none_along_beats(gaps, vessel, direction, low)
-  claim none_along_beats(gaps, vessel, direction, high)
-  claim all_along_are_below(gaps, vessel, direction, high)
-
-  width = vessel.lanes(gaps.grid, direction)
-  if width > 0 {
-    prove every first_lane in 0..direction.lanes(gaps.grid) + 1 - width {
-      none_from_beats(gaps, vessel, direction, first_lane, high)
-        and all_from_are_below(gaps, vessel, direction, first_lane, high)
-    } by {
-      raise_from(gaps, vessel, direction, first_lane, low, high)
-    }
-  }
-}
-
-// A course gains what its area does, whichever way its cells are added up.
-pub proof fn gain_of_area(course: Course, gaps: Gaps, adds: Mix) {
-  claim gain_of(
-    gaps, adds, course.direction, course.first_lane, course.end_lane, course.span.start,
-    course.span.end,
-  ) == gaps.gain_in(adds, course.area(), course.area().last.row + 1)
-
-  Course { direction, first_lane, end_lane, span } = course
-  if direction is :along_columns {
-    sum_by_rows_or_columns(
-      range_list(span.start, span.end),
-      range_list(first_lane, end_lane),
-      (row, column) => gaps.gain_at(adds, column, row),
-      row => gaps.gain_in_row(adds, row, first_lane, end_lane),
-      column => lane_gain(gaps, adds, direction, column, span.start, span.end),
-    )
-  }
 }

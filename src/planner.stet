@@ -1,8 +1,8 @@
 // Ranks extra passes, each on the gaps that the ones before it would leave.
 import ./cable { Tally }
-import ./courses { Course, is_sailable, none_along_beats }
+import ./courses { Course }
 import ./gaps { Gaps }
-import ./spans { Rate }
+import ./ranking
 import ./vessel { Direction, Vessel }
 
 pub data Proposal { course: Course, removes: Tally }
@@ -29,26 +29,21 @@ pub fn propose(
 
 // Takes the best pass on these gaps, and fills what it covers.
 fn sail_best(edit gaps: Gaps, vessel: Vessel, directions: [Direction]) -> Proposal? {
-  // It's credited with what it fills of the gaps as they are now, and that's what it was ranked by.
-  claim if result is some(proposal) {
-    directions.has(proposal.course.direction)
-      and is_sailable(proposal.course, old gaps, vessel)
-      and proposal.removes.near + proposal.removes.middle + proposal.removes.far
-        == proposal.course.span.rate.gain
-      and proposal.course.span.rate.gain > 0
-  }
-
-  // No pass is better, and there's no result only if no pass would remove anything.
-  claim every direction in directions {
-    none_along_beats(
-      old gaps,
-      vessel,
-      direction,
-      if result is some(proposal) { proposal.course.span.rate } else { Rate { gain: 0, ticks: 1 } },
-    )
+  claim match result {
+    some(proposal) => is_best(proposal, old gaps, vessel, directions)
+    none => ranking.nothing_helps(old gaps, vessel, directions)
   }
 
   course = try courses.best_course(gaps, vessel, directions)
-  proof courses.gain_of_area(course, gaps, vessel.adds)
   Proposal { course, removes: gaps.fill(course.area(), vessel.adds) }
+}
+
+// ## What the claims mean
+
+// It's the best pass on these gaps, has its true time, and is credited with what it would fill.
+spec fn is_best(proposal: Proposal, gaps: Gaps, vessel: Vessel, directions: [Direction]) -> Bool {
+  Proposal { course, removes } = proposal
+  ranking.is_best(course.direction, course.area(), gaps, vessel, directions)
+    and ranking.is_rate_of(course.span.rate, course.direction, course.area(), gaps, vessel)
+    and removes.near + removes.middle + removes.far == course.span.rate.gain
 }

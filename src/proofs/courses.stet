@@ -1,0 +1,242 @@
+// The lemmas for the search.
+part of courses
+
+// A span's gain is the difference of two running totals.
+proof fn split_gain(
+  gaps: Gaps,
+  adds: Mix,
+  direction: Direction,
+  first_lane: Int,
+  end_lane: Int,
+  start: Int,
+  end: Int,
+) {
+  require 0 <= start <= end
+  decreases end_lane - first_lane
+  claim gain_of(gaps, adds, direction, first_lane, end_lane, start, end)
+    == gain_of(gaps, adds, direction, first_lane, end_lane, 0, end)
+      - gain_of(gaps, adds, direction, first_lane, end_lane, 0, start)
+
+  if first_lane < end_lane {
+    split_gain(gaps, adds, direction, first_lane, end_lane - 1, start, end)
+    prove range_list(0, end) == range_list(0, start) + range_list(start, end)
+  }
+}
+
+// What doesn't beat one rate is worse than a higher one.
+proof fn raise(gain: Int, cells: Int, pace: Pace, low: Rate, high: Rate) {
+  require cells > 0 and beats(high, low) and is_within(gain, cells, pace, low)
+  claim is_below(gain, cells, pace, high)
+}
+
+proof fn raise_from(
+  gaps: Gaps,
+  vessel: Vessel,
+  direction: Direction,
+  first_lane: Int,
+  low: Rate,
+  high: Rate,
+) {
+  require beats(high, low) and none_from_beats(gaps, vessel, direction, first_lane, low)
+  claim none_from_beats(gaps, vessel, direction, first_lane, high)
+  claim all_from_are_below(gaps, vessel, direction, first_lane, high)
+
+  (end_lane, pace) =
+    (first_lane + vessel.lanes(gaps.grid, direction), vessel.pace(gaps.grid, direction))
+  prove every end in 0..direction.steps(gaps.grid) + 1 {
+    every start in 0..end {
+      is_below(
+        gain_of(gaps, vessel.adds, direction, first_lane, end_lane, start, end),
+        end - start,
+        pace,
+        high,
+      )
+    }
+  } by {
+    raise(
+      gain_of(gaps, vessel.adds, direction, first_lane, end_lane, start, end),
+      end - start,
+      pace,
+      low,
+      high,
+    )
+  }
+}
+
+proof fn raise_along(gaps: Gaps, vessel: Vessel, direction: Direction, low: Rate, high: Rate) {
+  require beats(high, low) and none_along_beats(gaps, vessel, direction, low)
+  claim none_along_beats(gaps, vessel, direction, high)
+  claim all_along_are_below(gaps, vessel, direction, high)
+
+  width = vessel.lanes(gaps.grid, direction)
+  if width > 0 {
+    prove every first_lane in 0..direction.lanes(gaps.grid) + 1 - width {
+      none_from_beats(gaps, vessel, direction, first_lane, high)
+        and all_from_are_below(gaps, vessel, direction, first_lane, high)
+    } by {
+      raise_from(gaps, vessel, direction, first_lane, low, high)
+    }
+  }
+}
+
+// An area gains the same whichever way its cells are added up.
+proof fn gain_of_area(direction: Direction, area: Area, gaps: Gaps, adds: Mix) {
+  spec lanes = ranking.lanes_of(direction, area)
+  spec steps = ranking.steps_of(direction, area)
+  claim gain_of(gaps, adds, direction, lanes.first, lanes.end, steps.first, steps.end)
+    == gaps.gain_in(adds, area, area.last.row + 1)
+
+  if direction is :along_columns {
+    sum_by_rows_or_columns(
+      range_list(steps.first, steps.end),
+      range_list(lanes.first, lanes.end),
+      (row, column) => gaps.gain_at(adds, column, row),
+      row => gaps.gain_in_row(adds, row, lanes.first, lanes.end),
+      column => lane_gain(gaps, adds, direction, column, steps.first, steps.end),
+    )
+  }
+}
+
+// A pass gains nothing by leaving some of its lanes out.
+proof fn widen(
+  gaps: Gaps,
+  adds: Mix,
+  direction: Direction,
+  narrow: Extent,
+  wide: Extent,
+  steps: Extent,
+) {
+  require wide.first <= narrow.first <= narrow.end <= wide.end
+  claim 0
+    <= gain_of(gaps, adds, direction, narrow.first, narrow.end, steps.first, steps.end)
+    <= gain_of(gaps, adds, direction, wide.first, wide.end, steps.first, steps.end)
+
+  prove every lane in wide.first..wide.end {
+    lane_gain(gaps, adds, direction, lane, steps.first, steps.end) >= 0
+  }
+
+  prove range_list(wide.first, wide.end)
+    == range_list(wide.first, narrow.first)
+      + range_list(narrow.first, narrow.end)
+      + range_list(narrow.end, wide.end)
+}
+
+// The lanes of a pass that the search tries, and that covers all of this area.
+spec fn lanes_over(area: Area, direction: Direction, grid: Grid, vessel: Vessel) -> Extent {
+  width = vessel.lanes(grid, direction)
+  first = min(ranking.lanes_of(direction, area).first, direction.lanes(grid) - width)
+  Extent { first, end: first + width }
+}
+
+proof fn is_searched(area: Area, direction: Direction, gaps: Gaps, vessel: Vessel) {
+  require ranking.can_sail(direction, area, gaps.grid, vessel)
+
+  spec lanes = lanes_over(area, direction, gaps.grid, vessel)
+  spec steps = ranking.steps_of(direction, area)
+  claim 0 <= lanes.first < lanes.end <= direction.lanes(gaps.grid)
+  claim 0 <= steps.first < steps.end <= direction.steps(gaps.grid)
+  claim 0
+    <= ranking.gain(area, gaps, vessel)
+    <= gain_of(gaps, vessel.adds, direction, lanes.first, lanes.end, steps.first, steps.end)
+
+  prove ranking.lanes_of(direction, area).size() <= vessel.lanes(gaps.grid, direction)
+  gain_of_area(direction, area, gaps, vessel.adds)
+  widen(gaps, vessel.adds, direction, ranking.lanes_of(direction, area), lanes, steps)
+}
+
+// If the search finds nothing, no pass at all would help.
+proof fn none_helps(gaps: Gaps, vessel: Vessel, directions: [Direction]) {
+  require every direction in directions { none_along_beats(gaps, vessel, direction, rate_of(none)) }
+  claim ranking.nothing_helps(gaps, vessel, directions)
+
+  prove every direction in directions {
+    every area: Area {
+      if ranking.can_sail(direction, area, gaps.grid, vessel) {
+        ranking.gain(area, gaps, vessel) == 0
+      }
+    }
+  } by {
+    is_searched(area, direction, gaps, vessel)
+    prove none_from_beats(
+      gaps,
+      vessel,
+      direction,
+      lanes_over(area, direction, gaps.grid, vessel).first,
+      rate_of(none),
+    )
+  }
+}
+
+// A course's rate is its area's gain and time.
+proof fn has_true_rate(course: Course, gaps: Gaps, vessel: Vessel) {
+  require is_sailable(course, gaps, vessel)
+  claim ranking.can_sail(course.direction, course.area(), gaps.grid, vessel)
+  claim ranking.uses_whole_swath(course.direction, course.area(), gaps.grid, vessel)
+  claim ranking.is_rate_of(course.span.rate, course.direction, course.area(), gaps, vessel)
+
+  gain_of_area(course.direction, course.area(), gaps, vessel.adds)
+}
+
+// What the search finds comes before any other pass.
+proof fn comes_before(
+  course: Course,
+  direction: Direction,
+  area: Area,
+  gaps: Gaps,
+  vessel: Vessel,
+) {
+  require is_sailable(course, gaps, vessel) and wins_ties(course, gaps, vessel)
+  require ranking.can_sail(direction, area, gaps.grid, vessel)
+  require none_along_beats(gaps, vessel, direction, course.span.rate)
+  require if Int(direction) < Int(course.direction) {
+    all_along_are_below(gaps, vessel, direction, course.span.rate)
+  }
+
+  claim ranking.comes_first(course.direction, course.area(), direction, area, gaps, vessel)
+
+  has_true_rate(course, gaps, vessel)
+  is_searched(area, direction, gaps, vessel)
+  (lanes, steps) =
+    (lanes_over(area, direction, gaps.grid, vessel), ranking.steps_of(direction, area))
+  (pace, rate) = (vessel.pace(gaps.grid, direction), course.span.rate)
+  most = gain_of(gaps, vessel.adds, direction, lanes.first, lanes.end, steps.first, steps.end)
+  prove none_from_beats(gaps, vessel, direction, lanes.first, rate)
+  prove is_within(most, steps.size(), pace, rate)
+  if not ranking.wins_tie(course.direction, course.area(), direction, area) {
+    if direction != course.direction or lanes.first < course.first_lane {
+      prove all_from_are_below(gaps, vessel, direction, lanes.first, rate)
+    }
+
+    prove is_below(most, steps.size(), pace, rate)
+  }
+
+  prove (pace.turn + steps.size() * pace.per_cell) * parts_per_tick
+    == ranking.time(direction, area, gaps.grid, vessel)
+  in_parts(
+    ranking.gain(area, gaps, vessel),
+    most,
+    steps.size(),
+    pace,
+    rate,
+    ranking.time(course.direction, course.area(), gaps.grid, vessel),
+    ranking.time(direction, area, gaps.grid, vessel),
+  )
+}
+
+// Rates compare alike in ticks and in parts of a minute.
+proof fn in_parts(
+  gain: Int,
+  most: Int,
+  cells: Int,
+  pace: Pace,
+  rate: Rate,
+  rate_time: Int,
+  time: Int,
+) {
+  require gain <= most and rate_time == rate.ticks * parts_per_tick
+  require time == (pace.turn + cells * pace.per_cell) * parts_per_tick
+  claim if is_within(most, cells, pace, rate) { gain * rate_time <= rate.gain * time }
+  claim if is_below(most, cells, pace, rate) { gain * rate_time < rate.gain * time }
+
+  prove gain * rate.ticks <= most * rate.ticks
+}
