@@ -54,6 +54,8 @@ pub fn Gaps.fill(edit self, area: Area, adds: Mix) -> Tally {
     is_after(@cells[index], (old @cells)[index], adds, is_in(area, @grid, index))
   }
 
+  claim self == (old self).after(area, adds)
+
   var removed = Tally {}
   for row in area.first.row..area.last.row + 1 {
     invariant removed.near == (old self).near() - @near()
@@ -92,6 +94,24 @@ pub fn Gaps.fill(edit self, area: Area, adds: Mix) -> Tally {
 pub spec fn is_in(area: Area, grid: Grid, index: Int) -> Bool {
   area.first.column <= index % grid.columns <= area.last.column
     and area.first.row <= index / grid.columns <= area.last.row
+}
+
+// The gaps that would be left if each cell in an area got these extra readings.
+pub spec fn Gaps.after(self, area: Area, adds: Mix) -> Gaps {
+  cells = range_list(0, @cells.size).map(index => {
+    lacks = @cells.get(index) else Mix { near: 0, middle: 0, far: 0 }
+    if is_in(area, @grid, index) { less(lacks, adds) } else { lacks }
+  })
+
+  Gaps { grid: @grid, cells }
+}
+
+spec fn less(lacks: Mix, adds: Mix) -> Mix {
+  Mix {
+    near: u16(max(lacks.near - adds.near, 0)),
+    middle: u16(max(lacks.middle - adds.middle, 0)),
+    far: u16(max(lacks.far - adds.far, 0)),
+  }
 }
 
 // A cell that's covered lacks less in each range, by that range's extra readings alone.

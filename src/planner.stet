@@ -14,6 +14,17 @@ pub fn propose(
   directions: [Direction],
   limit: Size,
 ) -> List<Proposal> {
+  // Each is the best on what the earlier ones leave, and is credited only with what it fills of
+  // that.
+  claim every i in 0..result.size {
+    is_next(result[i], left_by(result[..i], old gaps, vessel), vessel, directions)
+  }
+
+  // The list stops only at the limit, or when nothing would help.
+  claim gaps == left_by(result, old gaps, vessel)
+  claim result.size == limit
+    or result.size < limit and ranking.nothing_helps(gaps, vessel, directions)
+
   // Each missing reading is credited to one proposal or is still missing, and never both.
   claim result.sum(proposal => proposal.removes.near) + gaps.near() == (old gaps).near()
   claim result.sum(proposal => proposal.removes.middle) + gaps.middle() == (old gaps).middle()
@@ -21,6 +32,11 @@ pub fn propose(
 
   var proposals = List<Proposal>()
   while proposals.size < limit {
+    invariant proposals.size <= limit and gaps == left_by(proposals, old gaps, vessel)
+    invariant every i in 0..proposals.size {
+      is_next(proposals[i], left_by(proposals[..i], old gaps, vessel), vessel, directions)
+    }
+
     proposals.push(sail_best(edit gaps, vessel, directions) else break)
   }
 
@@ -30,8 +46,9 @@ pub fn propose(
 // Takes the best pass on these gaps, and fills what it covers.
 fn sail_best(edit gaps: Gaps, vessel: Vessel, directions: [Direction]) -> Proposal? {
   claim match result {
-    some(proposal) => is_best(proposal, old gaps, vessel, directions)
-    none => ranking.nothing_helps(old gaps, vessel, directions)
+    some(proposal) => is_next(proposal, old gaps, vessel, directions)
+      and gaps == (old gaps).after(proposal.course.area(), vessel.adds)
+    none => ranking.nothing_helps(gaps, vessel, directions) and gaps == old gaps
   }
 
   course = try courses.best_course(gaps, vessel, directions)
@@ -40,10 +57,21 @@ fn sail_best(edit gaps: Gaps, vessel: Vessel, directions: [Direction]) -> Propos
 
 // ## What the claims mean
 
-// It's the best pass on these gaps, has its true time, and is credited with what it would fill.
-spec fn is_best(proposal: Proposal, gaps: Gaps, vessel: Vessel, directions: [Direction]) -> Bool {
+// The gaps once these proposals have been sailed.
+spec fn left_by(proposals: [Proposal], gaps: Gaps, vessel: Vessel) -> Gaps {
+  last = proposals.last() else return gaps
+  left_by(proposals[..proposals.size - 1], gaps, vessel).after(last.course.area(), vessel.adds)
+}
+
+// It's the best pass on these gaps and has its true rate. It's credited with what it would fill of
+// them in each range, and that's the gain that it was ranked by.
+spec fn is_next(proposal: Proposal, gaps: Gaps, vessel: Vessel, directions: [Direction]) -> Bool {
   Proposal { course, removes } = proposal
+  left = gaps.after(course.area(), vessel.adds)
   ranking.is_best(course.direction, course.area(), gaps, vessel, directions)
     and ranking.is_rate_of(course.span.rate, course.direction, course.area(), gaps, vessel)
+    and removes.near == gaps.near() - left.near()
+    and removes.middle == gaps.middle() - left.middle()
+    and removes.far == gaps.far() - left.far()
     and removes.near + removes.middle + removes.far == course.span.rate.gain
 }
