@@ -124,3 +124,19 @@ spec fn is_after(after: Mix, before: Mix, adds: Mix, is_covered: Bool) -> Bool {
     after == before
   }
 }
+
+// Filling one area never adds to what another would gain.
+pub proof fn Gaps.gains_less_after(self, filled: Area, adds: Mix, area: Area) {
+  claim @after(filled, adds).gain_in(adds, area, area.last.row + 1)
+    <= @gain_in(adds, area, area.last.row + 1)
+
+  left = @after(filled, adds)
+  (start, end) = (area.first.column, area.last.column + 1)
+  prove every row in area.first.row..area.last.row + 1 {
+    left.gain_in_row(adds, row, start, end) <= @gain_in_row(adds, row, start, end)
+  } by {
+    prove every column in start..end {
+      left.gain_at(adds, column, row) <= @gain_at(adds, column, row)
+    }
+  }
+}

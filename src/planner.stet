@@ -3,6 +3,7 @@ import ./cable { Tally }
 import ./courses { Course }
 import ./gaps { Gaps }
 import ./ranking
+import ./spans { beats }
 import ./vessel { Direction, Vessel }
 
 pub data Proposal { course: Course, removes: Tally }
@@ -25,6 +26,11 @@ pub fn propose(
   claim result.size == limit
     or result.size < limit and ranking.nothing_helps(gaps, vessel, directions)
 
+  // So a vessel that has time for only some of them loses nothing per minute by going in order.
+  claim every i in 1..result.size {
+    not beats(result[i].course.span.rate, result[i - 1].course.span.rate)
+  }
+
   // Each missing reading is credited to one proposal or is still missing, and never both.
   claim result.sum(proposal => proposal.removes.near) + gaps.near() == (old gaps).near()
   claim result.sum(proposal => proposal.removes.middle) + gaps.middle() == (old gaps).middle()
@@ -38,6 +44,19 @@ pub fn propose(
     }
 
     proposals.push(sail_best(edit gaps, vessel, directions) else break)
+  }
+
+  prove every i in 1..proposals.size {
+    not beats(proposals[i].course.span.rate, proposals[i - 1].course.span.rate)
+  } by {
+    prove proposals[..i][..i - 1] == proposals[..i - 1]
+    is_no_better(
+      proposals[i - 1],
+      proposals[i],
+      left_by(proposals[..i - 1], old gaps, vessel),
+      vessel,
+      directions,
+    )
   }
 
   proposals
@@ -74,4 +93,26 @@ spec fn is_next(proposal: Proposal, gaps: Gaps, vessel: Vessel, directions: [Dir
     and removes.middle == gaps.middle() - left.middle()
     and removes.far == gaps.far() - left.far()
     and removes.near + removes.middle + removes.far == course.span.rate.gain
+}
+
+// ## Lemmas
+
+// The second could have been sailed first, and would have gained at least as much then.
+proof fn is_no_better(
+  first: Proposal,
+  second: Proposal,
+  gaps: Gaps,
+  vessel: Vessel,
+  directions: [Direction],
+) {
+  require is_next(first, gaps, vessel, directions)
+  require is_next(second, gaps.after(first.course.area(), vessel.adds), vessel, directions)
+  claim not beats(second.course.span.rate, first.course.span.rate)
+
+  (one, two) = (first.course, second.course)
+  gaps.gains_less_after(one.area(), vessel.adds, two.area())
+  prove ranking.comes_first(one.direction, one.area(), two.direction, two.area(), gaps, vessel)
+  gain = ranking.gain(two.area(), gaps, vessel)
+  prove gain * one.span.rate.ticks <= one.span.rate.gain * two.span.rate.ticks
+  prove two.span.rate.gain * one.span.rate.ticks <= gain * one.span.rate.ticks
 }
