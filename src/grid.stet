@@ -34,6 +34,9 @@ pub fn Grid.cell(self, column: Int, row: Int) -> Cell? {
 // A cell's place in a list that goes row by row.
 pub fn Grid.index_of(self, cell: Cell) -> Size {
   require cell.column < @columns and cell.row < @rows
+  claim result < @columns * @rows
+    and result % @columns == cell.column
+    and result / @columns == cell.row
 
   cell.row * @columns + cell.column
 }

@@ -1,0 +1,97 @@
+// The invariants and lemmas for finding patches.
+part of patches
+
+// Each deficient cell that borders this one is marked.
+spec fn is_surrounded(gaps: Gaps, marks: [Bool], index: Int) -> Bool {
+  every i in 0..marks.size {
+    if borders(gaps.grid, index, i) and is_deficient(gaps, i) { marks[i] }
+  }
+}
+
+// No patch is only partly marked.
+spec fn is_closed(gaps: Gaps, marks: [Bool]) -> Bool {
+  every i in 0..marks.size {
+    if marks[i] { is_surrounded(gaps, marks, i) }
+  }
+}
+
+// These are the cells of the patch that has `start`, each once and in any order.
+spec fn lists_patch(gaps: Gaps, start: Int, members: [Size]) -> Bool {
+  members.all_distinct(index => index)
+    and (every index in members { index < gaps.cells.size })
+    and every i in 0..gaps.cells.size { members.has(i) == is_joined(gaps, start, i) }
+}
+
+// The members are joined to `start`, and are just the cells that have been marked since `before`.
+spec fn is_flooding(
+  gaps: Gaps,
+  start: Int,
+  members: [Size],
+  before: [Bool],
+  marks: [Bool],
+) -> Bool {
+  marks.size == before.size == gaps.cells.size
+    and members.size > 0
+    and members[0] == start
+    and members.all_distinct(index => index)
+    and (every index in members {
+      is_deficient(gaps, index) and is_joined(gaps, start, index) and not before[index]
+    })
+    and every i in 0..marks.size { marks[i] == (before[i] or members.has(i)) }
+}
+
+proof fn stay_put(gaps: Gaps, start: Int) {
+  require is_deficient(gaps, start)
+  claim is_joined(gaps, start, start)
+
+  prove Walk { cells: [start] }.leads(gaps, start, start)
+}
+
+proof fn step_on(gaps: Gaps, start: Int, from: Int, to: Int) {
+  require is_joined(gaps, start, from) and borders(gaps.grid, from, to) and is_deficient(gaps, to)
+  claim is_joined(gaps, start, to)
+
+  prove every walk: Walk {
+    if walk.leads(gaps, start, from) { is_joined(gaps, start, to) }
+  } by {
+    prove Walk { cells: walk.cells + [to] }.leads(gaps, start, to)
+  }
+}
+
+// Once every member is surrounded, the flood has all of the patch.
+proof fn is_whole(gaps: Gaps, start: Int, members: [Size], before: [Bool], marks: [Bool]) {
+  require is_flooding(gaps, start, members, before, marks) and is_closed(gaps, before)
+  require every index in members { is_surrounded(gaps, marks, index) }
+  claim lists_patch(gaps, start, members) and is_closed(gaps, marks)
+
+  // A walk can't get to a cell that was marked before, since the cell before it would be too.
+  prove every a in members {
+    every b in 0..marks.size {
+      if borders(gaps.grid, a, b) and is_deficient(gaps, b) { members.has(b) }
+    }
+  } by {
+    prove borders(gaps.grid, b, a)
+  }
+
+  prove every i in 0..marks.size {
+    every walk: Walk {
+      if walk.leads(gaps, start, i) { members.has(i) }
+    }
+  } by {
+    stays_among(gaps, members, walk, walk.cells.size - 1)
+  }
+}
+
+proof fn stays_among(gaps: Gaps, members: [Size], walk: Walk, steps: Int) {
+  require 0 <= steps < walk.cells.size and members.has(walk.cells[0])
+  require walk.leads(gaps, walk.cells[0], walk.cells[walk.cells.size - 1])
+  require every a in members {
+    every b in 0..gaps.cells.size {
+      if borders(gaps.grid, a, b) and is_deficient(gaps, b) { members.has(b) }
+    }
+  }
+
+  claim members.has(walk.cells[steps])
+
+  if steps > 0 { stays_among(gaps, members, walk, steps - 1) }
+}
