@@ -3,7 +3,7 @@ part proofs/patches
 
 import json { Json }
 import ./cable { Tally }
-import ./gaps { Gaps }
+import ./gaps { Gaps, is_in }
 import ./grid { Area, Cell, Grid }
 
 // `first_cell` is the patch's first, going row by row. `shortfall` is the sum over its cells.
@@ -15,6 +15,14 @@ pub fn find_all(gaps: Gaps) -> List<Patch> {
   // Every deficient cell is in exactly one patch, and no other cell is in any.
   claim every index in 0..gaps.cells.size {
     result.count(patch => patch.has(gaps, index)) == if is_deficient(gaps, index) { 1 } else { 0 }
+  }
+
+  claim every patch in result {
+    patch.describes(gaps, patch_at(gaps, patch.first_index(gaps.grid)))
+  }
+
+  claim every j in 0..result.size {
+    every i in 0..j { result[i].comes_before(result[j], gaps.grid) }
   }
 
   var is_found = List.filled(gaps.cells.size, false), patches = List<Patch>()
@@ -29,8 +37,22 @@ pub fn find_all(gaps: Gaps) -> List<Patch> {
         and if is_found[i] { is_deficient(gaps, i) }
     }
 
+    invariant every patch in patches {
+      patch.first_index(gaps.grid) < index
+        and patch.describes(gaps, patch_at(gaps, patch.first_index(gaps.grid)))
+    }
+
+    invariant every j in 0..patches.size {
+      every i in 0..j {
+        patches[i].first_index(gaps.grid) < patches[j].first_index(gaps.grid)
+      }
+    }
+
     if shortfall.is_empty() or is_found[index] { continue }
-    patches.push(summarize(gaps, flood(gaps, index, edit is_found)))
+    members = flood(gaps, index, edit is_found)
+    patch = summarize(gaps, members)
+    proof describes_patch(gaps, index, members, patch)
+    patches.push(patch)
   }
 
   patches.sort_by_int(patch => -patch.shortfall.total())
@@ -42,13 +64,37 @@ pub data Outline { patch: Patch, runs: List<Area> }
 
 // Returns the patch that has this cell, or none if the cell lacks nothing.
 pub fn outline_at(gaps: Gaps, cell: Cell) -> Outline? {
+  spec start = cell.row * gaps.grid.columns + cell.column
+  claim (result is none) == not is_deficient(gaps, start)
+  claim if result is some(outline) { outline.patch.describes(gaps, patch_at(gaps, start)) }
+
+  // The runs have each of the patch's cells once, and no other.
+  claim if result is some(outline) {
+    every i in 0..gaps.cells.size {
+      outline.runs.count(run => is_in(run, gaps.grid, i))
+        == if is_joined(gaps, start, i) { 1 } else { 0 }
+    }
+  }
+
   if gaps.at(cell).is_empty() { return none }
   var is_found = List.filled(gaps.cells.size, false)
   var members = flood(gaps, gaps.grid.index_of(cell), edit is_found)
+  spec found = members
   members.sort()
+  prove lists_patch(gaps, gaps.grid.index_of(cell), members) by {
+    permutation_distinct(members, found, index => index)
+  }
 
   var runs = List<Area>()
-  for index in members {
+  for at, index in members {
+    invariant every run in runs {
+      run.first.row == run.last.row and run.first.column <= run.last.column
+    }
+
+    invariant every i in 0..gaps.cells.size {
+      runs.count(run => is_in(run, gaps.grid, i)) == if members[..at].has(i) { 1 } else { 0 }
+    }
+
     member = gaps.grid.cell_of(index)
     if edit runs.last() is some(run)
         and run.last.row == member.row
@@ -59,7 +105,9 @@ pub fn outline_at(gaps: Gaps, cell: Cell) -> Outline? {
     }
   }
 
-  Outline { patch: summarize(gaps, members), runs }
+  patch = summarize(gaps, members)
+  proof describes_patch(gaps, gaps.grid.index_of(cell), members, patch)
+  Outline { patch, runs }
 }
 
 const edges: [(Int, Int); 4] = [(-1, 0), (1, 0), (0, -1), (0, 1)]
@@ -121,11 +169,15 @@ fn flood(gaps: Gaps, start: Size, edit is_found: [Bool]) -> List<Size> {
 
 // The patch's first cell has to be the first of its members.
 fn summarize(gaps: Gaps, members: [Size]) -> Patch {
-  claim result.first_index(gaps.grid) == members[0]
+  proved require members.size > 0 and every index in members { members[0] <= index }
+  claim result.first_index(gaps.grid) == members[0] and result.describes(gaps, members)
 
   first_cell = gaps.grid.cell_of(members[0])
   var bounds = Area.of(first_cell), shortfall = Tally {}
-  for index in members {
+  for at, index in members {
+    invariant is_bounds_of(bounds, gaps.grid, members[..max(at, 1)])
+    invariant is_shortfall_of(shortfall, gaps, members[..at])
+
     bounds.extend_to(gaps.grid.cell_of(index))
     shortfall.add(gaps.cells[index])
   }
@@ -166,8 +218,65 @@ spec fn Patch.first_index(self, grid: Grid) -> Int {
   @first_cell.row * grid.columns + @first_cell.column
 }
 
-// A patch is its first cell and all that are joined to it, so it has any deficient cell that it
-// borders (`step_on`).
+// A patch is its first cell and all that are joined to it.
 spec fn Patch.has(self, gaps: Gaps, index: Int) -> Bool {
   is_joined(gaps, @first_index(gaps.grid), index)
+}
+
+// The cells that are joined to this one.
+spec fn patch_at(gaps: Gaps, start: Int) -> [Int] {
+  range_list(0, gaps.cells.size).filter(index => is_joined(gaps, start, index))
+}
+
+// All that the patch says is true of these cells.
+spec fn Patch.describes(self, gaps: Gaps, members: [Int]) -> Bool {
+  @first_cell.column < gaps.grid.columns
+    and members.has(@first_index(gaps.grid))
+    and (every index in members { @first_index(gaps.grid) <= index })
+    and @cells == members.size
+    and is_bounds_of(@bounds, gaps.grid, members)
+    and is_shortfall_of(@shortfall, gaps, members)
+}
+
+// The area has all of these cells, and each of its sides touches one.
+spec fn is_bounds_of(area: Area, grid: Grid, members: [Int]) -> Bool {
+  (every index in members { is_in(area, grid, index) })
+    and (any index in members { index % grid.columns == area.first.column })
+    and (any index in members { index % grid.columns == area.last.column })
+    and (any index in members { index / grid.columns == area.first.row })
+    and (any index in members { index / grid.columns == area.last.row })
+}
+
+spec fn is_shortfall_of(shortfall: Tally, gaps: Gaps, members: [Int]) -> Bool {
+  shortfall.near == members.sum(index => gaps.cells.get(index)?.near else 0)
+    and shortfall.middle == members.sum(index => gaps.cells.get(index)?.middle else 0)
+    and shortfall.far == members.sum(index => gaps.cells.get(index)?.far else 0)
+}
+
+// It lacks more readings than the other, or as many and its first cell is earlier.
+spec fn Patch.comes_before(self, other: Patch, grid: Grid) -> Bool {
+  ours = @shortfall.near + @shortfall.middle + @shortfall.far
+  theirs = other.shortfall.near + other.shortfall.middle + other.shortfall.far
+  ours > theirs or ours == theirs and @first_index(grid) < other.first_index(grid)
+}
+
+// Deficient cells that border each other have the same patch. So a patch is the same whichever of
+// its cells it's outlined from.
+pub proof fn neighbours_share_a_patch(gaps: Gaps, a: Int, b: Int) {
+  require is_deficient(gaps, a) and is_deficient(gaps, b) and borders(gaps.grid, a, b)
+  claim patch_at(gaps, a) == patch_at(gaps, b)
+
+  stay_put(gaps, a)
+  step_on(gaps, a, a, b)
+  turn_back(gaps, a, b)
+  prove every i in 0..gaps.cells.size { is_joined(gaps, a, i) == is_joined(gaps, b, i) } by {
+    if is_joined(gaps, a, i) { walk_on(gaps, b, a, i) }
+    if is_joined(gaps, b, i) { walk_on(gaps, a, b, i) }
+  }
+
+  filter_same(
+    range_list(0, gaps.cells.size),
+    i => is_joined(gaps, a, i),
+    i => is_joined(gaps, b, i),
+  )
 }

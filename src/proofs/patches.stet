@@ -95,3 +95,60 @@ proof fn stays_among(gaps: Gaps, members: [Size], walk: Walk, steps: Int) {
 
   if steps > 0 { stays_among(gaps, members, walk, steps - 1) }
 }
+
+// A patch's summary doesn't depend on the order in which its cells were found.
+proof fn describes_patch(gaps: Gaps, start: Int, members: [Size], patch: Patch) {
+  require lists_patch(gaps, start, members) and patch.describes(gaps, members)
+  claim patch.describes(gaps, patch_at(gaps, start))
+
+  in_order = patch_at(gaps, start)
+  prove every index in members { in_order.has(index) } by {
+    prove members.has(index) and range_list(0, gaps.cells.size)[index] == index
+    prove is_joined(gaps, start, index)
+  }
+
+  prove every index in in_order { members.has(index) }
+  same_items(members, in_order)
+  permutation_size(members, in_order)
+  permutation_sum(members, in_order, index => gaps.cells.get(index)?.near else 0)
+  permutation_sum(members, in_order, index => gaps.cells.get(index)?.middle else 0)
+  permutation_sum(members, in_order, index => gaps.cells.get(index)?.far else 0)
+}
+
+proof fn same_items(a: [Int], b: [Int]) {
+  require a.all_distinct(x => x) and b.all_distinct(x => x)
+  require (every x in a { b.has(x) }) and every x in b { a.has(x) }
+  claim is_permutation(a, b)
+
+  prove every x in a + b { a.count_of(x) == b.count_of(x) } by {
+    counts_once(a, x)
+    counts_once(b, x)
+  }
+}
+
+proof fn counts_once(xs: [Int], x: Int) {
+  require xs.all_distinct(each => each)
+  claim xs.count_of(x) == if xs.has(x) { 1 } else { 0 }
+}
+
+proof fn turn_back(gaps: Gaps, from: Int, to: Int) {
+  require is_joined(gaps, from, to)
+  claim is_joined(gaps, to, from)
+
+  prove every walk: Walk {
+    if walk.leads(gaps, from, to) { is_joined(gaps, to, from) }
+  } by {
+    prove Walk { cells: walk.cells.reversed() }.leads(gaps, to, from)
+  }
+}
+
+proof fn walk_on(gaps: Gaps, from: Int, via: Int, to: Int) {
+  require is_joined(gaps, from, via) and is_joined(gaps, via, to)
+  claim is_joined(gaps, from, to)
+
+  prove every first: Walk, second: Walk {
+    if first.leads(gaps, from, via) and second.leads(gaps, via, to) { is_joined(gaps, from, to) }
+  } by {
+    prove Walk { cells: first.cells + second.cells[1..] }.leads(gaps, from, to)
+  }
+}
