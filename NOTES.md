@@ -28,6 +28,7 @@ SPEC.md is a brief, so these were decided without the owner.
 - A cell has its lower edges and not its upper ones, and a range has the offset at which it begins.
 - A reading outside the grid is kept and reported, but isn't accepted, and counts nowhere.
 - Times are kept to the microsecond. Channels are numbered from 1 to 1,000,000, across all cables.
+- A shot's year has to be from 0 to 9999 in UTC. A leap second is read as the second after it.
 - An upload is saved whole or not at all, and needs at least one reading. It gets 409 if one of its
   readings is in a pass of another name, or has a different position or offset than before.
 - A rejected stretch includes both of its ends, and applies to the whole survey. It stays when a pass

@@ -173,6 +173,7 @@ test "a shot is known again however its time is written" {
     for (first, again) in [
       ("2027-01-15T08:00:00.123456789Z", "2027-01-15T09:00:00.123456789+01:00"),
       ("1969-12-31T23:59:59.9999999Z", "1969-12-31T23:59:59.9999999Z"),
+      ("2016-12-31T23:59:60Z", "2017-01-01T00:00:00Z"),
       ("0000-01-01T00:00:00Z", "0000-01-01T00:00:00.000Z"),
       ("9999-12-31T23:59:59.999999Z", "9999-12-31T23:59:59.999999Z"),
     ] {
@@ -181,6 +182,18 @@ test "a shot is known again however its time is written" {
         expect added_and_repeated(reply) == counts
       }
     }
+  })
+}
+
+test "a shot outside the years 0 to 9999 in UTC is refused" {
+  with_server(() => {
+    crew = set_up()
+    for time in ["0000-01-01T00:00:00+23:59", "9999-12-31T23:59:59-23:59"] {
+      body = upload_body("L1", line_one).replace("{at(0)}", time)
+      expect crew.navigator.post("/surveys/1/passes", body).status() == 400
+    }
+
+    expect crew.quality.get("/surveys/1/passes").int_at("items.size") == 0
   })
 }
 
@@ -293,6 +306,35 @@ test "a rejected reading stays out, whether it's loaded before, after or again" 
   })
 }
 
+test "a stretch that names no channels has them all, and stops at its own microsecond" {
+  with_server(() => {
+    crew = set_up()
+    _ = crew.load("L1", [1, 1_000_000].map(channel => Sounding { second: 0, channel }))
+    for time in ["2027-01-15T07:59:59.999999Z", "2027-01-15T08:00:00.000001Z"] {
+      _ = crew.navigator.post(
+        "/surveys/1/passes",
+        upload_body("L1", line_one[..1]).replace("{at(0)}", time),
+      )
+    }
+
+    expect crew.reject((0, 0)).int_at("readings") == 2
+    expect covered().map(cell => cell.accepted) == [Counts { near: 2 }]
+  })
+}
+
+test "a stretch may reach past both ends of the calendar" {
+  with_server(() => {
+    crew = set_up()
+    _ = crew.load("L1", line_one)
+    body = rejection_body((0, 1))
+      .replace("{at(0)}", "0000-01-01T00:00:00+23:59")
+      .replace("{at(1)}", "9999-12-31T23:59:59-23:59")
+    expect crew.quality.post("/surveys/1/rejections", body).int_at("readings") == 5
+    expect covered().is_empty() and crew.quality.get("/surveys/1/rejections").status() == 200
+    expect crew.withdraw(1).status() == 204 and covered() == line_one_covers
+  })
+}
+
 test "a reading comes back when the last rejection that has it is withdrawn" {
   with_server(() => {
     crew = set_up()
@@ -389,6 +431,25 @@ test "a pass can be removed and loaded with new positions, and its rejections st
     expect covered().is_empty()
     _ = crew.load("L1", line_one.map(sounding => Sounding { ..sounding, row: 2 }))
     expect covered() == [SeenCell { column: 0, row: 2, accepted: Counts { near: 1, middle: 1 } }]
+  })
+}
+
+test "a removal that races with other changes leaves the counts of what's left" {
+  set_time_limit(5m)
+  with_server(() => {
+    crew = set_up()
+    _ = crew.load("L1", line_one)
+    _ = crew.reject((10, 20))
+    other = [Sounding { second: 10, channel: 7 }, Sounding { second: 0, channel: 7 }]
+    statuses = simulate(only: [], () => tasks.map_index(5, i => match i {
+      0 | 1 => crew.navigator.delete("/surveys/1/passes/1").status()
+      2 => crew.reject((0, 0)).status()
+      3 => crew.withdraw(1).status()
+      else => crew.load("L2", other).status()
+    }))
+
+    expect statuses[..2].sorted() == [204, 404] and statuses[2..] == [201, 204, 200]
+    expect covered() == [SeenCell { column: 0, row: 0, accepted: Counts { near: 1 } }]
   })
 }
 
@@ -549,6 +610,45 @@ test "proposals are ranked, and sailing one takes it off the list" {
   })
 }
 
+test "each range keeps its own numbers from the survey to the plan, and each survey its own" {
+  with_server(() => {
+    crew = set_up()
+    required = `{"near":3,"middle":5,"far":9}`
+    for name in ["Oseberg", "Snorre"] {
+      body =
+        small_survey.replace("Troll", name).replace(`{"near": 2, "middle": 1, "far": 1}`, required)
+      expect admin().post("/surveys", body).json_at("required") == required
+    }
+
+    for survey in [1, 3] { _ = crew.load("other", full_column(2), survey) }
+
+    // The first cell gets 40 near readings, two middle ones and a far one.
+    surplus = List.filled_by(40, i => Sounding { second: 0, channel: i + 1 })
+    others = [(1, 2000), (2, 3999), (3, 4000)].map(((channel, offset)) => Sounding {
+      second: 1,
+      channel,
+      offset,
+    })
+
+    _ = crew.load("L1", surplus + others, survey: 2)
+    expect crew.quality.get("/surveys/2/passes").json_at("items") == `[{"id":3,"name":"L1"}]`
+    expect crew.quality.get("/surveys/2/cells").json_at("items.0.shortfall")
+      == `{"near":0,"middle":3,"far":8}`
+
+    lacks = `{"near":33,"middle":58,"far":107}`
+    expect crew.quality.get("/surveys/2/patches").json_at("items.0.shortfall") == lacks
+    expect crew.quality.get("/surveys/2/patches/2/0").json_at("patch.shortfall") == lacks
+
+    // This swath covers the whole grid.
+    plan = crew.quality.get(
+      "/surveys/2/proposals?knots=5&turn_minutes=10&swath=150&near=1&middle=4&far=2"
+    )
+    expect plan.json_at("shortfall") == lacks
+    expect plan.json_at("items.0.removes") == `{"near":11,"middle":47,"far":24}`
+    expect plan.json_at("items.1.removes") == `{"near":11,"middle":11,"far":24}`
+  })
+}
+
 test "a plan can be limited in its direction and its length" {
   with_server(() => {
     crew = set_up()
@@ -610,6 +710,11 @@ fn set_up_crew(name: Str) -> Customer {
     never_changes: [
       ([crew.navigator, admin()], "select * from rejection"),
       ([crew.quality, admin()], "select * from reading"),
+      ([crew.quality, admin()], "select * from pass"),
+    ],
+    never_sees: [
+      ([crew.navigator, crew.quality, admin()], "select encode(token_hash, 'hex') from account"),
+      ([crew.navigator, crew.quality, admin()], "select encode(token_hash, 'base64') from account"),
     ],
   }
 }
