@@ -43,6 +43,8 @@ pub check Navigator {}
 pub Navigator is verbs.Caller<Text> {
   checks = ["navigator"]
   fn admit(take by: SignedIn<Text>, _given: (), edit _tx: NoDatabase) -> Navigator {
+    claim succeeds == (by.role == Int(Role.navigator))
+
     if by.role != Int(Role.navigator) { fail error.forbidden() }
     Navigator {}
   }
@@ -53,6 +55,8 @@ pub check Quality { pub readonly account: Int }
 pub Quality is verbs.Caller<Text> {
   checks = ["quality"]
   fn admit(take by: SignedIn<Text>, _given: (), edit _tx: NoDatabase) -> Quality {
+    claim succeeds == (by.role == Int(Role.quality))
+
     if by.role != Int(Role.quality) { fail error.forbidden() }
     Quality { account: by.id.to_int() else panic("sign_in gives an account's number") }
   }

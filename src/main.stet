@@ -32,6 +32,11 @@ claim never uses Db.write except [
   accounts.revoke_token,
 ]
 
+// A change to a survey's data waits for that survey's lock in the same transaction.
+claim before coverage.adjust(_, turn, _, _) inside db.change {
+  access.take_turn(_, turn.survey) returned _
+}
+
 fn add_routes(edit router: http.Router<Text>) {
   // Whatever a write adds has a unique key of its own, so a repeat needs no idempotency key.
   router.ignore_idempotency_keys()
