@@ -27,6 +27,7 @@ pub fn find_all(gaps: Gaps) -> List<Patch> {
 
   var is_found = List.filled(gaps.cells.size, false), patches = List<Patch>()
   for index, shortfall in gaps.cells {
+    // Each flood marks a whole patch, so the next can't run into one.
     invariant is_found.size == gaps.cells.size and is_closed(gaps, is_found)
     invariant every i in 0..index {
       if is_deficient(gaps, i) { is_found[i] }
@@ -133,15 +134,15 @@ fn flood(gaps: Gaps, start: Size, edit is_found: [Bool]) -> List<Size> {
   while visited < members.size {
     invariant 0 <= visited <= members.size
       and is_flooding(gaps, start, members, old is_found, is_found)
+
+    // Visiting a cell finds each deficient one that it borders.
     invariant every k in 0..visited { is_surrounded(gaps, is_found, members[k]) }
 
     spec here = members[visited]
     cell = gaps.grid.cell_of(members[visited])
     visited += 1
     for at, (right, up) in edges {
-      invariant visited <= members.size and members[visited - 1] == here
       invariant is_flooding(gaps, start, members, old is_found, is_found)
-      invariant every k in 0..visited - 1 { is_surrounded(gaps, is_found, members[k]) }
       invariant every k in 0..at {
         every i in 0..gaps.cells.size {
           if i % gaps.grid.columns == cell.column + edges[k].0
@@ -176,7 +177,6 @@ fn summarize(gaps: Gaps, members: [Size]) -> Patch {
   var bounds = Area.of(first_cell), shortfall = Tally {}
   for at, index in members {
     invariant is_bounds_of(bounds, gaps.grid, members[..max(at, 1)])
-    invariant is_shortfall_of(shortfall, gaps, members[..at])
 
     bounds.extend_to(gaps.grid.cell_of(index))
     shortfall.add(gaps.cells[index])
@@ -271,7 +271,7 @@ pub proof fn neighbours_share_a_patch(gaps: Gaps, a: Int, b: Int) {
   turn_back(gaps, a, b)
   prove every i in 0..gaps.cells.size { is_joined(gaps, a, i) == is_joined(gaps, b, i) } by {
     if is_joined(gaps, a, i) { walk_on(gaps, b, a, i) }
-    if is_joined(gaps, b, i) { walk_on(gaps, a, b, i) }
+    if is_joined(gaps, b, i) { walk_on(gaps, a, b, i) }  // And the other way round.
   }
 
   filter_same(

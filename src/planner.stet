@@ -114,5 +114,7 @@ proof fn is_no_better(
   prove ranking.comes_first(one.direction, one.area(), two.direction, two.area(), gaps, vessel)
   gain = ranking.gain(two.area(), gaps, vessel)
   prove gain * one.span.rate.ticks <= one.span.rate.gain * two.span.rate.ticks
+
+  // What the second gains now is at most that.
   prove two.span.rate.gain * one.span.rate.ticks <= gain * one.span.rate.ticks
 }

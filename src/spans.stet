@@ -145,9 +145,5 @@ proof fn less_ahead_is_worse(gain: Int, cells: Int, span: Span, pace: Pace, rate
   claim is_below(gain, cells, pace, span.rate)
 
   prove ticks > span.rate.ticks or ticks == span.rate.ticks and ahead < most
-  prove if ahead <= most { ahead * span.rate.ticks <= most * span.rate.ticks }
-  prove if ahead < most { ahead * span.rate.ticks < most * span.rate.ticks }
   prove if ticks > span.rate.ticks { most * span.rate.ticks < most * ticks }
-  prove ahead * span.rate.ticks < most * ticks
-  prove rate.ticks * (gain * span.rate.ticks) < rate.ticks * (span.rate.gain * ticks)
 }

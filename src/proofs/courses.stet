@@ -114,11 +114,6 @@ proof fn widen(
   prove every lane in wide.first..wide.end {
     lane_gain(gaps, adds, direction, lane, steps.first, steps.end) >= 0
   }
-
-  prove range_list(wide.first, wide.end)
-    == range_list(wide.first, narrow.first)
-      + range_list(narrow.first, narrow.end)
-      + range_list(narrow.end, wide.end)
 }
 
 // The lanes of a pass that the search tries, and that covers all of this area.
@@ -139,7 +134,6 @@ proof fn is_searched(area: Area, direction: Direction, gaps: Gaps, vessel: Vesse
     <= ranking.gain(area, gaps, vessel)
     <= gain_of(gaps, vessel.adds, direction, lanes.first, lanes.end, steps.first, steps.end)
 
-  prove ranking.lanes_of(direction, area).size() <= vessel.lanes(gaps.grid, direction)
   gain_of_area(direction, area, gaps, vessel.adds)
   widen(gaps, vessel.adds, direction, ranking.lanes_of(direction, area), lanes, steps)
 }
@@ -157,13 +151,6 @@ proof fn none_helps(gaps: Gaps, vessel: Vessel, directions: [Direction]) {
     }
   } by {
     is_searched(area, direction, gaps, vessel)
-    prove none_from_beats(
-      gaps,
-      vessel,
-      direction,
-      lanes_over(area, direction, gaps.grid, vessel).first,
-      rate_of(none),
-    )
   }
 }
 
@@ -200,18 +187,10 @@ proof fn comes_before(
     (lanes_over(area, direction, gaps.grid, vessel), ranking.steps_of(direction, area))
   (pace, rate) = (vessel.pace(gaps.grid, direction), course.span.rate)
   most = gain_of(gaps, vessel.adds, direction, lanes.first, lanes.end, steps.first, steps.end)
-  prove none_from_beats(gaps, vessel, direction, lanes.first, rate)
-  prove is_within(most, steps.size(), pace, rate)
   if not ranking.wins_tie(course.direction, course.area(), direction, area) {
-    if direction != course.direction or lanes.first < course.first_lane {
-      prove all_from_are_below(gaps, vessel, direction, lanes.first, rate)
-    }
-
     prove is_below(most, steps.size(), pace, rate)
   }
 
-  prove (pace.turn + steps.size() * pace.per_cell) * parts_per_tick
-    == ranking.time(direction, area, gaps.grid, vessel)
   in_parts(
     ranking.gain(area, gaps, vessel),
     most,
@@ -237,6 +216,4 @@ proof fn in_parts(
   require time == (pace.turn + cells * pace.per_cell) * parts_per_tick
   claim if is_within(most, cells, pace, rate) { gain * rate_time <= rate.gain * time }
   claim if is_below(most, cells, pace, rate) { gain * rate_time < rate.gain * time }
-
-  prove gain * rate.ticks <= most * rate.ticks
 }

@@ -69,31 +69,7 @@ proof fn is_whole(gaps: Gaps, start: Int, members: [Size], before: [Bool], marks
     every b in 0..marks.size {
       if borders(gaps.grid, a, b) and is_deficient(gaps, b) { members.has(b) }
     }
-  } by {
-    prove borders(gaps.grid, b, a)
   }
-
-  prove every i in 0..marks.size {
-    every walk: Walk {
-      if walk.leads(gaps, start, i) { members.has(i) }
-    }
-  } by {
-    stays_among(gaps, members, walk, walk.cells.size - 1)
-  }
-}
-
-proof fn stays_among(gaps: Gaps, members: [Size], walk: Walk, steps: Int) {
-  require 0 <= steps < walk.cells.size and members.has(walk.cells[0])
-  require walk.leads(gaps, walk.cells[0], walk.cells[walk.cells.size - 1])
-  require every a in members {
-    every b in 0..gaps.cells.size {
-      if borders(gaps.grid, a, b) and is_deficient(gaps, b) { members.has(b) }
-    }
-  }
-
-  claim members.has(walk.cells[steps])
-
-  if steps > 0 { stays_among(gaps, members, walk, steps - 1) }
 }
 
 // A patch's summary doesn't depend on the order in which its cells were found.
@@ -104,7 +80,6 @@ proof fn describes_patch(gaps: Gaps, start: Int, members: [Size], patch: Patch) 
   in_order = patch_at(gaps, start)
   prove every index in members { in_order.has(index) } by {
     prove members.has(index) and range_list(0, gaps.cells.size)[index] == index
-    prove is_joined(gaps, start, index)
   }
 
   prove every index in in_order { members.has(index) }
@@ -119,16 +94,6 @@ proof fn same_items(a: [Int], b: [Int]) {
   require a.all_distinct(x => x) and b.all_distinct(x => x)
   require (every x in a { b.has(x) }) and every x in b { a.has(x) }
   claim is_permutation(a, b)
-
-  prove every x in a + b { a.count_of(x) == b.count_of(x) } by {
-    counts_once(a, x)
-    counts_once(b, x)
-  }
-}
-
-proof fn counts_once(xs: [Int], x: Int) {
-  require xs.all_distinct(each => each)
-  claim xs.count_of(x) == if xs.has(x) { 1 } else { 0 }
 }
 
 proof fn turn_back(gaps: Gaps, from: Int, to: Int) {
