@@ -77,23 +77,53 @@ On the largest grid, on four cores, a full upload takes about 4 s, the patches 2
 0.1 s. Rejecting four million readings takes half a minute, and the survey's other changes wait.
 
 ## What's proved, and what's only tested
-Proved, for every input on which the code returns an answer:
-- A point on the grid is given the one cell that holds it, and an offset its one range.
-- A cell's shortfall is worked out for each range alone, and it's empty only if each has enough.
-- Given the stored readings that an upload repeats, the readings that are chosen to be added are the
-  upload's others, each once. Looking up the stored ones is only tested. The database's key also
-  refuses a second copy.
-- A proposal is credited with just what it fills of the gaps that are left. In each range, the
-  credits and the remaining shortfall add up to the shortfall at the start.
-- Each time a pass is chosen, no pass of the swath's width along an allowed row or column would
-  remove more per minute. Working out that width, and the time for a turn and a cell, is only tested.
+The proofs cover every input on which the code returns an answer. They don't show that it never
+panics, or how long it takes. `stet prove --list-claims` lists them.
 
-The compiler checks that passes are written only for a navigator, rejections only for quality staff,
-and both only after a survey's lock is taken.
+**Readings.** A point on the grid is given the one cell that holds it, and an offset its one range.
+Given the stored readings that an upload repeats, the readings that are chosen to be added are the
+upload's others, each once. Looking up the stored ones, and saving each with its cell and range, is
+only tested. The database's key also refuses a second copy.
 
-Only tested:
+**Counts.** Each change to the readings or the rejections adjusts the counts once, for the readings
+that it's about, with the survey's lock taken in the same transaction. It adds them after a write
+that lets them in, and subtracts them before one that takes them out. Only src/coverage.stet is given
+those tables to write, and the compiler refuses a write that goes through none of the functions that
+src/main.stet lists. A proof can't see what SQL does, so it's only tested that the stored counts
+come out right, and a running server doesn't check them.
+
+**Shortfall.** A cell's shortfall is worked out for each range alone, and it's empty only if each
+has enough. Reading the counts from the database for that is only tested.
+
+**Patches.** Given each cell's shortfall:
+- Every deficient cell is in exactly one patch, with just the deficient cells that it's joined to by
+  their edges. No other cell is in any.
+- A patch's first cell, number of cells, bounds and shortfall are those of its cells.
+- The list goes from the patch that lacks the most, and ties go by their first cells.
+- An outline's runs have each of its patch's cells once, and no other. How they're cut up and
+  ordered is only tested.
+
+**Proposals.** Given each cell's shortfall and the vessel:
+- Each is on the grid, in an allowed direction, covers as many rows or columns as the swath can, and
+  removes something.
+- On the gaps that the earlier ones leave, no rectangle of cells that fits under the swath in an
+  allowed direction would remove more per minute. Ties go as NOTES.md says. The width and the time
+  are proved from the metres, knots and minutes, and src/ranking.stet defines the rest.
+- Each is credited with just what it fills of those gaps. In each range, the credits and the
+  remaining shortfall add up to the shortfall at the start.
+- The rate never rises down the list, which stops only at the limit or when no pass would help.
+
+The ends of a proposal's line, and the rounded minutes and rate that it shows, are only tested.
+
+**Roles.** Only a caller with the navigator's role is admitted as one, and each who has it is. The
+same goes for quality staff. The compiler checks that passes and readings are written only for a
+navigator, and rejections only for quality staff. Finding a token's role is only tested.
+
+Also tested:
 - The counts in the database, against a model, over random uploads, rejections and removals, and
   with races, crashes and lost replies.
-- The patches, and the order and length of the list of proposals, against slow models.
-- Sign-in, roles, and what the routes read and reply.
+- The counts again, recounted at every commit while generated requests try each route. That finds
+  routes by itself, so it covers any that are added later.
+- The patches and the proposals, against slow models.
+- What the routes read and reply, including their pages, and that no reply has a token's hash.
 - The largest inputs, by test/largest.py and slow/full_grid.py.

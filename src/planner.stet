@@ -26,7 +26,7 @@ pub fn propose(
   claim result.size == limit
     or result.size < limit and ranking.nothing_helps(gaps, vessel, directions)
 
-  // So a vessel that has time for only some of them loses nothing per minute by going in order.
+  // A navigator who goes down the list never finds a better rate further on.
   claim every i in 1..result.size {
     not beats(result[i].course.span.rate, result[i - 1].course.span.rate)
   }
