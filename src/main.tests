@@ -7,7 +7,7 @@ import server/access_test { Customer }
 import server/db { Schema }
 import server/db_rules
 import server/request_search
-import server/scenarios { Reply, TestClient, anonymous, as_user, kill, start }
+import server/scenarios { Reply, TestClient, anonymous, as_user, kill, start, wait }
 import server/test_db
 
 with scenarios
@@ -681,6 +681,51 @@ test "the longest, slowest pass that the limits allow has a time" {
     plan = admin().get("/surveys/1/proposals?{vessel}")
     expect plan.int_at("items.0.removes.near") == 65535 * 4_000_000
     expect plan.json_at("items.0.minutes") == "129589642829.374"
+  })
+}
+
+// ## Waiting
+
+type Lock = first_survey
+
+// Runs `scene` a second after `lock` is taken. That's held for `time`, as it would be by a slow
+// change in another copy of the server.
+fn while_locked(lock: Lock, time: Duration, scene: concurrent fn()) {
+  with db.Pool = db.new_pool(), Db = test_db.of_scene() {
+    _ = tasks.all(
+      () => db.bulk_transaction(tx => {
+        match lock {
+          // Unlike `for update`, this doesn't hold up a write that only refers to the survey.
+          :first_survey => tx.execute("select id from survey where id = 1 for no key update")
+        }
+
+        _ = tx.one<Int>("select 1")  // A write is only sent with the next read.
+        _ = tasks.sleep(time)
+      }),
+      () => {
+        wait(1s)
+        scene()
+      },
+    )
+  }
+}
+
+test "uploads that wait for one survey don't hold up the admin, or another survey" {
+  with_server(() => {
+    crew = set_up()
+    _ = admin().post("/surveys", small_survey.replace("Troll", "Oseberg"))
+    while_locked(:first_survey, 50s, () => {
+      (pieces, _) = tasks.all(
+        () => tasks.map_index(20, i => crew.load("L1", [Sounding { second: i, channel: 1 }])),
+        () => {
+          wait(1s)
+          expect admin().delete("/accounts/3/token").status() == 204
+          expect crew.load("L1", line_one, survey: 2).status() == 200
+          expect covered(2) == line_one_covers and covered(1).is_empty()
+        },
+      )
+      expect pieces.sum(piece => piece.int_at("added")) == 20
+    })
   })
 }
 
