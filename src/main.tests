@@ -7,7 +7,9 @@ import server/access_test { Customer }
 import server/db { Schema }
 import server/db_rules
 import server/request_search
-import server/scenarios { Reply, TestClient, anonymous, as_user, kill, start, wait }
+import server/scenarios {
+  Call, Reply, TestClient, anonymous, as_user, kill, served_routes, start, wait,
+}
 import server/test_db
 
 with scenarios
@@ -686,7 +688,7 @@ test "the longest, slowest pass that the limits allow has a time" {
 
 // ## Waiting
 
-type Lock = first_survey
+type Lock = first_survey | readings
 
 // Runs `scene` a second after `lock` is taken. That's held for `time`, as it would be by a slow
 // change in another copy of the server.
@@ -697,6 +699,7 @@ fn while_locked(lock: Lock, time: Duration, scene: concurrent fn()) {
         match lock {
           // Unlike `for update`, this doesn't hold up a write that only refers to the survey.
           :first_survey => tx.execute("select id from survey where id = 1 for no key update")
+          :readings => tx.execute("lock table reading")
         }
 
         _ = tx.one<Int>("select 1")  // A write is only sent with the next read.
@@ -726,6 +729,49 @@ test "uploads that wait for one survey don't hold up the admin, or another surve
       )
       expect pieces.sum(piece => piece.int_at("added")) == 20
     })
+  })
+}
+
+// Sets up a pass and a rejection, and returns a call that would work for each route.
+fn call_for_each_route() -> List<Call> {
+  crew = set_up()
+  _ = crew.load("L1", line_one[..2])
+  _ = crew.reject((0, 0))
+  ada = add_account("ada", :admin)
+  reads = ["passes", "passes/1", "rejections", "cells", "patches", "patches/0/0"].map(
+    rest => "/surveys/1/{rest}"
+  ) + ["/healthz", "/accounts", "/surveys", "/surveys/1", ask_for_plan]
+  calls = reads.map(path => ada.new_request("GET", path, "")) + [
+    ada.new_request("POST", "/accounts", `{"name": "eve", "role": "admin"}`),
+    ada.new_request("POST", "/accounts/1/token", ""),
+    ada.new_request("DELETE", "/accounts/2/token", ""),
+    ada.new_request("POST", "/surveys", small_survey.replace("Troll", "Oseberg")),
+    crew.navigator.new_request("POST", "/surveys/1/passes", upload_body("L1", line_one)),
+    crew.navigator.new_request("DELETE", "/surveys/1/passes/1", ""),
+    crew.quality.new_request("POST", "/surveys/1/rejections", rejection_body((0, 10))),
+    crew.quality.new_request("DELETE", "/surveys/1/rejections/1", ""),
+  ]
+  expect calls.size == served_routes().size  // A new route needs a call here.
+  calls
+}
+
+// Work on readings can take minutes, since a survey may have any number of them.
+test "no route's slow calls take all of the database's connections" {
+  set_time_limit(5m)
+  with_server(() => {
+    for i, call in call_for_each_route() {
+      while_locked(:readings, 10s, () => {
+        (replies, _) = tasks.all(
+          () => tasks.map_index(20, _ => call.send()),
+          () => {
+            wait(1s)
+            body = json.object().put("name", "hand {i}").put("role", Role.quality).finish()
+            expect admin().with_timeout(2s).post("/accounts", body).end is :status(201)
+          },
+        )
+        expect replies.all(reply => reply.status() < 500)
+      })
+    }
   })
 }
 
