@@ -7,6 +7,8 @@ import sql { Row }
 import server/auth
 import server/db { Tx }
 import server/http { SignedIn, Staff }
+import server/marks
+import server/slots
 import server/tables
 import server/verbs { NoDatabase }
 
@@ -68,8 +70,21 @@ pub Quality is verbs.Caller<Text> {
 // table that holds such data can only be written with a Turn.
 pub check Turn { pub readonly survey: Int }
 
-// Waits for the survey's other changes, and holds them off until the commit.
-pub fn take_turn(edit tx: Tx, survey: Int) -> Turn {
+// Runs `change` as one transaction, after the survey's earlier changes. It queues here first, so
+// that however many are waiting, a survey takes only one of this server's database connections.
+pub inline fn in_turn<R>(survey: Int, change: Change<R>) -> R {
+  slots.run_when_free("survey {survey}", () => 1, forever, () => {
+    db.transaction(tx => {
+      turn = take_turn(edit tx, survey)
+      change(edit tx, turn)
+    })
+  }) else fail error.new(503, code: "busy")
+}
+
+pub type Change<R> = pure fn(edit Tx, Turn) -> R fails error.Error allowing marks.InTx
+
+// Waits for other servers' changes to the survey, and holds them off until the commit.
+fn take_turn(edit tx: Tx, survey: Int) -> Turn {
   _ = error.found(tx.one<Int>("select id from {Surveys.rows()} where id = {survey} for update"))
   Turn { survey }
 }

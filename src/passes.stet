@@ -6,6 +6,7 @@ import server/db { Page, Tx }
 import server/http { SignedIn }
 import server/owned
 import server/row
+import server/slots
 import server/verbs { Verbs }
 import ./access { Navigator, Turn }
 import ./coverage { Placed }
@@ -15,12 +16,12 @@ import ./surveys { Survey }
 pub fn add_routes(edit router: http.Router<Text>) {
   // That's room for over 100,000 readings.
   router.with(http.Options { max_body: 8 << 20, cpu: 2s, time_limit: 5m }, group => {
-    group.change("POST /surveys/:survey/passes", load)
+    group.write("POST /surveys/:survey/passes", load)
   })
 
   router.with(http.Options { time_limit: 5m }, group => {
-    group.query("GET /surveys/:survey/passes/:id", show_pass)
-    group.change("DELETE /surveys/:survey/passes/:id", remove)
+    group.read("GET /surveys/:survey/passes/:id", show_pass)
+    group.write("DELETE /surveys/:survey/passes/:id", remove)
   })
 
   router.read("GET /surveys/:survey/passes", list_passes)
@@ -33,9 +34,12 @@ data Pass is Json, Row { id: Int, name: Text }
 // Of the readings that were added, `outside_grid` are in no cell.
 data Receipt is Json { pass: Pass, added: Int, repeated: Int, outside_grid: Int }
 
-fn load(navigator: Navigator, edit tx: Tx, survey: Int, upload: Upload) -> Receipt {
-  turn = access.take_turn(edit tx, survey)
-  found = error.found(tx.find<Survey>(access.surveys(), survey))
+fn load(navigator: Navigator, survey: Int, upload: Upload) -> Receipt {
+  access.in_turn(survey, (tx, turn) => save(edit tx, navigator, turn, upload))
+}
+
+fn save(edit tx: Tx, navigator: Navigator, turn: Turn, upload: Upload) -> Receipt {
+  found = error.found(tx.find<Survey>(access.surveys(), turn.survey))
   sent = readings.of_shots(upload.shots)
   if sent.is_empty() {
     fail error.bad_request("An upload needs at least one reading.")
@@ -43,7 +47,7 @@ fn load(navigator: Navigator, edit tx: Tx, survey: Int, upload: Upload) -> Recei
 
   pass = find_or_add(edit tx, navigator, turn, upload.name)
   ids = sent.map(reading => reading.id)
-  stored = tx.all<Placed>("select * from {coverage.stored(survey, :with_ids(ids))}")
+  stored = tx.all<Placed>("select * from {coverage.stored(turn.survey, :with_ids(ids))}")
   if stored.first_where(placed => placed.pass_id != pass.id) is some(placed) {
     id = placed.reading.id
     fail error.conflict(
@@ -105,7 +109,16 @@ data Summary is Json {
 
 data Totals is Row { first_shot: Moment?, last_shot: Moment?, loaded: Int, on_grid: Int }
 
-fn show_pass(_: SignedIn<Text>, edit tx: Tx, survey: Int, id: Int) -> Summary {
+// A summary goes through all of a pass's readings, so only a few may hold a connection at once.
+const max_summaries = 4
+
+fn show_pass(_: SignedIn<Text>, survey: Int, id: Int) -> Summary {
+  slots.run_when_free("summaries", () => max_summaries, forever, () => {
+    db.snapshot(tx => summarize(edit tx, survey, id))
+  }) else fail error.new(503, code: "busy")
+}
+
+fn summarize(edit tx: Tx, survey: Int, id: Int) -> Summary {
   pass = error.found(tx.find<Pass>(access.passes(survey), id))
   loaded = coverage.stored(survey, :of_pass(id))
   totals = row.required(tx.one<Totals>("""
@@ -127,10 +140,11 @@ fn show_pass(_: SignedIn<Text>, edit tx: Tx, survey: Int, id: Int) -> Summary {
 
 // This is how wrong positions are corrected. Rejections stay, and apply when the pass is loaded
 // again.
-fn remove(navigator: Navigator, edit tx: Tx, survey: Int, id: Int) {
-  turn = access.take_turn(edit tx, survey)
-  coverage.remove_readings(edit tx, navigator, turn, id)
-  delete_pass(edit tx, navigator, turn, id)
+fn remove(navigator: Navigator, survey: Int, id: Int) {
+  access.in_turn(survey, (tx, turn) => {
+    coverage.remove_readings(edit tx, navigator, turn, id)
+    delete_pass(edit tx, navigator, turn, id)
+  })
 }
 
 // The database refuses this while the pass has readings.

@@ -1,7 +1,7 @@
 // Quality staff reject noisy stretches, and can withdraw a rejection.
 import error
 import json { Json }
-import server/db { Page, Tx }
+import server/db { Page }
 import server/http { Created, SignedIn }
 import server/owned
 import server/row
@@ -13,8 +13,8 @@ import ./surveys
 
 pub fn add_routes(edit router: http.Router<Text>) {
   router.with(http.Options { time_limit: 5m }, group => {
-    group.change("POST /surveys/:survey/rejections", reject)
-    group.change("DELETE /surveys/:survey/rejections/:id", withdraw)
+    group.write("POST /surveys/:survey/rejections", reject)
+    group.write("DELETE /surveys/:survey/rejections/:id", withdraw)
   })
 
   router.read("GET /surveys/:survey/rejections", list_rejections)
@@ -26,19 +26,19 @@ data NewRejection is Json { stretch: Stretch, reason: Reason }
 // `readings` is how many the stretch has so far, which shows up a mistyped time.
 data Receipt is Json { rejection: Rejection, readings: Int }
 
-fn reject(staff: Quality, edit tx: Tx, survey: Int, new: NewRejection) -> Created<Receipt> {
-  turn = access.take_turn(edit tx, survey)
-  rejection = coverage.reject(edit tx, staff, turn, new.stretch, new.reason)
-    else fail error.conflict("That stretch is rejected already.", code: "already_rejected")
+fn reject(staff: Quality, survey: Int, new: NewRejection) -> Created<Receipt> {
+  access.in_turn(survey, (tx, turn) => {
+    rejection = coverage.reject(edit tx, staff, turn, new.stretch, new.reason)
+      else fail error.conflict("That stretch is rejected already.", code: "already_rejected")
 
-  within = coverage.stored(survey, :in_stretch(new.stretch))
-  count = row.required(tx.one<Int>("select count(*) from {within}"))
-  Created(Receipt { rejection, readings: count })
+    within = coverage.stored(survey, :in_stretch(new.stretch))
+    count = row.required(tx.one<Int>("select count(*) from {within}"))
+    Created(Receipt { rejection, readings: count })
+  })
 }
 
-fn withdraw(staff: Quality, edit tx: Tx, survey: Int, id: Int) {
-  turn = access.take_turn(edit tx, survey)
-  coverage.withdraw(edit tx, staff, turn, id)
+fn withdraw(staff: Quality, survey: Int, id: Int) {
+  access.in_turn(survey, (tx, turn) => coverage.withdraw(edit tx, staff, turn, id))
 }
 
 fn list_rejections(_: SignedIn<Text>, survey: Int, paging: owned.Wanted<100>) -> Page<Rejection> {
