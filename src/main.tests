@@ -688,7 +688,7 @@ test "the longest, slowest pass that the limits allow has a time" {
 
 // ## Waiting
 
-type Lock = first_survey | readings
+type Lock = first_survey | readings | accounts
 
 // Runs `scene` a second after `lock` is taken. That's held for `time`, as it would be by a slow
 // change in another copy of the server.
@@ -700,6 +700,7 @@ fn while_locked(lock: Lock, time: Duration, scene: concurrent fn()) {
           // Unlike `for update`, this doesn't hold up a write that only refers to the survey.
           :first_survey => tx.execute("select id from survey where id = 1 for no key update")
           :readings => tx.execute("lock table reading")
+          :accounts => tx.execute("select id from account for update")
         }
 
         _ = tx.one<Int>("select 1")  // A write is only sent with the next read.
@@ -729,6 +730,43 @@ test "uploads that wait for one survey don't hold up the admin, or another surve
       )
       expect pieces.sum(piece => piece.int_at("added")) == 20
     })
+  })
+}
+
+test "a removal that's waiting when its token is revoked isn't made" {
+  with_server(() => {
+    crew = set_up()
+    _ = crew.load("L1", line_one)
+    while_locked(:first_survey, 10s, () => {
+      (removal, _) = tasks.all(
+        () => crew.navigator.delete("/surveys/1/passes/1"),
+        () => {
+          wait(1s)
+          expect admin().delete("/accounts/2/token").status() == 204
+        },
+      )
+      expect removal.status() == 401
+    })
+
+    expect covered() == line_one_covers
+  })
+}
+
+test "an admin can't undo their revocation by replacing their token at the same moment" {
+  with_server(() => {
+    ada = add_account("ada", :admin)
+    while_locked(:accounts, 10s, () => {
+      (revoked, replaced) = tasks.all(
+        () => admin().delete("/accounts/2/token"),
+        () => {
+          wait(1s)
+          ada.post("/accounts/2/token", "")
+        },
+      )
+      expect revoked.status() == 204 and replaced.status() == 401
+    })
+
+    expect test_db.rows("select id from account where token_hash is not null").is_empty()
   })
 }
 
