@@ -688,7 +688,7 @@ test "the longest, slowest pass that the limits allow has a time" {
 
 // ## Waiting
 
-type Lock = first_survey | readings | accounts
+type Lock = first_survey | readings | accounts | revoking_tokens | replacing_tokens
 
 // Runs `scene` a second after `lock` is taken. That's held for `time`, as it would be by a slow
 // change in another copy of the server.
@@ -701,6 +701,13 @@ fn while_locked(lock: Lock, time: Duration, scene: concurrent fn()) {
           :first_survey => tx.execute("select id from survey where id = 1 for no key update")
           :readings => tx.execute("lock table reading")
           :accounts => tx.execute("select id from account for update")
+          :revoking_tokens | :replacing_tokens => {
+            tx.execute("lock table account, survey in exclusive mode")
+            tx.execute("""
+              update account
+              set token_hash = case when {lock is :replacing_tokens} then sha256(token_hash) end
+              """)
+          }
         }
 
         _ = tx.one<Int>("select 1")  // A write is only sent with the next read.
@@ -811,6 +818,32 @@ test "no route's slow calls take all of the database's connections" {
       })
     }
   })
+}
+
+// Each signs in while its token is good, and has to wait until it's not.
+test "no route saves anything for a token that has ended" {
+  lock = each(Lock.revoking_tokens, Lock.replacing_tokens)
+  with_server(() => {
+    writes = call_for_each_route().filter(call => call.method != "GET")
+    saved = rows_without_tokens()
+    while_locked(lock, 10s, () => {
+      expect tasks.map(writes, call => call.send().status()) == List.filled(writes.size, 401)
+    })
+
+    expect rows_without_tokens() == saved
+  })
+}
+
+fn rows_without_tokens() -> List<List<Text?>> {
+  test_db.rows("""
+    select name from account
+    union all select survey::text from survey
+    union all select pass::text from pass
+    union all select reading::text from reading
+    union all select rejection::text from rejection
+    union all select coverage::text from coverage
+    order by 1
+    """)
 }
 
 // ## Roles
