@@ -23,6 +23,8 @@ SPEC.md is a brief, so these were decided without the owner.
 5. A proposed pass gets no credit for gaps filled by earlier proposals.
 6. No pass removes more shortfall per minute than the one that's proposed next.
 7. Only navigators load readings, and only quality staff reject them.
+8. Once a token has been revoked or replaced, nothing more is saved for it. A write that was under
+   way gets 401.
 
 ## Other rules
 - A cell has its lower edges and not its upper ones, and a range has the offset at which it begins.

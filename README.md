@@ -126,6 +126,7 @@ Also tested:
   routes by itself, so it covers any that are added later.
 - The counts when two copies of the server race, by test/two_copies.py.
 - That the admin is still served while 20 calls to any one route wait for the readings.
+- That no route saves anything for a token that was revoked or replaced while it waited.
 - The patches and the proposals, against slow models.
 - What the routes read and reply, including their pages, and that no reply has a token's hash.
 - The largest inputs, by test/largest.py and slow/full_grid.py.

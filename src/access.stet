@@ -20,47 +20,75 @@ pub Role is Json
 pub Role is Row
 
 // The migration that creates the accounts adds this one.
-const admin_id: Str = "1"
+const admin_id = 1
+
+// Whose token a request came with. The admin's token from the settings has no stored hash.
+pub type Bearer { pub readonly account: Int, token_hash: [u8; 32]? }
+
+fn account_id(bearer: Bearer) -> Text { "{bearer.account}" }
 
 data TokenOwner is Row { id: Int, role: Role }
 
 // The admin's token is a setting. Every other is stored, as its hash.
-pub fn sign_in(request: http.SignInRequest, admin_token: keys.Key) -> auth.SignIn<Text> {
+pub fn sign_in(request: http.SignInRequest, admin_token: keys.Key) -> auth.SignIn<Bearer> {
   proof = auth.verify_key("ADMIN_TOKEN", request.bearer(), admin_token) catch e {
     return auth.key_unavailable(e)
   }
 
   if proof is not none {
-    return auth.by_proof_lookup(proof, _ => :found(copy admin_id, Int(Role.admin)))
+    admin = Bearer { account: admin_id, token_hash: none }
+    return auth.by_proof_lookup_with_id(proof, _ => :found(admin, Int(Role.admin)), account_id)
   }
 
-  auth.by_hash(request.bearer(), hash => {
-    owner = Accounts.whole().find_by_token<TokenOwner>("token_hash", hash) else return :unknown
-    :found("{owner.id}", Int(owner.role))
-  })
+  auth.by_hash_with_id(request.bearer(), find_bearer, account_id)
 }
 
-pub check Navigator {}
+fn find_bearer(take hash: [u8; 32]) -> auth.LookupResult<Bearer> {
+  owner = Accounts.whole().find_by_token<TokenOwner>("token_hash", hash) else return :unknown
+  :found(Bearer { account: owner.id, token_hash: hash }, Int(owner.role))
+}
 
-pub Navigator is verbs.Caller<Text> {
+// A token may have ended since its request signed in, and then this fails. Otherwise it can't be
+// revoked or replaced until the commit. With a shared lock, a stream of writes could keep a
+// revocation waiting for good.
+fn hold_token(edit tx: Tx, bearer: Bearer) {
+  hash = bearer.token_hash else return
+  _ = tx.one<Int>("select id from {Accounts.rows()} where token_hash = {hash} for no key update")
+    else fail error.new(401, "That token was revoked or replaced.", code: "token_ended")
+}
+
+// An admin whose token is held by the route's transaction.
+pub check Admin {}
+
+pub Admin is verbs.Caller<Bearer> {
+  checks = ["admin"]
+  fn admit(take by: Staff<Bearer>, _given: (), edit tx: Tx) -> Admin {
+    hold_token(edit tx, by.id)
+    Admin {}
+  }
+}
+
+pub check Navigator { pub readonly bearer: Bearer }
+
+pub Navigator is verbs.Caller<Bearer> {
   checks = ["navigator"]
-  fn admit(take by: SignedIn<Text>, _given: (), edit _tx: NoDatabase) -> Navigator {
+  fn admit(take by: SignedIn<Bearer>, _given: (), edit _tx: NoDatabase) -> Navigator {
     claim succeeds == (by.role == Int(Role.navigator))
 
     if by.role != Int(Role.navigator) { fail error.forbidden() }
-    Navigator {}
+    Navigator { bearer: by.id }
   }
 }
 
-pub check Quality { pub readonly account: Int }
+pub check Quality { pub readonly bearer: Bearer }
 
-pub Quality is verbs.Caller<Text> {
+pub Quality is verbs.Caller<Bearer> {
   checks = ["quality"]
-  fn admit(take by: SignedIn<Text>, _given: (), edit _tx: NoDatabase) -> Quality {
+  fn admit(take by: SignedIn<Bearer>, _given: (), edit _tx: NoDatabase) -> Quality {
     claim succeeds == (by.role == Int(Role.quality))
 
     if by.role != Int(Role.quality) { fail error.forbidden() }
-    Quality { account: by.id.to_int() else panic("sign_in gives an account's number") }
+    Quality { bearer: by.id }
   }
 }
 
@@ -72,11 +100,13 @@ pub check Turn { pub readonly survey: Int }
 
 // Runs `change` as one transaction, after the survey's earlier changes. It queues here first, so
 // that however many are waiting, a survey takes only one of this server's database connections.
-pub inline fn in_turn<R>(survey: Int, change: Change<R>) -> R {
+pub inline fn in_turn<R>(survey: Int, bearer: Bearer, change: Change<R>) -> R {
   slots.run_when_free("survey {survey}", () => 1, forever, () => {
     db.transaction(tx => {
       turn = take_turn(edit tx, survey)
-      change(edit tx, turn)
+      outcome = change(edit tx, turn)
+      hold_token(edit tx, bearer)  // This comes last, so that a revocation needn't wait for long.
+      outcome
     })
   }) else fail error.new(503, code: "busy")
 }
@@ -95,14 +125,16 @@ fn take_turn(edit tx: Tx, survey: Int) -> Turn {
 pub type Accounts {}
 Accounts is tables.Shared { name = "account" }
 
-pub fn accounts(_: Staff<Text>) -> sql.Writable<Accounts, sql.Everyone> { Accounts.rows() }
+pub fn accounts(_: Staff<Bearer>) -> sql.Rows<Accounts> { Accounts.rows().read_only() }
+
+pub fn accounts_to_change(_: Admin) -> sql.Writable<Accounts, sql.Everyone> { Accounts.rows() }
 
 pub type Surveys {}
 Surveys is tables.Shared { name = "survey" }
 
 pub fn surveys() -> sql.Rows<Surveys> { Surveys.rows().read_only() }
 
-pub fn surveys_to_add(_: Staff<Text>) -> sql.Writable<Surveys, sql.Everyone> { Surveys.rows() }
+pub fn surveys_to_add(_: Admin) -> sql.Writable<Surveys, sql.Everyone> { Surveys.rows() }
 
 pub type Passes {}
 Passes is tables.Shared { name = "pass" }

@@ -7,9 +7,9 @@ import server/db { Page, Tx }
 import server/http { Created, Staff }
 import server/owned
 import server/verbs { Verbs }
-import ./access { Role }
+import ./access { Admin, Bearer, Role }
 
-pub fn add_routes(edit router: http.Router<Text>) {
+pub fn add_routes(edit router: http.Router<Bearer>) {
   router.read("GET /accounts", list_accounts)
   router.change("POST /accounts", add_account)
   router.change("POST /accounts/:id/token", replace_token)
@@ -20,25 +20,27 @@ type Name = Text where 1 <= it.char_count() <= 100
 data NewAccount is Json { name: Name, role: Role }
 data Account is Json, Row { id: Int, name: Text, role: Role }
 
-fn list_accounts(admin: Staff<Text>, paging: owned.Wanted<100>) -> Page<Account> {
+fn list_accounts(admin: Staff<Bearer>, paging: owned.Wanted<100>) -> Page<Account> {
   db.page<Account>(access.accounts(admin), "id", paging.page())
 }
 
-fn add_account(admin: Staff<Text>, edit tx: Tx, new: NewAccount) -> Created<Account> {
+fn add_account(admin: Admin, edit tx: Tx, new: NewAccount) -> Created<Account> {
   added = tx.execute_one<Account>("""
-    insert into {access.accounts(admin)} (name, role) values ({new.name}, {new.role})
+    insert into {access.accounts_to_change(admin)} (name, role) values ({new.name}, {new.role})
     on conflict (name) do nothing returning *
     """)
   Created(added else fail error.conflict("An account has that name already.", code: "name_taken"))
 }
 
 // The account's last token stops working.
-fn replace_token(admin: Staff<Text>, edit tx: Tx, id: Int) -> http.Response {
+fn replace_token(admin: Admin, edit tx: Tx, id: Int) -> http.Response {
   token = auth.new_token()
-  tx.must_change("update {access.accounts(admin)} set token_hash = {token.hash} where id = {id}")
+  tx.must_change(
+    "update {access.accounts_to_change(admin)} set token_hash = {token.hash} where id = {id}"
+  )
   http.json_with_token(201, "token", token)
 }
 
-fn revoke_token(admin: Staff<Text>, edit tx: Tx, id: Int) {
-  tx.must_change("update {access.accounts(admin)} set token_hash = null where id = {id}")
+fn revoke_token(admin: Admin, edit tx: Tx, id: Int) {
+  tx.must_change("update {access.accounts_to_change(admin)} set token_hash = null where id = {id}")
 }

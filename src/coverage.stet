@@ -168,7 +168,7 @@ fn insert_rejection(
       survey_id, first_shot, last_shot, first_channel, last_channel, reason, rejected_by)
     values (
       {turn.survey}, {stretch.first_shot}, {stretch.last_shot}, {stretch.first_channel},
-      {stretch.last_channel}, {reason}, {staff.account})
+      {stretch.last_channel}, {reason}, {staff.bearer.account})
     on conflict (survey_id, first_shot, last_shot, first_channel, last_channel) do nothing
     returning *
     """)

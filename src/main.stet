@@ -9,7 +9,7 @@ import server/config
 import server/db { Db }
 import server/http
 import server/slots { SlotTable, Slots }
-import ./access { Role }
+import ./access { Bearer, Role }
 import ./accounts
 import ./coverage
 import ./database
@@ -38,7 +38,7 @@ claim before coverage.adjust(_, turn, _, _) inside db.transaction {
   access.take_turn(_, turn.survey) returned _
 }
 
-fn add_routes(edit router: http.Router<Text>) {
+fn add_routes(edit router: http.Router<Bearer>) {
   // Whatever a write adds has a unique key of its own, so a repeat needs no idempotency key.
   router.ignore_idempotency_keys()
   accounts.add_routes(edit router)

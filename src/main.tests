@@ -700,7 +700,7 @@ fn while_locked(lock: Lock, time: Duration, scene: concurrent fn()) {
           // Unlike `for update`, this doesn't hold up a write that only refers to the survey.
           :first_survey => tx.execute("select id from survey where id = 1 for no key update")
           :readings => tx.execute("lock table reading")
-          :accounts => tx.execute("select id from account for update")
+          :accounts => tx.execute("select id from account for share")
           :revoking_tokens | :replacing_tokens => {
             tx.execute("lock table account, survey in exclusive mode")
             tx.execute("""
@@ -774,6 +774,22 @@ test "an admin can't undo their revocation by replacing their token at the same 
     })
 
     expect test_db.rows("select id from account where token_hash is not null").is_empty()
+  })
+}
+
+test "a token's later writes can't keep its revocation waiting" {
+  with_server(() => {
+    ada = add_account("ada", :admin)
+    while_locked(:accounts, 10s, () => {
+      (revoked, added) = tasks.all(
+        () => admin().delete("/accounts/2/token"),
+        () => {
+          wait(1s)
+          ada.post("/surveys", small_survey)
+        },
+      )
+      expect revoked.status() == 204 and added.status() == 401
+    })
   })
 }
 

@@ -8,12 +8,12 @@ import server/owned
 import server/row
 import server/slots
 import server/verbs { Verbs }
-import ./access { Navigator, Turn }
+import ./access { Bearer, Navigator, Turn }
 import ./coverage { Placed }
 import ./readings { Reading, Shot }
 import ./surveys { Survey }
 
-pub fn add_routes(edit router: http.Router<Text>) {
+pub fn add_routes(edit router: http.Router<Bearer>) {
   // That's room for over 100,000 readings.
   router.with(http.Options { max_body: 8 << 20, cpu: 2s, time_limit: 5m }, group => {
     group.write("POST /surveys/:survey/passes", load)
@@ -35,7 +35,7 @@ data Pass is Json, Row { id: Int, name: Text }
 data Receipt is Json { pass: Pass, added: Int, repeated: Int, outside_grid: Int }
 
 fn load(navigator: Navigator, survey: Int, upload: Upload) -> Receipt {
-  access.in_turn(survey, (tx, turn) => save(edit tx, navigator, turn, upload))
+  access.in_turn(survey, navigator.bearer, (tx, turn) => save(edit tx, navigator, turn, upload))
 }
 
 fn save(edit tx: Tx, navigator: Navigator, turn: Turn, upload: Upload) -> Receipt {
@@ -93,7 +93,7 @@ fn place(survey: Survey, pass: Pass, reading: Reading) -> Placed {
   }
 }
 
-fn list_passes(_: SignedIn<Text>, survey: Int, paging: owned.Wanted<1000>) -> Page<Pass> {
+fn list_passes(_: SignedIn<Bearer>, survey: Int, paging: owned.Wanted<1000>) -> Page<Pass> {
   db.page<Pass>(access.passes(surveys.find(survey).id), "id", paging.page())
 }
 
@@ -112,7 +112,7 @@ data Totals is Row { first_shot: Moment?, last_shot: Moment?, loaded: Int, on_gr
 // A summary goes through all of a pass's readings, so only a few may hold a connection at once.
 const max_summaries = 4
 
-fn show_pass(_: SignedIn<Text>, survey: Int, id: Int) -> Summary {
+fn show_pass(_: SignedIn<Bearer>, survey: Int, id: Int) -> Summary {
   slots.run_when_free("summaries", () => max_summaries, forever, () => {
     db.snapshot(tx => summarize(edit tx, survey, id))
   }) else fail error.new(503, code: "busy")
@@ -141,7 +141,7 @@ fn summarize(edit tx: Tx, survey: Int, id: Int) -> Summary {
 // This is how wrong positions are corrected. Rejections stay, and apply when the pass is loaded
 // again.
 fn remove(navigator: Navigator, survey: Int, id: Int) {
-  access.in_turn(survey, (tx, turn) => {
+  access.in_turn(survey, navigator.bearer, (tx, turn) => {
     coverage.remove_readings(edit tx, navigator, turn, id)
     delete_pass(edit tx, navigator, turn, id)
   })

@@ -6,12 +6,12 @@ import server/http { Created, SignedIn }
 import server/owned
 import server/row
 import server/verbs { Verbs }
-import ./access { Quality }
+import ./access { Bearer, Quality }
 import ./coverage { Rejection }
 import ./readings { Stretch }
 import ./surveys
 
-pub fn add_routes(edit router: http.Router<Text>) {
+pub fn add_routes(edit router: http.Router<Bearer>) {
   router.with(http.Options { time_limit: 5m }, group => {
     group.write("POST /surveys/:survey/rejections", reject)
     group.write("DELETE /surveys/:survey/rejections/:id", withdraw)
@@ -27,20 +27,21 @@ data NewRejection is Json { stretch: Stretch, reason: Reason }
 data Receipt is Json { rejection: Rejection, readings: Int }
 
 fn reject(staff: Quality, survey: Int, new: NewRejection) -> Created<Receipt> {
-  access.in_turn(survey, (tx, turn) => {
+  access.in_turn(survey, staff.bearer, (tx, turn) => {
+    // Count first. A saved rejection refers to its account, whose token can't end until the commit.
+    within = coverage.stored(survey, :in_stretch(new.stretch))
+    count = row.required(tx.one<Int>("select count(*) from {within}"))
     rejection = coverage.reject(edit tx, staff, turn, new.stretch, new.reason)
       else fail error.conflict("That stretch is rejected already.", code: "already_rejected")
 
-    within = coverage.stored(survey, :in_stretch(new.stretch))
-    count = row.required(tx.one<Int>("select count(*) from {within}"))
     Created(Receipt { rejection, readings: count })
   })
 }
 
 fn withdraw(staff: Quality, survey: Int, id: Int) {
-  access.in_turn(survey, (tx, turn) => coverage.withdraw(edit tx, staff, turn, id))
+  access.in_turn(survey, staff.bearer, (tx, turn) => coverage.withdraw(edit tx, staff, turn, id))
 }
 
-fn list_rejections(_: SignedIn<Text>, survey: Int, paging: owned.Wanted<100>) -> Page<Rejection> {
+fn list_rejections(_: SignedIn<Bearer>, survey: Int, paging: owned.Wanted<100>) -> Page<Rejection> {
   db.page<Rejection>(access.rejections(surveys.find(survey).id), "id", paging.page())
 }

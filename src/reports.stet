@@ -3,6 +3,7 @@ import error
 import json { Json }
 import server/http { SignedIn }
 import server/verbs { Verbs }
+import ./access { Bearer }
 import ./cable { Mix, Tally }
 import ./coverage
 import ./grid { Area, Cell, Grid }
@@ -11,7 +12,7 @@ import ./planner { Proposal }
 import ./surveys
 import ./vessel { Direction, Knots, Point, Swath, TurnMinutes, Vessel }
 
-pub fn add_routes(edit router: http.Router<Text>) {
+pub fn add_routes(edit router: http.Router<Bearer>) {
   router.read("GET /surveys/:survey/cells", list_cells)
 
   // These work on a whole grid. They do that in `compute`, so other requests still get their turns.
@@ -37,7 +38,7 @@ data Window is http.Query {
 data CellView is Json { column: Size, row: Size, accepted: Tally, shortfall: Mix }
 data Cells is Json { items: List<CellView> }
 
-fn list_cells(_: SignedIn<Text>, survey: Int, window: Window) -> Cells {
+fn list_cells(_: SignedIn<Bearer>, survey: Int, window: Window) -> Cells {
   found = surveys.find(survey)
   if window.column >= found.grid.columns or window.row >= found.grid.rows {
     fail error.bad_request("That cell is outside the grid.")
@@ -74,7 +75,12 @@ fn Paging.of<T: Copy>(self, all: [T]) -> List<T> {
 // The totals are for the whole survey.
 data Patches is Json { total_patches: Size, deficient_cells: Int, items: List<Patch> }
 
-fn list_patches(_: SignedIn<Text>, request: http.Request, survey: Int, paging: Paging) -> Patches {
+fn list_patches(
+  _: SignedIn<Bearer>,
+  request: http.Request,
+  survey: Int,
+  paging: Paging,
+) -> Patches {
   gaps = coverage.gaps_of(surveys.find(survey))
   request.compute(() => {
     all = patches.find_all(gaps)
@@ -89,7 +95,7 @@ fn list_patches(_: SignedIn<Text>, request: http.Request, survey: Int, paging: P
 data PatchView is Json { patch: Patch, total_runs: Size, runs: List<Area> }
 
 fn show_patch(
-  _: SignedIn<Text>,
+  _: SignedIn<Bearer>,
   request: http.Request,
   survey: Int,
   column: Int,
@@ -139,7 +145,7 @@ data ProposalView is Json {
 data Plan is Json { shortfall: Tally, remaining: Tally, items: List<ProposalView> }
 
 fn list_proposals(
-  _: SignedIn<Text>,
+  _: SignedIn<Bearer>,
   request: http.Request,
   survey: Int,
   asked: PlanRequest,

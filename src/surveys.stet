@@ -3,14 +3,14 @@ import error
 import json { Json }
 import sql { Row }
 import server/db { Page, Tx }
-import server/http { Created, SignedIn, Staff }
+import server/http { Created, SignedIn }
 import server/owned
 import server/verbs { Verbs }
-import ./access
+import ./access { Admin, Bearer }
 import ./cable { Cable, Mix }
 import ./grid { Grid }
 
-pub fn add_routes(edit router: http.Router<Text>) {
+pub fn add_routes(edit router: http.Router<Bearer>) {
   router.change("POST /surveys", add_survey)
   router.read("GET /surveys", list_surveys)
   router.read("GET /surveys/:survey", show_survey)
@@ -22,7 +22,7 @@ data NewSurvey is Json { name: Name, grid: Grid, cable: Cable, required: Mix }
 // A survey never changes, since the cells and ranges of its readings were worked out from it.
 pub data Survey is Json, Row { id: Int, name: Text, grid: Grid, cable: Cable, required: Mix }
 
-fn add_survey(admin: Staff<Text>, edit tx: Tx, new: NewSurvey) -> Created<Survey> {
+fn add_survey(admin: Admin, edit tx: Tx, new: NewSurvey) -> Created<Survey> {
   NewSurvey { name, grid, cable, required } = new
   added = tx.execute_one<Survey>("""
     insert into {access.surveys_to_add(admin)} (
@@ -37,10 +37,10 @@ fn add_survey(admin: Staff<Text>, edit tx: Tx, new: NewSurvey) -> Created<Survey
   Created(added else fail error.conflict("A survey has that name already.", code: "name_taken"))
 }
 
-fn list_surveys(_: SignedIn<Text>, paging: owned.Wanted<100>) -> Page<Survey> {
+fn list_surveys(_: SignedIn<Bearer>, paging: owned.Wanted<100>) -> Page<Survey> {
   db.page<Survey>(access.surveys(), "id", paging.page())
 }
 
-fn show_survey(_: SignedIn<Text>, survey: Int) -> Survey { find(survey) }
+fn show_survey(_: SignedIn<Bearer>, survey: Int) -> Survey { find(survey) }
 
 pub fn find(id: Int) -> Survey { error.found(db.find<Survey>(access.surveys(), id)) }
