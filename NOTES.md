@@ -5,15 +5,25 @@ SPEC.md is a brief, so these were decided without the owner.
 
 - **What makes two readings the same?** Here it's the moment of the shot and the cable's channel,
   whatever the pass is called, so a renamed file can't count twice. That assumes one vessel to a
-  survey, and a clock that isn't corrected between two uploads.
+  survey, and a clock that isn't corrected between two uploads. If a pass is sent again with its
+  times a millisecond off, or its channels renumbered, it counts twice, with no warning. If the
+  vessel's files number their lines and shots, those could name a reading instead.
 - **Is the grid ever rotated?** Here positions arrive in the grid's own frame, with x along its rows
   and y along its columns. A rotated survey has to be converted before it's loaded.
 - **May an extra pass have any heading?** Here it follows a row or a column, and never a diagonal.
+  That can cost a lot. A diagonal hole across 40 by 40 cells gets ten passes and 907 minutes, where
+  one diagonal pass would take about 100.
 - **What does an extra pass record?** Here the caller says how many readings it adds to each cell
   under its swath. Currents that push the cables aside aren't modelled.
 - **What is a minute of sailing?** Here it's the time on the line, plus a fixed time for the turn and
   the run-in. The distance from one proposal to the next isn't counted.
-- **Do cells that touch at a corner form one patch?** Here they don't. They have to share an edge.
+- **Do cells that touch at a corner form one patch?** Here they don't. They have to share an edge, so
+  that diagonal hole is 40 patches.
+- **How many readings can one pass or stretch have?** Nothing limits them, but a change has five
+  minutes. Removing a pass of 23 million took 90 s, so one of over about 70 million couldn't be
+  removed. A longer limit would hold up the survey's other changes for longer.
+- **Should revoking account 1's token say that ADMIN_TOKEN still works?** Here it gets 204, and only
+  ends a token that was issued to that account. It could be refused instead.
 
 ## Rules that must always hold
 1. A surplus in one cable range never makes up for a shortage in another.
@@ -21,7 +31,7 @@ SPEC.md is a brief, so these were decided without the owner.
 3. A reading in a rejected stretch doesn't count, whether it was loaded before or after the rejection.
 4. Every deficient cell is in exactly one patch, along with the deficient cells that it borders.
 5. A proposed pass gets no credit for gaps filled by earlier proposals.
-6. No pass removes more shortfall per minute than the one that's proposed next.
+6. No pass in an allowed direction removes more shortfall per minute than the one proposed next.
 7. Only navigators load readings, and only quality staff reject them.
 8. Once a token has been revoked or replaced, nothing more is saved for it. A write that was under
    way gets 401.
@@ -35,6 +45,8 @@ SPEC.md is a brief, so these were decided without the owner.
   readings is in a pass of another name, or has a different position or offset than before.
 - A rejected stretch includes both of its ends, and applies to the whole survey. It stays when a pass
   is removed. Stretches may overlap, but rejecting the very same one again gets 409.
+- A survey's changes are made one at a time. One that isn't done in five minutes, counting its wait,
+  is given up, and may be sent again. Patches and proposals have two minutes.
 - A survey can't be changed or deleted. No two surveys, or accounts, have the same name.
 - A cell can require up to 65,535 readings of each range.
 - The admin can't load or reject readings. The token in ADMIN_TOKEN can't be revoked through the API.

@@ -82,8 +82,8 @@ panics, or how long it takes. `stet prove --list-claims` lists them.
 
 **Readings.** A point on the grid is given the one cell that holds it, and an offset its one range.
 Given the stored readings that an upload repeats, the readings that are chosen to be added are the
-upload's others, each once. Looking up the stored ones, and saving each with its cell and range, is
-only tested. The database's key also refuses a second copy.
+upload's others, each once. Looking up the stored ones, and saving each with its survey, cell and
+range, is only tested. The database's key also refuses a second copy.
 
 **Counts.** Each change to the readings or the rejections adjusts the counts once, for the readings
 that it's about, with the survey's lock taken in the same transaction. It adds them after a write
@@ -117,7 +117,8 @@ The ends of a proposal's line, and the rounded minutes and rate that it shows, a
 
 **Roles.** Only a caller with the navigator's role is admitted as one, and each who has it is. The
 same goes for quality staff. The compiler checks that passes and readings are written only for a
-navigator, and rejections only for quality staff. Finding a token's role is only tested.
+navigator, and rejections only for quality staff. Finding a token's role is only tested, and so is
+keeping the admin's routes to admins.
 
 Also tested:
 - The counts in the database, against a model, over random uploads, rejections and removals, and
