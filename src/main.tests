@@ -740,6 +740,19 @@ test "uploads that wait for one survey don't hold up the admin, or another surve
   })
 }
 
+test "a change that waits for five minutes is given up, and can be sent again" {
+  with_server(() => {
+    crew = set_up()
+    patient = Crew { ..crew, navigator: crew.navigator.with_timeout(10m) }
+    while_locked(:first_survey, 310s, () => {
+      expect tasks.map_index(3, _ => patient.load("L1", line_one).status()) == [503, 503, 503]
+    })
+
+    expect covered().is_empty()
+    expect added_and_repeated(crew.load("L1", line_one)) == (5, 0)
+  })
+}
+
 test "a removal that's waiting when its token is revoked isn't made" {
   with_server(() => {
     crew = set_up()
