@@ -115,11 +115,22 @@ fn set_up() -> Crew {
 fn at(second: Int) -> Moment { Moment.from_seconds(1_800_000_000 + second) }
 
 // A reading in the middle of a cell of small_survey. Column 4 is outside the grid.
-data Sounding { second: Int, channel: Int, column: Int = 0, row: Int = 0, offset: Int = 100 }
+data Sounding {
+  second: Int,
+  channel: Int,
+  column: Int = 0,
+  row: Int = 0,
+  offset: Int = 100,
+  number: Int? = none,
+}
+
+fn number_field(number: Int?) -> Text {
+  if number is some(n) { "\"number\": {n}, " } else { "" }
+}
 
 fn upload_body(name: Str, soundings: [Sounding]) -> Text {
   shots = soundings.map(s => """
-    \{"fired_at": "{at(s.second)}", "readings": [\{"channel": {s.channel},
+    \{{number_field(s.number)}"fired_at": "{at(s.second)}", "readings": [\{"channel": {s.channel},
       "x": {1012 + 25 * s.column}.5, "y": {50 * s.row - 25}, "offset": {s.offset}}]}
     """)
   "\{\"name\": {json.quote(name)}, \"shots\": [{shots.join(",")}]}"
@@ -452,6 +463,22 @@ test "a removal that races with other changes leaves the counts of what's left" 
 
     expect statuses[..2].sorted() == [204, 404] and statuses[2..] == [201, 204, 200]
     expect covered() == [SeenCell { column: 0, row: 0, accepted: Counts { near: 1 } }]
+  })
+}
+
+// ## Numbered shots
+
+test "a shot's number is a whole number from 0 to 1,000,000,000" {
+  with_server(() => {
+    crew = set_up()
+    body = upload_body("L1", [Sounding { second: 0, channel: 1, number: 77 }])
+    for bad in ["-1", "1.5", "1000000001", "1e30", `"77"`, "null", "true", "[77]"] {
+      expect crew.navigator.post("/surveys/1/passes", body.replace("77", bad)).status() == 400
+    }
+
+    ends =
+      [(0, 1_000_000_000), (1, 0)].map(((second, n)) => Sounding { second, channel: 1, number: n })
+    expect added_and_repeated(crew.load("L1", ends)) == (2, 0)
   })
 }
 

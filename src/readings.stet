@@ -15,8 +15,13 @@ pub data ReadingId is Row { fired_at: Moment, channel: Channel }
 pub data Reading { id: ReadingId, x: Coordinate, y: Coordinate, offset: Offset }
 pub Reading is Row { offset as "cable_offset" }
 
+// What the vessel's files call a shot, within its pass. It stays the same when a clock is
+// corrected.
+pub type ShotNumber = Int where 0 <= it <= 1_000_000_000
+
 pub data Echo is Json { channel: Channel, x: Coordinate, y: Coordinate, offset: Offset }
-pub data Shot is Json { fired_at: Moment, readings: List<Echo> }
+pub data Shot { number: ShotNumber?, fired_at: Moment, readings: List<Echo> }
+pub Shot is Json { null_is_none = false }
 
 pub fn of_shots(shots: [Shot]) -> List<Reading> {
   shots.flat_map(shot => shot.readings.map(echo => Reading {
