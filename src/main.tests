@@ -133,6 +133,10 @@ fn upload_body(name: Str, soundings: [Sounding]) -> Text {
     \{{number_field(s.number)}"fired_at": "{at(s.second)}", "readings": [\{"channel": {s.channel},
       "x": {1012 + 25 * s.column}.5, "y": {50 * s.row - 25}, "offset": {s.offset}}]}
     """)
+  pass_body(name, shots)
+}
+
+fn pass_body(name: Str, shots: [Text]) -> Text {
   "\{\"name\": {json.quote(name)}, \"shots\": [{shots.join(",")}]}"
 }
 
@@ -479,6 +483,92 @@ test "a shot's number is a whole number from 0 to 1,000,000,000" {
     ends =
       [(0, 1_000_000_000), (1, 0)].map(((second, n)) => Sounding { second, channel: 1, number: n })
     expect added_and_repeated(crew.load("L1", ends)) == (2, 0)
+  })
+}
+
+// Adds survey 2, whose two cells each need two near readings.
+fn set_up_two_cells() -> Crew {
+  crew = set_up()
+  added = admin().post(
+    "/surveys",
+    `
+      {"name": "Two cells",
+      "grid": {"origin_x": 0, "origin_y": 0, "cell_width": 25, "cell_height": 25, "columns": 2, "rows": 1},
+      "cable": {"middle_from": 2000, "far_from": 4000},
+      "required": {"near": 2, "middle": 0, "far": 0}}
+      `,
+  )
+  expect added.int_at("id") == 2
+  crew
+}
+
+// A shot with one near reading, for survey 2.
+fn shot(number: Int?, time: Str, x: Int, channel: Int = 1) -> Text {
+  """
+    \{{number_field(number)}"fired_at": "2027-01-07T{time}",
+      "readings": [\{"channel": {channel}, "x": {x}, "y": 10, "offset": 150}]}
+    """
+}
+
+fn Crew.send(self, name: Str, shots: [Text]) -> Reply {
+  @navigator.post("/surveys/2/passes", pass_body(name, shots))
+}
+
+fn conflict_code(reply: Reply) -> Text {
+  expect reply.status() == 409
+  reply.text_at("code")
+}
+
+fn near_counts() -> List<Int> { covered(2).map(cell => cell.accepted.near) }
+
+// Each patch's first column, its number of cells and the near readings that it lacks.
+fn holes() -> List<[Int; 3]> {
+  found = admin().get("/surveys/2/patches")
+  List.filled_by(found.int_at("items.size"), i => [
+    found.int_at("items.{i}.first_cell.column"),
+    found.int_at("items.{i}.cells"),
+    found.int_at("items.{i}.shortfall.near"),
+  ])
+}
+
+test "a numbered pass takes corrected times only once it has been removed" {
+  with_server(() => {
+    crew = set_up_two_cells()
+    first = [shot(1001, "10:00:00Z", 10), shot(1002, "10:00:11Z", 35)]
+    expect added_and_repeated(crew.send("L101", first)) == (2, 0)
+    expect added_and_repeated(crew.send("L101", first)) == (0, 2)
+    expect holes() == [[0, 2, 2]]
+
+    corrected = [
+      shot(1001, "10:00:00.001Z", 10),
+      shot(1002, "10:00:11.001Z", 35),
+      shot(1003, "10:00:22.001Z", 35),
+    ]
+    expect conflict_code(crew.send("L101", corrected)) == "shots_differ"
+    expect conflict_code(crew.send("L101", [shot(1001, "10:00:18Z", 10)])) == "shots_differ"
+    expect holes() == [[0, 2, 2]]
+
+    start([])
+    expect conflict_code(crew.send("L101", [shot(2001, "10:00:00Z", 10)])) == "shots_differ"
+    expect conflict_code(crew.send("L101", [shot(none, "10:00:22Z", 35)])) == "numbers_mixed"
+
+    expect crew.send("L101", [shot(1001, "11:00:00+01:00", 10, channel: 2)]).int_at("added") == 1
+    expect holes() == [[1, 1, 1]]
+
+    twice = [shot(7, "12:00:00Z", 10), shot(7, "12:00:11Z", 900)]
+    expect conflict_code(crew.send("L102", twice)) == "shots_differ"
+    expect not crew.quality.get("/surveys/2/passes").contains("L102")
+    expect crew.send("L102", [shot(1002, "12:00:00Z", 35)]).int_at("added") == 1
+    expect holes().is_empty()
+
+    expect crew.navigator.delete("/surveys/2/passes/1").status() == 204
+    expect crew.send("L101", corrected).int_at("added") == 3
+    expect near_counts() == [1, 3]
+
+    expect added_and_repeated(crew.send("L103", [shot(none, "13:00:00Z", 10)])) == (1, 0)
+    expect added_and_repeated(crew.send("L103", [shot(none, "13:00:00Z", 10)])) == (0, 1)
+    expect conflict_code(crew.send("L103", [shot(1, "13:00:00Z", 10)])) == "numbers_mixed"
+    expect near_counts() == [2, 3]
   })
 }
 
