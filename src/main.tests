@@ -572,6 +572,49 @@ test "a numbered pass takes corrected times only once it has been removed" {
   })
 }
 
+// Some of the readings of a pass whose four shots were ten seconds apart. Each reading has a cell
+// of small_survey to itself. The clock may be off by a little, or by a whole shot.
+fn random_piece(edit rng: random.Rng) -> List<Sounding> {
+  clock_error = [0, 0, 1, 10, -10][rng.below(5)]
+  List.filled_by(1 + rng.below(3), _ => {
+    (column, row) = (rng.below(4), rng.below(3))
+    Sounding {
+      second: 10 * column + clock_error,
+      channel: 1 + row,
+      column,
+      row,
+      number: 900 - 7 * column,
+    }
+  })
+}
+
+test "each reading of a numbered pass counts once, whatever its pieces' clocks and order" {
+  set_time_limit(5m)
+  var rng = random.new(each(0..8))
+  with_server(() => {
+    crew = set_up()
+    var sounded = Set<(Int, Int)>()
+    for round in 0..8 {
+      var pieces = List.filled_by(4, _ => random_piece(edit rng))
+      if round > 0 {
+        pieces.push(random_piece(edit rng).map(s => Sounding { ..s, number: none }))
+      }
+
+      for i, reply in tasks.map(pieces, piece => crew.load("L1", piece)) {
+        if reply.status() == 409 { continue }
+        expect reply.status() == 200
+        sounded.extend(pieces[i].map(s => (s.column, s.row)))
+      }
+
+      cells = covered()
+      expect cells.map(cell => cell.accepted.near) == List.filled(sounded.size, 1)
+      expect Set.of(cells.map(cell => (cell.column, cell.row))) == sounded
+    }
+
+    expect not sounded.is_empty()
+  })
+}
+
 // ## A model of the counts
 // It keeps plain lists, and counts from scratch after each step.
 
@@ -583,14 +626,33 @@ fn Rejected.has(self, sounding: Sounding) -> Bool {
   @seconds.0 <= sounding.second <= @seconds.1 and @channels.0 <= sounding.channel <= @channels.1
 }
 
-// Returns false if the upload has to be refused.
-fn Model.load(edit self, pass: Int, soundings: [Sounding]) -> Bool {
+// The codes of the rules that these two would break together.
+fn refusals(one: Loaded, other: Loaded) -> List<Text> {
+  (a, b) = (one.sounding, other.sounding)
+  var codes = List<Text>()
+  if a.second == b.second and a.channel == b.channel {
+    if one.pass != other.pass { codes.push("in_another_pass") }
+    if (a.column, a.row, a.offset) != (b.column, b.row, b.offset) { codes.push("readings_differ") }
+  }
+
+  if one.pass == other.pass {
+    match (a.number, b.number) {
+      (some(m), some(n)) => if (m == n) != (a.second == b.second) { codes.push("shots_differ") }
+      (none, none) => {}
+      else => codes.push("numbers_mixed")
+    }
+  }
+
+  codes
+}
+
+// Returns the refusals that apply. The upload is only kept if there are none.
+fn Model.load(edit self, pass: Int, soundings: [Sounding]) -> List<Text> {
   var after = @loaded
   for sounding in soundings { after.push_unique(Loaded { pass, sounding }) }
-  ids = Set.of(after.map(one => (one.sounding.second, one.sounding.channel)))
-  if ids.size < after.size { return false }
-  @loaded = after
-  true
+  codes = after.flat_map(one => after.flat_map(other => refusals(one, other)))
+  if codes.is_empty() { @loaded = after }
+  codes
 }
 
 fn Model.covered(self) -> List<SeenCell> {
@@ -619,6 +681,12 @@ fn random_sounding(edit rng: random.Rng, pass: Int) -> Sounding {
   Sounding { second, channel, column: 2 + second % 3, row, offset: 2000 * channel - 2000 }
 }
 
+// Pass 1 mostly has no numbers. The others mostly have the same ones, which fall as time goes on.
+fn random_number(edit rng: random.Rng, pass: Int, second: Int) -> Int? {
+  if (pass == 1) != (rng.below(25) == 0) { return none }
+  if rng.below(10) == 0 { 10 * rng.below(6) } else { 10 * (4 + 4 * pass - second) }
+}
+
 fn random_span(edit rng: random.Rng, from: Int, size: Size) -> (Int, Int) {
   (a, b) = (from + rng.below(size), from + rng.below(size))
   (min(a, b), max(a, b))
@@ -627,6 +695,7 @@ fn random_span(edit rng: random.Rng, from: Int, size: Size) -> (Int, Int) {
 test "the counts agree with a model after any mix of changes" {
   set_time_limit(5m)
   var rng = random.new(each(0..8))
+  has_numbers = each(false, true)
   with_server(() => {
     crew = set_up()
     var model = Model {}, pass_ids = Map<Int, Int>()
@@ -634,10 +703,19 @@ test "the counts agree with a model after any mix of changes" {
       pass = rng.below(3)
       match rng.below(10) {
         0..=4 => {
-          soundings = List.filled_by(1 + rng.below(6), _ => random_sounding(edit rng, pass))
+          var soundings = List.filled_by(1 + rng.below(6), _ => random_sounding(edit rng, pass))
+          if has_numbers {
+            for edit s in soundings { s.number = random_number(edit rng, pass, s.second) }
+          }
+
           reply = crew.load("L{pass}", soundings)
-          expect reply.status() == if model.load(pass, soundings) { 200 } else { 409 }
-          if reply.status() == 200 { pass_ids[pass] = reply.int_at("pass.id") }
+          codes = model.load(pass, soundings)
+          if codes.is_empty() {
+            expect reply.status() == 200
+            pass_ids[pass] = reply.int_at("pass.id")
+          } else {
+            expect codes.has(conflict_code(reply))
+          }
         }
         5 | 6 => {
           (seconds, channels) = (random_span(edit rng, 0, 13), random_span(edit rng, 1, 3))
