@@ -3,11 +3,6 @@
 ## Open questions
 SPEC.md is a brief, so these were decided without the owner.
 
-- **What makes two readings the same?** Here it's the moment of the shot and the cable's channel,
-  whatever the pass is called, so a renamed file can't count twice. That assumes one vessel to a
-  survey, and a clock that isn't corrected between two uploads. If a pass is sent again with its
-  times a millisecond off, or its channels renumbered, it counts twice, with no warning. If the
-  vessel's files number their lines and shots, those could name a reading instead.
 - **Is the grid ever rotated?** Here positions arrive in the grid's own frame, with x along its rows
   and y along its columns. A rotated survey has to be converted before it's loaded.
 - **May an extra pass have any heading?** Here it follows a row or a column, and never a diagonal.
@@ -35,12 +30,20 @@ SPEC.md is a brief, so these were decided without the owner.
 7. Only navigators load readings, and only quality staff reject them.
 8. Once a token has been revoked or replaced, nothing more is saved for it. A write that was under
    way gets 401.
+9. A numbered shot never has two times in one pass, whatever the order in which the pieces arrive.
+10. A refused upload changes nothing.
 
 ## Other rules
 - A cell has its lower edges and not its upper ones, and a range has the offset at which it begins.
 - A reading outside the grid is kept and reported, but isn't accepted, and counts nowhere.
 - Times are kept to the microsecond. Channels are numbered from 1 to 1,000,000, across all cables.
 - A shot's year has to be from 0 to 9999 in UTC. A leap second is read as the second after it.
+- A reading is named by its time and channel, whatever its pass is called.
+- A shot's `number` may be left out, but a null gets 400. Numbers may have gaps and come in any order,
+  and different passes may use the same ones.
+- The rules on numbers cover shots whose readings are rejected or outside the grid. A shot with no
+  readings is ignored, and takes no number. If several refusals apply, any of them may be given.
+- A pass that was stored before shots had numbers has none.
 - An upload is saved whole or not at all, and needs at least one reading. It gets 409 if one of its
   readings is in a pass of another name, or has a different position or offset than before.
 - A rejected stretch includes both of its ends, and applies to the whole survey. It stays when a pass

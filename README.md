@@ -31,7 +31,7 @@ api $ADMIN_TOKEN /surveys --json '{"name": "Troll",
   "required": {"near": 1, "middle": 1, "far": 1}}'
 
 api $NILS /surveys/1/passes --json '{"name": "L101", "shots": [
-  {"fired_at": "2027-01-07T10:00:00Z", "readings": [
+  {"number": 1001, "fired_at": "2027-01-07T10:00:00Z", "readings": [
     {"channel": 1, "x": 10, "y": 12.5, "offset": 150},
     {"channel": 240, "x": 510, "y": 14, "offset": 3100}]}]}'
 
@@ -55,7 +55,7 @@ Columns count along x and rows along y, from 0. Anyone with a token may use a GE
 | `GET /surveys`, `/surveys/:s` | | Shows surveys |
 | `POST /surveys/:s/passes` | navigator | Loads up to 8 MiB of readings. Send a longer pass in pieces, under one name |
 | `GET /surveys/:s/passes`, `…/passes/:id` | | Lists passes, or says how many of one's readings are accepted, rejected and outside the grid |
-| `DELETE /surveys/:s/passes/:id` | navigator | Removes a pass, so that it can be loaded with corrected positions |
+| `DELETE /surveys/:s/passes/:id` | navigator | Removes a pass and frees its shot numbers, so that it can be loaded with corrected positions or times |
 | `POST /surveys/:s/rejections` | quality | Rejects a stretch of time, on all channels or from `first_channel` to `last_channel` |
 | `DELETE /surveys/:s/rejections/:id` | quality | Withdraws a rejection |
 | `GET /surveys/:s/rejections` | | Lists rejections |
@@ -67,6 +67,15 @@ Columns count along x and rows along y, from 0. Anyone with a token may use a GE
 
 Patches and runs are paged by `skip` and `limit`. Other lists take a `limit`, and the last page's
 `next` as `after`.
+
+Give each shot its `number` from the vessel's files, from 0 to 1,000,000,000, so that a pass whose
+clock was corrected isn't counted twice. In one pass, a number has one time and a time has one number,
+or the upload gets 409 `shots_differ`. Remove the pass before you load corrected times. Every shot in
+a pass has a number or none has, or the upload gets 409 `numbers_mixed`. A shot's channels may come in
+several pieces.
+
+**A pass still counts twice** if its channels are renumbered, or if its times change and it has either
+no numbers, new numbers or a new name.
 
 To get proposals, describe the vessel: its `knots`, the `turn_minutes` that each pass costs, the
 width of its `swath`, and the `near`, `middle` and `far` readings that a pass adds to each cell

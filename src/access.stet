@@ -147,6 +147,13 @@ pub fn passes_to_load(_: Navigator, turn: Turn) -> sql.Writable<Passes, sql.Ever
   Passes.rows().where("survey_id = {turn.survey}")
 }
 
+pub type Shots {}
+Shots is tables.Shared { name = "shot" }
+
+pub fn shots_to_load(_: Navigator, _: Turn, pass: Int) -> sql.Writable<Shots, sql.Everyone> {
+  Shots.rows().where("pass_id = {pass}")
+}
+
 pub type Readings {}
 Readings is tables.Shared { name = "reading" }
 

@@ -93,5 +93,19 @@ pub Migrations is db.Schema {
         create index rejection_by_time on rejection using gist (tstzrange(first_shot, last_shot, '[]'))
         """,
     ),
+    // A numbered pass has a row for each shot, and the two keys pair its numbers with its times.
+    // The second starts with the time, so that Postgres won't use it to look for a number.
+    db.step(
+      "create_shot",
+      """
+        alter table pass add column is_numbered boolean not null default false;
+        create table shot (
+          pass_id bigint not null references pass on delete cascade,
+          number integer not null,
+          fired_at timestamptz not null,
+          primary key (pass_id, number),
+          unique (fired_at, pass_id))
+        """,
+    ),
   ]
 }

@@ -26,6 +26,7 @@ claim never uses Db.write except [
   coverage.reject,
   coverage.withdraw,
   passes.find_or_add,
+  passes.save_numbers,
   passes.delete_pass,
   surveys.add_survey,
   accounts.add_account,

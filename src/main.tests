@@ -1063,6 +1063,7 @@ fn rows_without_tokens() -> List<List<Text?>> {
     select name from account
     union all select survey::text from survey
     union all select pass::text from pass
+    union all select shot::text from shot
     union all select reading::text from reading
     union all select rejection::text from rejection
     union all select coverage::text from coverage
@@ -1081,6 +1082,7 @@ fn set_up_crew(name: Str) -> Customer {
 
   pass = crew.load(name, line_one, survey).int_at("pass.id")
   _ = crew.load("{name} again", [Sounding { second: 40, channel: 1 }], survey)
+  _ = crew.load("{name} numbered", [Sounding { second: 50, channel: 1, number: 1 }], survey)
   next = crew.quality.get("/surveys/{survey}/passes?limit=1").text_at("next")
   _ = crew.quality.get("/surveys/{survey}/passes?after={next}")
   _ = crew.reject((0, 10), survey: survey)
@@ -1097,6 +1099,7 @@ fn set_up_crew(name: Str) -> Customer {
       ([crew.navigator, admin()], "select * from rejection"),
       ([crew.quality, admin()], "select * from reading"),
       ([crew.quality, admin()], "select * from pass"),
+      ([crew.quality, admin()], "select * from shot"),
     ],
     never_sees: [
       ([crew.navigator, crew.quality, admin()], "select encode(token_hash, 'hex') from account"),

@@ -10,7 +10,7 @@ import server/slots
 import server/verbs { Verbs }
 import ./access { Bearer, Navigator, Turn }
 import ./coverage { Placed }
-import ./readings { Reading, Shot }
+import ./readings { NumberedShot, Reading, Shot }
 import ./surveys { Survey }
 
 pub fn add_routes(edit router: http.Router<Bearer>) {
@@ -45,7 +45,10 @@ fn save(edit tx: Tx, navigator: Navigator, turn: Turn, upload: Upload) -> Receip
     fail error.bad_request("An upload needs at least one reading.")
   }
 
-  pass = find_or_add(edit tx, navigator, turn, upload.name)
+  numbered = readings.numbers_of(upload.shots) catch _ { fail numbers_mixed() }
+  pass = find_or_add(edit tx, navigator, turn, upload.name, is_numbered: not numbered.is_empty())
+  save_numbers(edit tx, navigator, turn, pass.id, numbered)
+
   ids = sent.map(reading => reading.id)
   stored = tx.all<Placed>("select * from {coverage.stored(turn.survey, :with_ids(ids))}")
   if stored.first_where(placed => placed.pass_id != pass.id) is some(placed) {
@@ -73,12 +76,53 @@ fn save(edit tx: Tx, navigator: Navigator, turn: Turn, upload: Upload) -> Receip
   }
 }
 
-fn find_or_add(edit tx: Tx, navigator: Navigator, turn: Turn, name: Str) -> Pass {
+data StoredPass is Row { pass: Pass, is_numbered: Bool }
+
+// A pass's first upload decides whether its shots have numbers.
+fn find_or_add(
+  edit tx: Tx,
+  navigator: Navigator,
+  turn: Turn,
+  name: Str,
+  is_numbered: Bool,
+) -> Pass {
   passes = access.passes_to_load(navigator, turn)
-  tx.one<Pass>("select * from {passes} where name = {name}")
-    else row.required(tx.execute_one<Pass>("""
-      insert into {passes} (survey_id, name) values ({turn.survey}, {name}) returning *
+  stored = tx.one<StoredPass>("select * from {passes} where name = {name}")
+    else row.required(tx.execute_one<StoredPass>("""
+      insert into {passes} (survey_id, name, is_numbered)
+      values ({turn.survey}, {name}, {is_numbered}) returning *
       """))
+  if stored.is_numbered != is_numbered { fail numbers_mixed() }
+  stored.pass
+}
+
+fn numbers_mixed() -> error.Error {
+  error.conflict("In one pass, every shot has a number or none has.", code: "numbers_mixed")
+}
+
+data StoredShot is Row { pass_id: Int, shot: NumberedShot }
+
+// The table's keys skip a shot whose number or time is taken, even by another in this upload. If
+// that was a repeat, it's stored just as it was sent. Otherwise it clashes, and this fails.
+fn save_numbers(edit tx: Tx, navigator: Navigator, turn: Turn, pass: Int, sent: [NumberedShot]) {
+  if sent.is_empty() { return }
+
+  shots = access.shots_to_load(navigator, turn, pass)
+  _ = tx.insert_all(shots, sent.map(shot => StoredShot { pass_id: pass, shot }), "do nothing")
+  clash = tx.one<NumberedShot>("""
+    select sent.number, sent.fired_at
+    from unnest(
+      {sent.map(shot => shot.number)}::integer[], {sent.map(shot => shot.fired_at)}::timestamptz[]
+    ) as sent (number, fired_at)
+    where sent.fired_at is distinct from (
+      select shot.fired_at from {shots} where shot.number = sent.number)
+    limit 1
+    """)
+    else return
+  fail error.conflict(
+    "Shot {clash.number} at {clash.fired_at} shares its number or its time with a different shot. Remove the pass before loading corrected times.",
+    code: "shots_differ",
+  )
 }
 
 fn place(survey: Survey, pass: Pass, reading: Reading) -> Placed {
@@ -147,7 +191,7 @@ fn remove(navigator: Navigator, survey: Int, id: Int) {
   })
 }
 
-// The database refuses this while the pass has readings.
+// The database refuses this while the pass has readings. It deletes the pass's shot numbers too.
 fn delete_pass(edit tx: Tx, navigator: Navigator, turn: Turn, id: Int) {
   tx.must_change("delete from {access.passes_to_load(navigator, turn)} where id = {id}")
 }

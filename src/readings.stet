@@ -32,6 +32,21 @@ pub fn of_shots(shots: [Shot]) -> List<Reading> {
   }))
 }
 
+pub data NumberedShot is Row { number: ShotNumber, fired_at: Moment }
+
+// Some shots have a number, and others don't.
+pub data Mixed {}
+
+// Returns the shots' numbers, or an empty list if they have none. A shot with no readings is
+// ignored.
+pub fn numbers_of(shots: [Shot]) -> List<NumberedShot> {
+  recorded = shots.filter(shot => not shot.readings.is_empty())
+  numbered =
+    recorded.filter_map(shot => NumberedShot { number: try shot.number, fired_at: shot.fired_at })
+  if 0 < numbered.size < recorded.size { fail Mixed {} }
+  numbered
+}
+
 // What some channels recorded over some time. It includes both ends of each.
 pub data Stretch is Json, Row {
   first_shot: Moment,
