@@ -13,6 +13,7 @@ URL = os.environ["URL"]
 ADMIN = "the-admins-token-for-this-script"
 SIDE = 2000
 ROWS_IN_UPLOAD = 84  # As many as fit in a body of 8 MiB.
+SHOTS_IN_UPLOAD = 79_000  # Likewise, if each has a number and one reading.
 
 
 def call(method, path, token, body=None, status=200):
@@ -62,6 +63,14 @@ def upload(name, rows):
     return {"name": name, "shots": shots}
 
 
+def numbered_upload(clock_error):
+    """The most shots, all in the first cell. Only the last has the clock's error."""
+    reading = {"channel": 1, "x": 0, "y": 0, "offset": 0}
+    shots = [{"number": n, "fired_at": fired_at(n), "readings": [reading]} for n in range(SHOTS_IN_UPLOAD)]
+    shots[-1]["fired_at"] = fired_at(SHOTS_IN_UPLOAD - 1 + clock_error)
+    return {"name": "L2", "shots": shots}
+
+
 def set_up():
     grid = {"origin_x": 0, "origin_y": 0, "cell_width": 25, "cell_height": 25, "columns": SIDE, "rows": SIDE}
     call("POST", "/surveys", ADMIN, {
@@ -105,6 +114,13 @@ def check():
     call("DELETE", "/surveys/1/rejections/1", quality, status=204)
     call("DELETE", "/surveys/1/passes/1", navigator, status=204)
     assert call("GET", "/surveys/1/patches", quality)["deficient_cells"] == SIDE * SIDE
+
+    receipts = [call("POST", "/surveys/1/passes", navigator, numbered_upload(0)) for _ in range(2)]
+    assert [receipt["added"] for receipt in receipts] == [SHOTS_IN_UPLOAD, 0]
+    refusal = call("POST", "/surveys/1/passes", navigator, numbered_upload(0.5), 409)
+    assert refusal["error"].startswith(f"Shot {SHOTS_IN_UPLOAD - 1} ")
+    call("DELETE", f"/surveys/1/passes/{receipts[0]['pass']['id']}", navigator, status=204)
+    assert call("POST", "/surveys/1/passes", navigator, numbered_upload(0.5))["added"] == SHOTS_IN_UPLOAD
 
 
 def with_server(scene):

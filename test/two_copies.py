@@ -7,6 +7,7 @@ import json
 import os
 import subprocess
 import time
+import urllib.error
 import urllib.request
 from concurrent.futures import ThreadPoolExecutor
 
@@ -41,6 +42,20 @@ def add_account(role):
     return post(0, f"/accounts/{account['id']}/token")["token"]
 
 
+def one_shot(number, hour, column):
+    readings = [{"channel": 1 + i, "x": column, "y": 0, "offset": 5000} for i in range(CHANNELS)]
+    shot = {"fired_at": f"2027-01-01T{hour:02}:00:{column:02}Z", "readings": readings}
+    return shot if number is None else {"number": number, **shot}
+
+
+def try_load(copy, navigator, name, shot):
+    try:
+        post(copy, "/surveys/1/passes", navigator, {"name": name, "shots": [shot]})
+        return "loaded"
+    except urllib.error.HTTPError as refusal:
+        return json.load(refusal)["code"]
+
+
 def check(pool):
     navigator, quality = add_account("navigator"), add_account("quality")
     post(0, "/surveys", body={
@@ -67,6 +82,19 @@ def check(pool):
 
     cells = json.loads(call(1, "GET", "/surveys/1/cells"))["items"]
     assert [cell["accepted"]["near"] for cell in cells] == [CHANNELS - 100] * CELLS
+
+    # The copies get pieces that can't both be in the pass, whether or not it exists yet.
+    for column in range(CELLS):
+        if column % 3 == 0:
+            name, rival, code = f"mixed {column}", None, "numbers_mixed"
+        else:
+            name, rival, code = f"numbered {column // 3}", column, "shots_differ"
+        pieces = [one_shot(column, 1, column), one_shot(rival, 2, column)]
+        outcomes = pool.map(lambda copy: try_load(copy, navigator, name, pieces[copy]), range(2))
+        assert sorted(outcomes) == ["loaded", code]
+
+    cells = json.loads(call(1, "GET", "/surveys/1/cells"))["items"]
+    assert [cell["accepted"]["far"] for cell in cells] == [CHANNELS] * CELLS
 
 
 servers = [
