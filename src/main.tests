@@ -56,6 +56,23 @@ test "only the admin hands out tokens, and a replaced or revoked one stops worki
   })
 }
 
+test "revoking account 1's token ends the issued one, and says that ADMIN_TOKEN still works" {
+  with_server(() => {
+    _ = set_up()
+    issued = with_token("issued", admin().post("/accounts/1/token", "").text_at("token"))
+    expect issued.get("/accounts").status() == 200
+    for _ in 0..2 {
+      revoked = admin().delete("/accounts/1/token")
+      expect revoked.status() == 200
+      expect revoked.body == `{"admin_token_still_works":true}`
+    }
+
+    expect issued.get("/accounts").status() == 401 and admin().get("/accounts").status() == 200
+    expect admin().delete("/accounts/3/token").status() == 204
+    expect admin().delete("/accounts/4/token").status() == 404
+  })
+}
+
 // ## Surveys
 
 // Four columns of 25 m from x = 1000, and three rows of 50 m from y = -50.
