@@ -73,6 +73,25 @@ test "revoking account 1's token ends the issued one, and says that ADMIN_TOKEN 
   })
 }
 
+test "a revocation gets 204 just when nothing is left that signs in as that account" {
+  with_server(() => {
+    for role in Role.all { _ = add_account("some {role.name}", role) }
+    revoker = add_account("revoker", :admin)
+    var clients: List<(Int, TestClient)> = [(1, admin())]
+    for account in 1..=Role.all.size + 1 {
+      for caller in [admin(), revoker] {
+        token = admin().post("/accounts/{account}/token", "").text_at("token")
+        clients.push((account, with_token("holder {clients.size}", token)))
+        reply = caller.delete("/accounts/{account}/token")
+        can_sign_in =
+          clients.any(((id, client)) => id == account and client.get("/surveys").status() != 401)
+        expect reply.status() == if can_sign_in { 200 } else { 204 }
+        expect reply.contains("still_works") == can_sign_in
+      }
+    }
+  })
+}
+
 // ## Surveys
 
 // Four columns of 25 m from x = 1000, and three rows of 50 m from y = -50.
