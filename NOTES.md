@@ -17,8 +17,6 @@ SPEC.md is a brief, so these were decided without the owner.
 - **How many readings can one pass or stretch have?** Nothing limits them, but a change has five
   minutes. Removing a pass of 23 million took 90 s, so one of over about 70 million couldn't be
   removed. A longer limit would hold up the survey's other changes for longer.
-- **Should revoking account 1's token say that ADMIN_TOKEN still works?** Here it gets 204, and only
-  ends a token that was issued to that account. It could be refused instead.
 
 ## Rules that must always hold
 1. A surplus in one cable range never makes up for a shortage in another.
@@ -52,7 +50,8 @@ SPEC.md is a brief, so these were decided without the owner.
   is given up, and may be sent again. Patches and proposals have two minutes.
 - A survey can't be changed or deleted. No two surveys, or accounts, have the same name.
 - A cell can require up to 65,535 readings of each range.
-- The admin can't load or reject readings. The token in ADMIN_TOKEN can't be revoked through the API.
+- The admin can't load or reject readings. The token in ADMIN_TOKEN can't be revoked or replaced
+  through the API.
 - A cell with no readings is deficient, so a new survey is one large patch.
 - A proposal may cross several patches, and the same line may be proposed again if gaps are left.
 - A proposal is credited only for rows or columns that its swath covers wholly. If the swath is too

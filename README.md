@@ -14,6 +14,10 @@ Build it with `stet build`. It needs Postgres 14 or later, and creates its own t
 To try it on a development database, run `sh kit/bin/with-database tmp/main` instead. It listens on
 127.0.0.1:8080, unless you set HOST or PORT. HOSTS lists any other names that it's called by.
 
+ADMIN_TOKEN signs in as account 1, and no route can end it. **To change it,** set a new value and
+restart every copy of the server. Tokens that were issued go on working, so after a leak, look through
+`GET /accounts` and replace or revoke each account's token too, including account 1's.
+
 ## A short session
 This needs ADMIN_TOKEN, curl and jq.
 
@@ -50,7 +54,7 @@ Columns count along x and rows along y, from 0. Anyone with a token may use a GE
 | Route | Who | What it does |
 |-|-|-|
 | `GET`, `POST /accounts` | admin | Lists or adds accounts. A role is `navigator`, `quality` or `admin` |
-| `POST`, `DELETE /accounts/:id/token` | admin | Replaces or revokes an account's token |
+| `POST`, `DELETE /accounts/:id/token` | admin | Replaces or revokes an account's issued token. Revoking gets 204, or for account 1, 200 with `{"admin_token_still_works": true}` |
 | `POST /surveys` | admin | Adds a survey of up to 4,000,000 cells |
 | `GET /surveys`, `/surveys/:s` | | Shows surveys |
 | `POST /surveys/:s/passes` | navigator | Loads up to 8 MiB of readings. Send a longer pass in pieces, under one name |

@@ -19,8 +19,8 @@ pub type Role = navigator | quality | admin
 pub Role is Json
 pub Role is Row
 
-// The migration that creates the accounts adds this one.
-const admin_id = 1
+// The account that ADMIN_TOKEN signs in as. The migration that creates the accounts adds it.
+pub const admin_id = 1
 
 // Whose token a request came with. The admin's token from the settings has no stored hash.
 pub type Bearer { pub readonly account: Int, token_hash: [u8; 32]? }

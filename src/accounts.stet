@@ -41,6 +41,12 @@ fn replace_token(admin: Admin, edit tx: Tx, id: Int) -> http.Response {
   http.json_with_token(201, "token", token)
 }
 
-fn revoke_token(admin: Admin, edit tx: Tx, id: Int) {
+// This only ends a token that was issued. ADMIN_TOKEN is a setting.
+fn revoke_token(admin: Admin, edit tx: Tx, id: Int) -> http.Response {
   tx.must_change("update {access.accounts_to_change(admin)} set token_hash = null where id = {id}")
+  if id == access.admin_id {
+    http.json(200, `{"admin_token_still_works":true}`)
+  } else {
+    http.empty(204)
+  }
 }

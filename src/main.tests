@@ -92,6 +92,19 @@ test "a revocation gets 204 just when nothing is left that signs in as that acco
   })
 }
 
+test "ADMIN_TOKEN is changed by a restart, which leaves issued tokens working" {
+  with_server(() => {
+    ada = add_account("ada", :admin)
+    new_token = "the admin's token after a leak"
+    Keys.put("ADMIN_TOKEN", new_token.bytes)
+    start([])
+    expect admin().get("/accounts").status() == 401
+    for client in [with_token("new", new_token), ada] {
+      expect client.get("/accounts").status() == 200
+    }
+  })
+}
+
 // ## Surveys
 
 // Four columns of 25 m from x = 1000, and three rows of 50 m from y = -50.
