@@ -98,6 +98,12 @@ Given the stored readings that an upload repeats, the readings that are chosen t
 upload's others, each once. Looking up the stored ones, and saving each with its survey, cell and
 range, is only tested. The database's key also refuses a second copy.
 
+**Shot numbers.** Leaving out shots with no readings, an upload is found to mix numbered and unnumbered
+shots just when it does. Otherwise each of its numbers, and no other, is sent to the database with its
+time, and its readings are added to the pass only once that step has passed. The database's keys refuse
+a second time for a number, and a second number for a time. That a clash is then noticed and refused,
+and that a pass stays numbered or unnumbered from one upload to the next, is only tested.
+
 **Counts.** Each change to the readings or the rejections adjusts the counts once, for the readings
 that it's about, with the survey's lock taken in the same transaction. It adds them after a write
 that lets them in, and subtracts them before one that takes them out. Only src/coverage.stet is given
@@ -138,7 +144,9 @@ Also tested:
   with races, crashes and lost replies.
 - The counts again, recounted at every commit while generated requests try each route. That finds
   routes by itself, so it covers any that are added later.
-- The counts when two copies of the server race, by test/two_copies.py.
+- That a numbered pass counts once, when pieces on different clocks are sent at the same time.
+- The counts and the shot numbers when two copies of the server race, by test/two_copies.py.
+- That a revocation gets 204 just when no token is left that signs in as that account.
 - That the admin is still served while 20 calls to any one route wait for the readings.
 - That no route saves anything for a token that was revoked or replaced while it waited.
 - The patches and the proposals, against slow models.

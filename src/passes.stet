@@ -39,6 +39,19 @@ fn load(navigator: Navigator, survey: Int, upload: Upload) -> Receipt {
 }
 
 fn save(edit tx: Tx, navigator: Navigator, turn: Turn, upload: Upload) -> Receipt {
+  // No reading is added until its pass has taken the upload's numbers, or its lack of them.
+  claim before coverage.add_readings(_, _, _, added) {
+    any readings.numbers_of(shots) returned numbered {
+      any find_or_add(_, _, _, name, is_numbered) returned pass {
+        shots == upload.shots
+          and name == upload.name
+          and is_numbered == (numbered.size > 0)
+          and save_numbers(_, _, _, pass.id, numbered) returned _
+          and added.all(placed => placed.pass_id == pass.id)
+      }
+    }
+  }
+
   found = error.found(tx.find<Survey>(access.surveys(), turn.survey))
   sent = readings.of_shots(upload.shots)
   if sent.is_empty() {

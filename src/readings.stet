@@ -40,6 +40,30 @@ pub data Mixed {}
 // Returns the shots' numbers, or an empty list if they have none. A shot with no readings is
 // ignored.
 pub fn numbers_of(shots: [Shot]) -> List<NumberedShot> {
+  // They're refused just when a shot that counts has a number, and another has none.
+  claim fails
+    == ((any shot in shots { not shot.readings.is_empty() and shot.number is none })
+      and (any shot in shots { not shot.readings.is_empty() and shot.number is not none }))
+
+  // No number is left unchecked, and none is made up or taken from an empty shot.
+  claim if succeeds {
+    every shot in shots {
+      if not shot.readings.is_empty() and shot.number is some(number) {
+        result.has(NumberedShot { number, fired_at: shot.fired_at })
+      }
+    }
+  }
+
+  claim if succeeds {
+    every found in result {
+      any shot in shots {
+        not shot.readings.is_empty()
+          and shot.number == some(found.number)
+          and shot.fired_at == found.fired_at
+      }
+    }
+  }
+
   recorded = shots.filter(shot => not shot.readings.is_empty())
   numbered =
     recorded.filter_map(shot => NumberedShot { number: try shot.number, fired_at: shot.fired_at })
