@@ -1,23 +1,5 @@
 # Notes
 
-## Open questions
-SPEC.md is a brief, so these were decided without the owner.
-
-- **Is the grid ever rotated?** Here positions arrive in the grid's own frame, with x along its rows
-  and y along its columns. A rotated survey has to be converted before it's loaded.
-- **May an extra pass have any heading?** Here it follows a row or a column, and never a diagonal.
-  That can cost a lot. A diagonal hole across 40 by 40 cells gets ten passes and 907 minutes, where
-  one diagonal pass would take about 100.
-- **What does an extra pass record?** Here the caller says how many readings it adds to each cell
-  under its swath. Currents that push the cables aside aren't modelled.
-- **What is a minute of sailing?** Here it's the time on the line, plus a fixed time for the turn and
-  the run-in. The distance from one proposal to the next isn't counted.
-- **Do cells that touch at a corner form one patch?** Here they don't. They have to share an edge, so
-  that diagonal hole is 40 patches.
-- **How many readings can one pass or stretch have?** Nothing limits them, but a change has five
-  minutes. Removing a pass of 23 million took 90 s, so one of over about 70 million couldn't be
-  removed. A longer limit would hold up the survey's other changes for longer.
-
 ## Rules that must always hold
 1. A surplus in one cable range never makes up for a shortage in another.
 2. Each accepted reading counts in exactly one cell, even if its pass is uploaded twice.
@@ -32,6 +14,8 @@ SPEC.md is a brief, so these were decided without the owner.
 10. A refused upload changes nothing.
 
 ## Other rules
+- A survey has one vessel. Positions arrive in the grid's own frame, with x along its rows and y along
+  its columns, so a rotated survey has to be converted before it's loaded.
 - A cell has its lower edges and not its upper ones, and a range has the offset at which it begins.
 - A reading outside the grid is kept and reported, but isn't accepted, and counts nowhere.
 - Times are kept to the microsecond. Channels are numbered from 1 to 1,000,000, across all cables.
@@ -53,6 +37,11 @@ SPEC.md is a brief, so these were decided without the owner.
 - The admin can't load or reject readings. The token in ADMIN_TOKEN can't be revoked or replaced
   through the API.
 - A cell with no readings is deficient, so a new survey is one large patch.
+- Cells that touch only at a corner aren't joined. They have to share an edge.
+- An extra pass follows a row or a column, and never a diagonal. The caller says how many readings it
+  adds to each cell under its swath.
+- An extra pass's time is its time on the line, plus a fixed time for the turn. The distance from one
+  proposal to the next isn't counted.
 - A proposal may cross several patches, and the same line may be proposed again if gaps are left.
 - A proposal is credited only for rows or columns that its swath covers wholly. If the swath is too
   narrow for one in each allowed direction, the request gets 400.

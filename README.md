@@ -89,6 +89,10 @@ Each proposal is the best on the gaps that the ones before it would leave.
 On the largest grid, on four cores, a full upload takes about 4 s, the patches 2 s, and each proposal
 0.1 s. Rejecting four million readings takes half a minute, and the survey's other changes wait.
 
+A change has five minutes. That's enough to remove a pass of roughly 70 million readings, going by the
+90 s that 23 million took, so load a longer line as several passes. Large changes to ten or more
+surveys at once can take the database's connections, and keep other callers out.
+
 ## What's proved, and what's only tested
 The proofs cover every input on which the code returns an answer. They don't show that it never
 panics, or how long it takes. `stet prove --list-claims` lists them.
