@@ -103,10 +103,11 @@ upload's others, each once. Looking up the stored ones, and saving each with its
 range, is only tested. The database's key also refuses a second copy.
 
 **Shot numbers.** Leaving out shots with no readings, an upload is found to mix numbered and unnumbered
-shots just when it does. Otherwise each of its numbers, and no other, is sent to the database with its
-time, and its readings are added to the pass only once that step has passed. The database's keys refuse
-a second time for a number, and a second number for a time. That a clash is then noticed and refused,
-and that a pass stays numbered or unnumbered from one upload to the next, is only tested.
+shots just when it does. Otherwise each of its numbers, and no other, is given with its time to the
+step that saves them, and its readings are added to the pass only once that step has succeeded. It's
+only tested that the step saves them and refuses a clash, and that a pass stays numbered or unnumbered
+from one upload to the next. The database's keys also refuse a second time for a number, and a second
+number for a time.
 
 **Counts.** Each change to the readings or the rejections adjusts the counts once, for the readings
 that it's about, with the survey's lock taken in the same transaction. It adds them after a write
