@@ -6,12 +6,14 @@
 3. A reading in a rejected stretch doesn't count, whether it was loaded before or after the rejection.
 4. Every deficient cell is in exactly one patch, along with the deficient cells that it borders.
 5. A proposed pass gets no credit for gaps filled by earlier proposals.
-6. No pass in an allowed direction removes more shortfall per minute than the one proposed next.
+6. No allowed line removes more shortfall per minute than the one proposed next.
 7. Only navigators load readings, and only quality staff reject them.
 8. Once a token has been revoked or replaced, nothing more is saved for it. A write that was under
    way gets 401.
 9. A numbered shot never has two times in one pass, whatever the order in which the pieces arrive.
 10. A refused upload changes nothing.
+11. With a cable, a proposal is credited in a range only for cells that all of that range passes over,
+    when the line is sailed as given.
 
 ## Other rules
 - A survey has one vessel. Positions arrive in the grid's own frame, with x along its rows and y along
@@ -39,13 +41,18 @@
 - A cell with no readings is deficient, so a new survey is one large patch.
 - Cells that touch only at a corner aren't joined. They have to share an edge.
 - An extra pass follows a row or a column, and never a diagonal. The caller says how many readings it
-  adds to each cell under its swath.
+  adds to each cell that it covers.
 - An extra pass's time is its time on the line, plus a fixed time for the turn. The distance from one
   proposal to the next isn't counted.
 - A proposal may cross several patches, and the same line may be proposed again if gaps are left.
-- A proposal is credited only for rows or columns that its swath covers wholly. If the swath is too
-  narrow for one in each allowed direction, the request gets 400.
+- A proposal is credited only for cells that it covers wholly. If no allowed line could cover one, the
+  request gets 400. With a cable, it's enough that one range could, even one that adds no readings.
+- With a cable, a line may lie outside the grid. It starts and ends on cell edges, and runs down the
+  middle of as many whole rows or columns as fit under the swath, even if the grid has fewer.
+- What a line covers goes by its exact middle. If that's on half a millimetre, the reply gives the
+  millimetre below.
+- An empty `direction`, `cable_length`, `heading` or `tail_drift` counts as left out.
 - Passes are chosen one at a time, so the whole list may not be the quickest way to fill every gap.
-- Of passes that are equally good, one along rows comes first, and then the lowest row or column.
-  On the same line, the longer comes first, and then the one that starts nearer the grid's origin.
+- Of passes that are equally good, one along rows comes first, then a `forward` one, and then the
+  lowest line. On the same line, the longer comes first, and then the one whose lower end is lower.
 - Proposals aren't stored, and change nothing. They stop when no pass would remove any shortfall.
