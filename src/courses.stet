@@ -6,12 +6,19 @@ import ./gaps { Gaps }
 import ./grid { Area, Grid }
 import ./ranking { Extent }
 import ./spans { Pace, Rate, Span, beats, is_below, is_within }
-import ./vessel { Direction, Vessel, parts_per_tick }
+import ./vessel { Direction, Heading, Vessel, parts_per_tick }
 
-// A pass over the lanes from `first_lane` up to `end_lane`, which isn't included.
-pub data Course { direction: Direction, first_lane: Size, end_lane: Size, span: Span }
-  where first_lane < end_lane
+// A pass over the lanes from `first_lane` up to `end_lane`, which isn't included. With a cable, its
+// lanes and its span may lie outside the grid.
+pub data Course {
+  direction: Direction,
+  heading: Heading = :forward,
+  first_lane: Int,
+  end_lane: Int,
+  span: Span,
+} where first_lane < end_lane
 
+// The cells under a course that stays on the grid.
 pub fn Course.area(self) -> Area {
   Area {
     first: @direction.cell(@first_lane, @span.start),
@@ -210,11 +217,11 @@ spec fn gain_of(
 
 // The course is on the grid, is as wide as the swath, and has its true gain and time.
 spec fn is_sailable(course: Course, gaps: Gaps, vessel: Vessel) -> Bool {
-  Course { direction, first_lane, end_lane, span } = course
+  Course { direction, heading: _, first_lane, end_lane, span } = course
   pace = vessel.pace(gaps.grid, direction)
   end_lane == first_lane + vessel.lanes(gaps.grid, direction)
-    and end_lane <= direction.lanes(gaps.grid)
-    and span.end <= direction.steps(gaps.grid)
+    and 0 <= first_lane < end_lane <= direction.lanes(gaps.grid)
+    and 0 <= span.start < span.end <= direction.steps(gaps.grid)
     and span.rate.gain
       == gain_of(gaps, vessel.adds, direction, first_lane, end_lane, span.start, span.end)
     and span.rate.ticks == pace.turn + (span.end - span.start) * pace.per_cell
@@ -279,7 +286,7 @@ spec fn all_along_are_below(gaps: Gaps, vessel: Vessel, direction: Direction, ra
 // Of the passes in its direction that are as good, it's on the lowest lanes, and wins the tie
 // there.
 spec fn wins_ties(course: Course, gaps: Gaps, vessel: Vessel) -> Bool {
-  Course { direction, first_lane, end_lane, span } = course
+  Course { direction, heading: _, first_lane, end_lane, span } = course
   (every first in 0..first_lane {
     all_from_are_below(gaps, vessel, direction, first, span.rate)
   })

@@ -13,7 +13,7 @@ pub fn Pace.ticks(self, cells: Size) -> Ticks { @turn + cells * @per_cell }
 pub data Rate { gain: Int, ticks: Ticks }
 
 // The cells from `start` up to `end`, which isn't included.
-pub data Span { start: Size, end: Size, rate: Rate } where start < end
+pub data Span { start: Int, end: Int, rate: Rate } where start < end
 
 // A pass over this many cells, with this gain, is no better than `rate`.
 pub spec fn is_within(gain: Int, cells: Int, pace: Pace, rate: Rate) -> Bool {
@@ -51,7 +51,8 @@ pub spec fn wins_ties(span: Span, totals: [Int], pace: Pace) -> Bool {
 
 // The span is on the line, and has its true rate.
 pub spec fn is_on_line(span: Span, totals: [Int], pace: Pace) -> Bool {
-  span.end < totals.size
+  0 <= span.start
+    and span.end < totals.size
     and span.rate.gain == totals[span.end] - totals[span.start]
     and span.rate.ticks == pace.turn + (span.end - span.start) * pace.per_cell
 }

@@ -1,6 +1,6 @@
 // How the vessel sails an extra pass, and how long that takes.
 import json { Json }
-import ./cable { Mix }
+import ./cable { Cable, Mix, Offset, Range }
 import ./grid { Area, Cell, CellSize, Grid, Metres }
 import ./spans { Pace, Rate, Ticks }
 
@@ -29,17 +29,39 @@ pub fn Direction.cell(self, lane: Size, step: Size) -> Cell {
   }
 }
 
-fn Direction.lane_width(self, grid: Grid) -> CellSize {
+pub fn Direction.lane_width(self, grid: Grid) -> CellSize {
   match self {
     :along_rows => grid.cell_height
     :along_columns => grid.cell_width
   }
 }
 
-fn Direction.step_length(self, grid: Grid) -> CellSize {
+pub fn Direction.step_length(self, grid: Grid) -> CellSize {
   match self {
     :along_rows => grid.cell_width
     :along_columns => grid.cell_height
+  }
+}
+
+// Forward is towards higher x or y.
+pub type Heading = forward | backward
+pub Heading is Json
+
+pub type Drift = Metres where -50_000 <= it <= 50_000
+
+// The cable as it's towed. `length` is its last channel's offset, and `tail_drift` is how far its
+// tail is pushed towards higher lanes. If there's a `heading`, no other may be sailed.
+pub data Tow { cable: Cable, length: Offset, tail_drift: Drift = 0, heading: Heading? = none }
+  where cable.far_from <= length
+
+pub fn Tow.allows(self, heading: Heading) -> Bool { (@heading else heading) == heading }
+
+// The offsets at which a range begins and ends.
+pub fn Tow.ends_of(self, range: Range) -> (Offset, Offset) {
+  match range {
+    :near => (0, @cable.middle_from)
+    :middle => (@cable.middle_from, @cable.far_from)
+    :far => (@cable.far_from, @length)
   }
 }
 
@@ -48,13 +70,25 @@ pub type TurnMinutes = Int where 1 <= it <= 10_000
 pub type Swath = Metres where 0 < it <= 100_000
 
 // A pass covers a strip that's `swath` wide, and gives each cell in it the readings in `adds`.
-pub data Vessel { knots: Knots, turn_minutes: TurnMinutes, swath: Swath, adds: Mix }
+// Without a `tow`, the strip is taken to lie under the vessel.
+pub data Vessel {
+  knots: Knots,
+  turn_minutes: TurnMinutes,
+  swath: Swath,
+  adds: Mix,
+  tow: Tow? = none,
+}
 
-// How many lanes a pass covers. One that the swath only partly covers doesn't count.
+// How many whole lanes fit under the swath, whether or not the grid has as many.
+pub fn Vessel.block(self, grid: Grid, direction: Direction) -> Size {
+  @swath.units / direction.lane_width(grid).units
+}
+
+// How many of the grid's lanes a pass with no cable covers.
 pub fn Vessel.lanes(self, grid: Grid, direction: Direction) -> Size {
   claim @can_cover(grid, direction, result) and not @can_cover(grid, direction, result + 1)
 
-  min(@swath.units / direction.lane_width(grid).units, direction.lanes(grid))
+  min(@block(grid, direction), direction.lanes(grid))
 }
 
 // A tick is the time to sail a third of a millimetre. A knot is 1,852 m an hour, so each hundredth

@@ -1,0 +1,73 @@
+// Which cells each range of a towed cable covers.
+import ./cable { Offset, Range }
+import ./courses { Course }
+import ./grid { Area, Grid }
+import ./vessel { Direction, Heading, Tow, Vessel }
+
+// Where a range's readings fall, in whole cells from a course. Both lanes are counted from the
+// course's first, and `start` and `end` from those of its span. It may have no lanes.
+pub data Footprint { first_lane: Int, end_lane: Int, start: Int, end: Int }
+  where first_lane <= end_lane and end <= start
+
+pub fn Footprint.new(
+  grid: Grid,
+  vessel: Vessel,
+  tow: Tow,
+  direction: Direction,
+  heading: Heading,
+  range: Range,
+) -> Footprint {
+  (front, back) = tow.ends_of(range)
+  front_lanes = lanes_at(front, grid, vessel, tow, direction)
+  back_lanes = lanes_at(back, grid, vessel, tow, direction)
+  first_lane = max(front_lanes.0, back_lanes.0)
+  end_lane = max(min(front_lanes.1, back_lanes.1), first_lane)
+
+  // A channel's readings fall half of its offset astern.
+  two_steps = 2 * direction.step_length(grid).units
+  (least_lag, most_lag) = (front.units / two_steps, back.units.ceil_div(two_steps))
+  match heading {
+    :forward => Footprint { first_lane, end_lane, start: -least_lag, end: -most_lag }
+    :backward => Footprint { first_lane, end_lane, start: most_lag, end: least_lag }
+  }
+}
+
+// The first and the end of the lanes that one channel's strip holds wholly. Lengths are multiplied
+// by twice the cable's, which keeps them whole.
+fn lanes_at(
+  offset: Offset,
+  grid: Grid,
+  vessel: Vessel,
+  tow: Tow,
+  direction: Direction,
+) -> (Int, Int) {
+  half_lane = direction.lane_width(grid).units * tow.length.units
+  half_swath = vessel.swath.units * tow.length.units
+  middle = vessel.block(grid, direction) * half_lane + tow.tail_drift.units * offset.units
+  ((middle - half_swath).ceil_div(2 * half_lane), (middle + half_swath).floor_div(2 * half_lane))
+}
+
+// Whether some course in this direction covers a cell, in any range.
+pub fn can_cover_a_cell(grid: Grid, vessel: Vessel, direction: Direction) -> Bool {
+  tow = vessel.tow else return vessel.lanes(grid, direction) > 0
+  Range.all.any(range => {
+    footprint = Footprint(grid, vessel, tow, direction, :forward, range)
+    footprint.first_lane < footprint.end_lane
+  })
+}
+
+// The nearest of a grid's own edges, if it has this many lanes or steps. Nothing counts beyond
+// them.
+pub inline fn on_grid(edge: Int, count: Size) -> Size { edge.clamp(0, count) }
+
+// The grid's cells that a range covers, or none if it covers none.
+pub fn cover(course: Course, range: Range, grid: Grid, vessel: Vessel, tow: Tow) -> Area? {
+  direction = course.direction
+  footprint = Footprint(grid, vessel, tow, direction, course.heading, range)
+  first_lane = on_grid(course.first_lane + footprint.first_lane, direction.lanes(grid))
+  end_lane = on_grid(course.first_lane + footprint.end_lane, direction.lanes(grid))
+  start = on_grid(course.span.start + footprint.start, direction.steps(grid))
+  end = on_grid(course.span.end + footprint.end, direction.steps(grid))
+  if first_lane >= end_lane or start >= end { return none }
+  Area { first: direction.cell(first_lane, start), last: direction.cell(end_lane - 1, end - 1) }
+}
