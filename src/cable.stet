@@ -32,6 +32,15 @@ pub fn Mix.is_empty(self) -> Bool { @near == 0 and @middle == 0 and @far == 0 }
 
 pub fn Mix.total(self) -> Int { Int(@near) + @middle + @far }
 
+// These readings without those of the other two ranges.
+pub fn Mix.only(self, range: Range) -> Mix {
+  match range {
+    :near => Mix { near: @near, middle: 0, far: 0 }
+    :middle => Mix { near: 0, middle: @middle, far: 0 }
+    :far => Mix { near: 0, middle: 0, far: @far }
+  }
+}
+
 // The part of this shortfall that these extra readings would remove. Each fills only its own range.
 pub fn Mix.filled_by(self, adds: Mix) -> Mix {
   Mix { near: min(@near, adds.near), middle: min(@middle, adds.middle), far: min(@far, adds.far) }

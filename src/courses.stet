@@ -82,7 +82,7 @@ fn search(gaps: Gaps, vessel: Vessel, directions: [Direction]) -> Course? {
   better
 }
 
-fn rate_of(course: Course?) -> Rate { course?.span.rate else Rate { gain: 0, ticks: 1 } }
+pub fn rate_of(course: Course?) -> Rate { course?.span.rate else Rate { gain: 0, ticks: 1 } }
 
 // Slides the swath across the grid a lane at a time, so its width doesn't add to the work.
 fn best_along(gaps: Gaps, vessel: Vessel, direction: Direction, floor: Rate) -> Course? {
@@ -159,7 +159,7 @@ fn best_along(gaps: Gaps, vessel: Vessel, direction: Direction, floor: Rate) -> 
 }
 
 // Adds a lane's gains to a line's running totals, or with a sign of -1 takes them out.
-fn add_lane(
+pub fn add_lane(
   edit totals: [Int],
   gaps: Gaps,
   adds: Mix,

@@ -1,10 +1,12 @@
 // Ranks extra passes, each on the gaps that the ones before it would leave.
-import ./cable { Tally }
+import ./cable { Range, Tally }
 import ./courses { Course }
+import ./footprints
 import ./gaps { Gaps }
 import ./ranking
 import ./spans { beats }
-import ./vessel { Direction, Vessel }
+import ./towing
+import ./vessel { Direction, Tow, Vessel }
 
 pub data Proposal { course: Course, removes: Tally }
 
@@ -70,8 +72,26 @@ fn sail_best(edit gaps: Gaps, vessel: Vessel, directions: [Direction]) -> Propos
     none => ranking.nothing_helps(gaps, vessel, directions) and gaps == old gaps
   }
 
+  if vessel.tow is some(tow) {
+    course = try towing.best_course(gaps, vessel, tow, directions)
+    return Proposal { course, removes: fill_behind(edit gaps, course, vessel, tow) }
+  }
+
   course = try courses.best_course(gaps, vessel, directions)
   Proposal { course, removes: gaps.fill(course.area(), vessel.adds) }
+}
+
+// Gives each range's readings to the cells that it covers, and returns the shortfall removed.
+fn fill_behind(edit gaps: Gaps, course: Course, vessel: Vessel, tow: Tow) -> Tally {
+  near = fill_range(edit gaps, course, :near, vessel, tow)
+  middle = fill_range(edit gaps, course, :middle, vessel, tow)
+  far = fill_range(edit gaps, course, :far, vessel, tow)
+  Tally { near, middle, far }
+}
+
+fn fill_range(edit gaps: Gaps, course: Course, range: Range, vessel: Vessel, tow: Tow) -> Size {
+  area = footprints.cover(course, range, gaps.grid, vessel, tow) else return 0
+  gaps.fill(area, vessel.adds.only(range)).total()
 }
 
 // ## What the claims mean

@@ -1,7 +1,9 @@
+import random
 import ./cable { Mix }
 import ./drawings { Side, drawn, scattered }
-import ./grid { Area, Cell }
-import ./vessel { Swath }
+import ./grid { Area, Cell, Grid }
+import ./strips { Sailed, random_towing }
+import ./vessel { Heading, Swath }
 
 // On a drawn grid its swath is one row or two columns wide.
 const slow_vessel = Vessel {
@@ -190,4 +192,109 @@ test "each proposal is the first of the best of all passes on the gaps that are 
   if proposals.size < 8 {
     expect every_pass(left, vessel, directions).all(pass => pass.removes == Tally {})
   }
+}
+
+// ## A model that tries every line with a cable
+
+// `covered` has each cell that the line covers, with the range. `time` is in minutes, multiplied by
+// the millimetres that the vessel sails in a hundred hours.
+data Towed { line: Sailed, time: Int, covered: List<(Cell, Range)> }
+
+// Every allowed line that covers something, in the order that settles ties. No cable or swath from
+// `random_towing` reaches the grid from further out than these.
+fn every_line(grid: Grid, vessel: Vessel, tow: Tow, directions: [Direction]) -> List<Towed> {
+  var lines = List<Towed>()
+  for direction in directions {
+    for heading in Heading.all.filter(heading => tow.heading is none or tow.heading == heading) {
+      for lane in -11..direction.lanes(grid) + 3 {
+        for (first, last) in ranges(direction.steps(grid) + 16) {
+          line = Sailed { direction, heading, lane, low: first - 8, high: last - 7 }
+          length = (line.high - line.low) * line.cell_size(grid).0
+          time = vessel.turn_minutes * vessel.knots.units * 1_852_000 + length * 6000
+          lines.push(Towed { line, time, covered: covered_by(line, grid, vessel) })
+        }
+      }
+    }
+  }
+
+  lines.retain(towed => not towed.covered.is_empty())
+  lines.sort_by(towed => {
+    Sailed { direction, heading, lane, low, high } = towed.line
+    (Int(direction), Int(heading), lane, low - high, low)
+  })
+
+  lines
+}
+
+fn covered_by(line: Sailed, grid: Grid, vessel: Vessel) -> List<(Cell, Range)> {
+  var covered = List<(Cell, Range)>()
+  for index in 0..grid.columns * grid.rows {
+    cell = grid.cell_of(index)
+    for range in Range.all {
+      if line.covers(range, cell.column, cell.row, grid, vessel) { covered.push((cell, range)) }
+    }
+  }
+
+  covered
+}
+
+// Lowers the shortfalls that the line covers, and returns by how much.
+fn Towed.sail_over(self, edit gaps: Gaps, adds: Mix) -> Tally {
+  var removes = Tally {}
+  for (cell, range) in @covered {
+    lacks = gaps.at(cell)
+    filled = Mix {
+      near: if range is :near { min(lacks.near, adds.near) } else { 0 },
+      middle: if range is :middle { min(lacks.middle, adds.middle) } else { 0 },
+      far: if range is :far { min(lacks.far, adds.far) } else { 0 },
+    }
+
+    gaps.set(cell, lacks.without(filled))
+    removes.add(filled)
+  }
+
+  removes
+}
+
+// The first of the lines that remove the most per minute, or none if none removes anything.
+fn first_best(lines: [Towed], gaps: Gaps, adds: Mix) -> Towed? {
+  var best: Towed? = none, most = 0, time = 1
+  for towed in lines {
+    var left = copy gaps
+    gain = towed.sail_over(edit left, adds).total()
+    if gain * time > most * towed.time { (best, most, time) = (copy towed, gain, towed.time) }
+  }
+
+  best
+}
+
+type ShortSide = Side where it <= 5
+
+test "with a cable, each proposal is the first of the best of all lines on the gaps that are left" (
+  columns: ShortSide,
+  rows: ShortSide,
+  seed: u32,
+  only: Direction?,
+) {
+  var rng = random.new(seed)
+  (vessel, tow) = random_towing(edit rng)
+  directions = Direction.all.filter(direction => only is none or only == direction)
+  var planned = scattered(columns, rows, seed), left = copy planned
+  lines = every_line(left.grid, vessel, tow, directions)
+  expect lines.is_empty()
+    == directions.all(direction => not footprints.can_cover_a_cell(left.grid, vessel, direction))
+
+  proposals = propose(edit planned, vessel, directions, 12)
+  for proposal in proposals {
+    best = first_best(lines, left, vessel.adds) else panic("no line removes anything")
+    Course { direction, heading, first_lane, end_lane, span } = proposal.course
+    expect Sailed { direction, heading, lane: first_lane, low: span.start, high: span.end }
+      == best.line
+    expect end_lane - first_lane == vessel.swath.units / best.line.cell_size(left.grid).1
+    expect proposal.removes == best.sail_over(edit left, vessel.adds)
+    expect span.rate.gain == proposal.removes.total() and span.rate.ticks * 2000 == best.time
+  }
+
+  expect planned == left
+  expect proposals.size == 12 or first_best(lines, left, vessel.adds) is none
 }
