@@ -6,7 +6,7 @@ import ./gaps { Gaps }
 import ./grid { Area, Grid }
 import ./ranking { Extent }
 import ./spans { Pace, Rate, Span, beats, is_below, is_within }
-import ./vessel { Direction, Heading, Vessel, parts_per_tick }
+import ./vessel { Direction, Heading, Point, Vessel, parts_per_tick }
 
 // A pass over the lanes from `first_lane` up to `end_lane`, which isn't included. With a cable, its
 // lanes and its span may lie outside the grid.
@@ -24,6 +24,13 @@ pub fn Course.area(self) -> Area {
     first: @direction.cell(@first_lane, @span.start),
     last: @direction.cell(@end_lane - 1, @span.end - 1),
   }
+}
+
+// Where the vessel starts and ends, in the order sailed.
+pub fn Course.ends(self, grid: Grid) -> (Point, Point) {
+  lower = @direction.point(grid, @first_lane, @end_lane, @span.start)
+  upper = @direction.point(grid, @first_lane, @end_lane, @span.end)
+  if @heading is :forward { (lower, upper) } else { (upper, lower) }
 }
 
 // Returns the best course in any of these directions, or none if no course would remove anything.

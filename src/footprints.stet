@@ -1,4 +1,5 @@
 // Which cells each range of a towed cable covers.
+import json { Json }
 import ./cable { Offset, Range }
 import ./courses { Course }
 import ./grid { Area, Grid }
@@ -70,4 +71,27 @@ pub fn cover(course: Course, range: Range, grid: Grid, vessel: Vessel, tow: Tow)
   end = on_grid(course.span.end + footprint.end, direction.steps(grid))
   if first_lane >= end_lane or start >= end { return none }
   Area { first: direction.cell(first_lane, start), last: direction.cell(end_lane - 1, end - 1) }
+}
+
+pub data Covers { near: Area?, middle: Area?, far: Area? }
+pub Covers is Json { writes_null = true }
+
+pub fn Covers.new(course: Course, grid: Grid, vessel: Vessel, tow: Tow) -> Covers {
+  Covers {
+    near: cover(course, :near, grid, vessel, tow),
+    middle: cover(course, :middle, grid, vessel, tow),
+    far: cover(course, :far, grid, vessel, tow),
+  }
+}
+
+// The smallest rectangle around the three, or none if nothing is covered.
+pub fn Covers.bounds(self) -> Area? {
+  areas = [@near, @middle, @far].filter_map(area => area)
+  var bounds = try areas.first()
+  for area in areas {
+    bounds.extend_to(area.first)
+    bounds.extend_to(area.last)
+  }
+
+  bounds
 }

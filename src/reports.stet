@@ -4,13 +4,14 @@ import json { Json }
 import server/http { SignedIn }
 import server/verbs { Verbs }
 import ./access { Bearer }
-import ./cable { Mix, Tally }
+import ./cable { Mix, Offset, Tally }
 import ./coverage
+import ./footprints { Covers }
 import ./grid { Area, Cell, Grid }
 import ./patches { Patch }
 import ./planner { Proposal }
-import ./surveys
-import ./vessel { Direction, Knots, Point, Swath, TurnMinutes, Vessel }
+import ./surveys { Survey }
+import ./vessel { Direction, Drift, Heading, Knots, Point, Swath, Tow, TurnMinutes, Vessel }
 
 pub fn add_routes(edit router: http.Router<Bearer>) {
   router.read("GET /surveys/:survey/cells", list_cells)
@@ -126,16 +127,55 @@ data PlanRequest is http.Query {
   far: u16,
   direction: Direction? = none,
   limit: ProposalCount = 10,
+  cable_length: Offset? = none,
+  heading: Heading? = none,
+  tail_drift: Drift? = none,
+}
+
+// With a cable, the search goes beyond the grid by as many cells as the cable and the swath reach.
+const max_reach_in_cells = 4000
+
+// The cable that the request describes, if any. Fails with 400 if it can't be towed in this survey.
+fn PlanRequest.tow_in(self, survey: Survey) -> Tow? {
+  length = @cable_length else {
+    if @heading is none and @tail_drift is none { return none }
+    fail error.bad_request("heading and tail_drift need a cable_length.")
+  }
+
+  if length < survey.cable.far_from {
+    fail error.bad_request("cable_length can't be less than the survey's far_from.")
+  }
+
+  tail_drift = @tail_drift else 0
+  if 2 * tail_drift.units.abs() > length.units {
+    fail error.bad_request("tail_drift can be at most half of cable_length, either way.")
+  }
+
+  if tail_drift != 0 and @direction is none {
+    fail error.bad_request("tail_drift needs a direction, unless it's 0.")
+  }
+
+  shorter_side = min(survey.grid.cell_width.units, survey.grid.cell_height.units)
+  if max(length.units, @swath.units) > max_reach_in_cells * shorter_side {
+    fail error.bad_request(
+      "cable_length and swath can be at most 4,000 times a cell's shorter side."
+    )
+  }
+
+  Tow { cable: survey.cable, length, tail_drift, heading: @heading }
 }
 
 type Rounded = Decimal(3)
 
+// Only a plan with a cable has `heading` and `covers_by_range`.
 data ProposalView is Json {
   rank: Int,
   direction: Direction,
+  heading: Heading?,
   start: Point,
   end: Point,
   covers: Area,
+  covers_by_range: Covers?,
   removes: Tally,
   minutes: Rounded,
   removed_per_minute: Rounded,
@@ -152,10 +192,24 @@ fn list_proposals(
 ) -> Plan {
   found = surveys.find(survey)
   adds = Mix { near: asked.near, middle: asked.middle, far: asked.far }
-  ship = Vessel { knots: asked.knots, turn_minutes: asked.turn_minutes, swath: asked.swath, adds }
+  ship = Vessel {
+    knots: asked.knots,
+    turn_minutes: asked.turn_minutes,
+    swath: asked.swath,
+    adds,
+    tow: asked.tow_in(found),
+  }
+
   directions = Direction.all.filter(direction => (asked.direction else direction) == direction)
-  if directions.all(direction => ship.lanes(found.grid, direction) == 0) {
-    fail error.bad_request("The swath is narrower than a cell.", code: "swath_too_narrow")
+  if not directions.any(direction => footprints.can_cover_a_cell(found.grid, ship, direction)) {
+    fail error.bad_request(
+      if ship.tow is none {
+        "The swath is narrower than a cell."
+      } else {
+        "With this swath and drift, no range covers a whole cell."
+      },
+      code: "swath_too_narrow",
+    )
   }
 
   gaps = coverage.gaps_of(found)
@@ -171,14 +225,22 @@ fn list_proposals(
 
 fn view_of(proposal: Proposal, rank: Int, ship: Vessel, on: Grid) -> ProposalView {
   Proposal { course, removes } = proposal
-  (start, end) = course.direction.line_through(on, course.area())
+  (start, end) = course.ends(on)
+  covers_by_range = ship.tow.map(tow => Covers(course, on, ship, tow))
+  covers = match covers_by_range {
+    some(by_range) => by_range.bounds() else panic("a proposal removes something")
+    none => course.area()
+  }
+
   minutes = ship.minutes(course.span.rate)
   ProposalView {
     rank,
     direction: course.direction,
+    heading: ship.tow.map(_ => course.heading),
     start,
     end,
-    covers: course.area(),
+    covers,
+    covers_by_range,
     removes,
     minutes: rounded(minutes),
     removed_per_minute: rounded(F64(removes.total()) / minutes),

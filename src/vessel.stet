@@ -116,16 +116,13 @@ pub fn Vessel.minutes(self, rate: Rate) -> F64 { F64(rate.ticks) / F64(@ticks_pe
 
 pub data Point is Json { x: Metres, y: Metres }
 
-// The ends of the line down the middle of an area, to the millimetre below.
-pub fn Direction.line_through(self, grid: Grid, area: Area) -> (Point, Point) {
-  left = grid.origin_x + grid.cell_width * area.first.column
-  right = grid.origin_x + grid.cell_width * (area.last.column + 1)
-  bottom = grid.origin_y + grid.cell_height * area.first.row
-  top = grid.origin_y + grid.cell_height * (area.last.row + 1)
-  (x, y) = (left + (right - left).div(2, :down), bottom + (top - bottom).div(2, :down))
+// Where the middle of a block of lanes crosses the edge before a step, to the millimetre below.
+pub fn Direction.point(self, grid: Grid, first_lane: Int, end_lane: Int, step: Int) -> Point {
+  along: Metres = @step_length(grid) * step
+  across: Metres = (@lane_width(grid) * (first_lane + end_lane)).div(2, :floor)
   match self {
-    :along_rows => (Point { x: left, y }, Point { x: right, y })
-    :along_columns => (Point { x, y: bottom }, Point { x, y: top })
+    :along_rows => Point { x: grid.origin_x + along, y: grid.origin_y + across }
+    :along_columns => Point { x: grid.origin_x + across, y: grid.origin_y + along }
   }
 }
 

@@ -26,9 +26,14 @@ test "a pass covers only whole lanes, and no more than the grid has" {
 }
 
 test "a pass's line runs from edge to edge, down the middle of its cells" {
-  area = Area { first: Cell { column: 1, row: 0 }, last: Cell { column: 2, row: 2 } }
-  expect Direction.along_rows.line_through(strip, area)
-    == (Point { x: 1018.52, y: 25 }, Point { x: 1055.56, y: 25 })
-  expect Direction.along_columns.line_through(strip, area)
-    == (Point { x: 1037.04, y: -50 }, Point { x: 1037.04, y: 100 })
+  expect [1, 3].map(step => Direction.along_rows.point(strip, 0, 3, step))
+    == [Point { x: 1018.52, y: 25 }, Point { x: 1055.56, y: 25 }]
+  expect [0, 3].map(step => Direction.along_columns.point(strip, 1, 3, step))
+    == [Point { x: 1037.04, y: -50 }, Point { x: 1037.04, y: 100 }]
+}
+
+test "a line on half a millimetre is given the one below, on either side of the origin" {
+  odd = Grid { ..strip, origin_y: 0, cell_height: 50.001 }
+  expect Direction.along_rows.point(odd, 0, 1, 0) == Point { x: 1000, y: 25 }
+  expect Direction.along_rows.point(odd, -1, 0, -1) == Point { x: 981.48, y: -25.001 }
 }
