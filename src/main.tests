@@ -1427,10 +1427,8 @@ fn set_up_crew(name: Str) -> Customer {
     _ = crew.quality.get("/surveys/{survey}/{report}")
   }
 
-  for towed in ["", "&{drifting}0&heading=forward"] {
-    _ = crew.quality.get(ask_for_plan.replace("/1/", "/{survey}/") + towed)
-  }
-
+  _ = crew.quality.get(ask_for_plan.replace("/1/", "/{survey}/"))
+  expect crew.plan("heading=forward&{drifting}10", survey).status() == 200
   Customer {
     people: [crew.navigator, crew.quality],
     staff: [admin()],

@@ -82,6 +82,16 @@ def set_up():
     return add_account("navigator"), add_account("quality")
 
 
+def add_empty_survey(columns, rows, required=1, ranges_from=(2000, 4000), cell=25):
+    grid = {"origin_x": 0, "origin_y": 0, "cell_width": cell, "cell_height": cell, "columns": columns, "rows": rows}
+    return call("POST", "/surveys", ADMIN, {
+        "name": f"{columns} by {rows} of {cell} m, requiring {required}",
+        "grid": grid,
+        "cable": {"middle_from": ranges_from[0], "far_from": ranges_from[1]},
+        "required": {"near": required, "middle": required, "far": required},
+    }, 201)["id"]
+
+
 def check():
     navigator, quality = set_up()
 
@@ -106,6 +116,14 @@ def check():
     removed = sum(proposal["removes"]["near"] for proposal in plan["items"])
     assert len(rates) == 100 and rates == sorted(rates, reverse=True)
     assert removed == 100 * 10 * SIDE == plan["shortfall"]["near"] - plan["remaining"]["near"]
+
+    # Here it pays to sail only while all three ranges are on the grid, so each covers 48 of its 50 km.
+    began = time.monotonic()
+    towed = call("GET", f"/surveys/{add_empty_survey(SIDE, SIDE)}/proposals?{vessel}&cable_length=6000", navigator)
+    assert time.monotonic() - began < 30
+    assert [(line["start"], line["end"], line["removes"]["far"]) for line in towed["items"]] == [
+        ({"x": 2000, "y": y}, {"x": 51_000, "y": y}, 10 * 1920) for y in range(125, 2500, 250)
+    ]
 
     stretch = {"first_shot": fired_at(0), "last_shot": fired_at(SIDE), "first_channel": 2}
     call("POST", "/surveys/1/rejections", quality, {"stretch": stretch, "reason": "swell"}, 201)
