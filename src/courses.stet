@@ -4,6 +4,7 @@ part proofs/courses
 import ./cable { Mix }
 import ./gaps { Gaps }
 import ./grid { Area, Grid }
+import ./lines { Line }
 import ./ranking { Extent }
 import ./spans { Pace, Rate, Span, beats, is_below, is_within }
 import ./vessel { Direction, Heading, Point, Vessel, parts_per_tick }
@@ -28,6 +29,9 @@ pub fn Course.area(self) -> Area {
 
 // Where the vessel starts and ends, in the order sailed.
 pub fn Course.ends(self, grid: Grid) -> (Point, Point) {
+  claim @line().passes(result.0, if @heading is :forward { @span.start } else { @span.end }, grid)
+  claim @line().passes(result.1, if @heading is :forward { @span.end } else { @span.start }, grid)
+
   lower = @direction.point(grid, @first_lane, @end_lane, @span.start)
   upper = @direction.point(grid, @first_lane, @end_lane, @span.end)
   if @heading is :forward { (lower, upper) } else { (upper, lower) }
@@ -194,6 +198,15 @@ pub fn add_lane(
 }
 
 // ## What the claims mean
+
+pub spec fn Course.line(self) -> Line {
+  Line {
+    direction: @direction,
+    heading: @heading,
+    lanes: Extent { first: @first_lane, end: @end_lane },
+    steps: Extent { first: @span.start, end: @span.end },
+  }
+}
 
 spec fn lane_gain(
   gaps: Gaps,

@@ -3,6 +3,7 @@ import json { Json }
 import ./cable { Offset, Range }
 import ./courses { Course }
 import ./grid { Area, Grid }
+import ./lines { Line }
 import ./vessel { Direction, Heading, Tow, Vessel }
 
 // Where a range's readings fall, in whole cells from a course. Both lanes are counted from the
@@ -18,19 +19,34 @@ pub fn Footprint.new(
   heading: Heading,
   range: Range,
 ) -> Footprint {
+  claim result.is_of(range, direction, heading, grid, vessel, tow)
+
   (front, back) = tow.ends_of(range)
   front_lanes = lanes_at(front, grid, vessel, tow, direction)
   back_lanes = lanes_at(back, grid, vessel, tow, direction)
   first_lane = max(front_lanes.0, back_lanes.0)
   end_lane = max(min(front_lanes.1, back_lanes.1), first_lane)
 
-  // A channel's readings fall half of its offset astern.
-  two_steps = 2 * direction.step_length(grid).units
-  (least_lag, most_lag) = (front.units / two_steps, back.units.ceil_div(two_steps))
-  match heading {
-    :forward => Footprint { first_lane, end_lane, start: -least_lag, end: -most_lag }
-    :backward => Footprint { first_lane, end_lane, start: most_lag, end: least_lag }
+  front_steps = steps_at(front, grid, direction, heading)
+  back_steps = steps_at(back, grid, direction, heading)
+  (start, end) = (max(front_steps.0, back_steps.0), min(front_steps.1, back_steps.1))
+  Footprint { first_lane, end_lane, start, end }
+}
+
+// The first and the end of the steps that one channel's strip holds wholly. Its readings fall half
+// of its offset astern.
+fn steps_at(offset: Offset, grid: Grid, direction: Direction, heading: Heading) -> (Int, Int) {
+  claim result.1 <= result.0
+  claim every line: Line, step: Int {
+    if line.direction == direction and line.heading == heading {
+      line.holds_step(offset.units, step, grid)
+        == (line.steps.first + result.0 <= step < line.steps.end + result.1)
+    }
   }
+
+  astern = if heading is :forward { -offset.units } else { offset.units }
+  two_steps = 2 * direction.step_length(grid).units
+  (astern.ceil_div(two_steps), astern.floor_div(two_steps))
 }
 
 // The first and the end of the lanes that one channel's strip holds wholly. Lengths are multiplied
@@ -42,6 +58,13 @@ fn lanes_at(
   tow: Tow,
   direction: Direction,
 ) -> (Int, Int) {
+  claim every line: Line, lane: Int {
+    if line.direction == direction and line.lanes.size() == vessel.block(grid, direction) {
+      line.holds_lane(offset.units, lane, grid, vessel, tow)
+        == (line.lanes.first + result.0 <= lane < line.lanes.first + result.1)
+    }
+  }
+
   half_lane = direction.lane_width(grid).units * tow.length.units
   half_swath = vessel.swath.units * tow.length.units
   middle = vessel.block(grid, direction) * half_lane + tow.tail_drift.units * offset.units
@@ -63,6 +86,11 @@ pub inline fn on_grid(edge: Int, count: Size) -> Size { edge.clamp(0, count) }
 
 // The grid's cells that a range covers, or none if it covers none.
 pub fn cover(course: Course, range: Range, grid: Grid, vessel: Vessel, tow: Tow) -> Area? {
+  require course.end_lane - course.first_lane == vessel.block(grid, course.direction)
+  claim every column: Int, row: Int {
+    has(result, column, row) == course.line().covers_cell(range, column, row, grid, vessel, tow)
+  }
+
   direction = course.direction
   footprint = Footprint(grid, vessel, tow, direction, course.heading, range)
   first_lane = on_grid(course.first_lane + footprint.first_lane, direction.lanes(grid))
@@ -94,4 +122,32 @@ pub fn Covers.bounds(self) -> Area? {
   }
 
   bounds
+}
+
+// ## What the claims mean
+
+spec fn has(area: Area?, column: Int, row: Int) -> Bool {
+  Area { first, last } = area else return false
+  first.column <= column <= last.column and first.row <= row <= last.row
+}
+
+// The footprint has just the cells that the range covers, wherever a line is.
+pub spec fn Footprint.is_of(
+  self,
+  range: Range,
+  direction: Direction,
+  heading: Heading,
+  grid: Grid,
+  vessel: Vessel,
+  tow: Tow,
+) -> Bool {
+  every line: Line, lane: Int, step: Int {
+    if line.direction == direction
+        and line.heading == heading
+        and line.lanes.size() == vessel.block(grid, direction) {
+      line.covers(range, lane, step, grid, vessel, tow)
+        == (line.lanes.first + @first_lane <= lane < line.lanes.first + @end_lane
+          and line.steps.first + @start <= step < line.steps.end + @end)
+    }
+  }
 }

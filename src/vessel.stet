@@ -81,6 +81,9 @@ pub data Vessel {
 
 // How many whole lanes fit under the swath, whether or not the grid has as many.
 pub fn Vessel.block(self, grid: Grid, direction: Direction) -> Size {
+  spec width = if direction is :along_rows { grid.cell_height.units } else { grid.cell_width.units }
+  claim result * width <= @swath.units < (result + 1) * width
+
   @swath.units / direction.lane_width(grid).units
 }
 
