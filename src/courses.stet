@@ -208,7 +208,7 @@ pub spec fn Course.line(self) -> Line {
   }
 }
 
-spec fn lane_gain(
+pub spec fn lane_gain(
   gaps: Gaps,
   adds: Mix,
   direction: Direction,
@@ -223,7 +223,7 @@ spec fn lane_gain(
 }
 
 // The shortfall that a pass over these lanes and steps would remove.
-spec fn gain_of(
+pub spec fn gain_of(
   gaps: Gaps,
   adds: Mix,
   direction: Direction,

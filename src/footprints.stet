@@ -6,9 +6,12 @@ import ./grid { Area, Grid }
 import ./lines { Line }
 import ./vessel { Direction, Heading, Tow, Vessel }
 
+// Half of the longest cable is this many of the shortest steps.
+pub type Lag = Int where -50_000_000 <= it <= 50_000_000
+
 // Where a range's readings fall, in whole cells from a course. Both lanes are counted from the
 // course's first, and `start` and `end` from those of its span. It may have no lanes.
-pub data Footprint { first_lane: Int, end_lane: Int, start: Int, end: Int }
+pub data Footprint { first_lane: Int, end_lane: Int, start: Lag, end: Lag }
   where first_lane <= end_lane and end <= start
 
 pub fn Footprint.new(
@@ -125,6 +128,8 @@ pub fn Covers.bounds(self) -> Area? {
 }
 
 // ## What the claims mean
+
+pub spec fn clipped(edge: Int, count: Int) -> Int { max(min(edge, count), 0) }
 
 spec fn has(area: Area?, column: Int, row: Int) -> Bool {
   Area { first, last } = area else return false

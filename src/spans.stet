@@ -134,7 +134,7 @@ fn furthest_ahead(totals: [Int], pace: Pace, rate: Rate) -> Span? {
 }
 
 // A span that's at least as long as another can't be as good without being as far ahead.
-proof fn less_ahead_is_worse(gain: Int, cells: Int, span: Span, pace: Pace, rate: Rate) {
+pub proof fn less_ahead_is_worse(gain: Int, cells: Int, span: Span, pace: Pace, rate: Rate) {
   spec ticks = pace.turn + cells * pace.per_cell
   spec ahead = gain * rate.ticks - rate.gain * ticks
   spec most = span.rate.gain * rate.ticks - rate.gain * span.rate.ticks

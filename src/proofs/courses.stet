@@ -2,7 +2,7 @@
 part of courses
 
 // A span's gain is the difference of two running totals.
-proof fn split_gain(
+pub proof fn split_gain(
   gaps: Gaps,
   adds: Mix,
   direction: Direction,
@@ -24,7 +24,7 @@ proof fn split_gain(
 }
 
 // What doesn't beat one rate is worse than a higher one.
-proof fn raise(gain: Int, cells: Int, pace: Pace, low: Rate, high: Rate) {
+pub proof fn raise(gain: Int, cells: Int, pace: Pace, low: Rate, high: Rate) {
   require cells > 0 and beats(high, low) and is_within(gain, cells, pace, low)
   claim is_below(gain, cells, pace, high)
 }
@@ -80,7 +80,7 @@ proof fn raise_along(gaps: Gaps, vessel: Vessel, direction: Direction, low: Rate
 }
 
 // An area gains the same whichever way its cells are added up.
-proof fn gain_of_area(direction: Direction, area: Area, gaps: Gaps, adds: Mix) {
+pub proof fn gain_of_area(direction: Direction, area: Area, gaps: Gaps, adds: Mix) {
   spec lanes = ranking.lanes_of(direction, area)
   spec steps = ranking.steps_of(direction, area)
   claim gain_of(gaps, adds, direction, lanes.first, lanes.end, steps.first, steps.end)
@@ -98,7 +98,7 @@ proof fn gain_of_area(direction: Direction, area: Area, gaps: Gaps, adds: Mix) {
 }
 
 // A pass gains nothing by leaving some of its lanes out.
-proof fn widen(
+pub proof fn widen(
   gaps: Gaps,
   adds: Mix,
   direction: Direction,
@@ -203,7 +203,7 @@ proof fn comes_before(
 }
 
 // Rates compare alike in ticks and in parts of a minute.
-proof fn in_parts(
+pub proof fn in_parts(
   gain: Int,
   most: Int,
   cells: Int,
