@@ -34,6 +34,10 @@ pub fn Mix.total(self) -> Int { Int(@near) + @middle + @far }
 
 // These readings without those of the other two ranges.
 pub fn Mix.only(self, range: Range) -> Mix {
+  claim result.near == if range is :near { @near } else { 0 }
+  claim result.middle == if range is :middle { @middle } else { 0 }
+  claim result.far == if range is :far { @far } else { 0 }
+
   match range {
     :near => Mix { near: @near, middle: 0, far: 0 }
     :middle => Mix { near: 0, middle: @middle, far: 0 }

@@ -90,9 +90,7 @@ pub inline fn on_grid(edge: Int, count: Size) -> Size { edge.clamp(0, count) }
 // The grid's cells that a range covers, or none if it covers none.
 pub fn cover(course: Course, range: Range, grid: Grid, vessel: Vessel, tow: Tow) -> Area? {
   require course.end_lane - course.first_lane == vessel.block(grid, course.direction)
-  claim every column: Int, row: Int {
-    has(result, column, row) == course.line().covers_cell(range, column, row, grid, vessel, tow)
-  }
+  claim course.line().has_cover(range, result, grid, vessel, tow)
 
   direction = course.direction
   footprint = Footprint(grid, vessel, tow, direction, course.heading, range)
@@ -130,11 +128,6 @@ pub fn Covers.bounds(self) -> Area? {
 // ## What the claims mean
 
 pub spec fn clipped(edge: Int, count: Int) -> Int { max(min(edge, count), 0) }
-
-spec fn has(area: Area?, column: Int, row: Int) -> Bool {
-  Area { first, last } = area else return false
-  first.column <= column <= last.column and first.row <= row <= last.row
-}
 
 // The footprint has just the cells that the range covers, wherever a line is.
 pub spec fn Footprint.is_of(

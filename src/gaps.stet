@@ -106,7 +106,7 @@ pub spec fn Gaps.after(self, area: Area, adds: Mix) -> Gaps {
   Gaps { grid: @grid, cells }
 }
 
-spec fn less(lacks: Mix, adds: Mix) -> Mix {
+pub spec fn less(lacks: Mix, adds: Mix) -> Mix {
   Mix {
     near: u16(max(lacks.near - adds.near, 0)),
     middle: u16(max(lacks.middle - adds.middle, 0)),

@@ -1,9 +1,14 @@
 // What a line covers when a cable is towed, and what it means for one to be the best. Only claims
 // use this. It goes by the lengths themselves, and shares nothing with the search.
-import ./cable { Range }
-import ./grid { Grid }
+part proofs/lines
+
+import ./cable { Mix, Range }
+import ./courses { Course }
+import ./gaps { Gaps, less }
+import ./grid { Area, Grid }
 import ./ranking { Extent }
-import ./vessel { Direction, Heading, Point, Tow, Vessel }
+import ./spans { Rate }
+import ./vessel { Direction, Heading, Point, Tow, Vessel, parts_per_tick }
 
 // The vessel sails the length of `steps`, down the middle of `lanes`. Both may be off the grid.
 pub spec data Line { direction: Direction, heading: Heading, lanes: Extent, steps: Extent }
@@ -105,6 +110,28 @@ pub spec fn Line.covers_cell(
     and @covers(range, lane, step, grid, vessel, tow)
 }
 
+spec fn has(area: Area?, column: Int, row: Int) -> Bool {
+  Area { first, last } = area else return false
+  first.column <= column <= last.column and first.row <= row <= last.row
+}
+
+// The area has just the cells that the range covers, and is none if there are none.
+pub spec fn Line.has_cover(
+  self,
+  range: Range,
+  area: Area?,
+  grid: Grid,
+  vessel: Vessel,
+  tow: Tow,
+) -> Bool {
+  (if area is some(Area { first, last }) {
+    first.column <= last.column < grid.columns and first.row <= last.row < grid.rows
+  })
+    and every column: Int, row: Int {
+      has(area, column, row) == @covers_cell(range, column, row, grid, vessel, tow)
+    }
+}
+
 // No channel of a range misses any part of a cell that the range is credited with.
 pub proof fn Line.whole_range_passes_over(
   self,
@@ -127,4 +154,123 @@ pub spec fn Line.passes(self, point: Point, step: Int, grid: Grid) -> Bool {
   (along, across) = if @direction is :along_rows { (x, y) } else { (y, x) }
   along == step * @cell_length(grid)
     and 0 <= (@lanes.first + @lanes.end) * @cell_breadth(grid) - 2 * across <= 1
+}
+
+// ## What a line removes
+
+spec fn Line.gain_at(
+  self,
+  range: Range,
+  column: Int,
+  row: Int,
+  gaps: Gaps,
+  vessel: Vessel,
+  tow: Tow,
+) -> Int {
+  if not @covers_cell(range, column, row, gaps.grid, vessel, tow) { return 0 }
+  gaps.gain_at(vessel.adds.only(range), column, row)
+}
+
+spec fn Line.row_gain(self, range: Range, row: Int, gaps: Gaps, vessel: Vessel, tow: Tow) -> Int {
+  opaque
+  range_list(0, gaps.grid.columns).sum(column => @gain_at(range, column, row, gaps, vessel, tow))
+}
+
+pub spec fn Line.range_gain(self, range: Range, gaps: Gaps, vessel: Vessel, tow: Tow) -> Int {
+  opaque
+  range_list(0, gaps.grid.rows).sum(row => @row_gain(range, row, gaps, vessel, tow))
+}
+
+// The shortfall that the line would remove.
+pub spec fn Line.gain(self, gaps: Gaps, vessel: Vessel, tow: Tow) -> Int {
+  opaque
+  @range_gain(:near, gaps, vessel, tow)
+    + @range_gain(:middle, gaps, vessel, tow)
+    + @range_gain(:far, gaps, vessel, tow)
+}
+
+// The gaps once the cells that one range covers have had its readings.
+pub spec fn Line.range_leaves(self, range: Range, gaps: Gaps, vessel: Vessel, tow: Tow) -> Gaps {
+  opaque
+
+  claim result.grid == gaps.grid
+
+  grid = gaps.grid
+  cells = range_list(0, gaps.cells.size).map(index => {
+    lacks = gaps.cells.get(index) else Mix { near: 0, middle: 0, far: 0 }
+    is_covered = @covers_cell(range, index % grid.columns, index / grid.columns, grid, vessel, tow)
+    if is_covered { less(lacks, vessel.adds.only(range)) } else { lacks }
+  })
+
+  Gaps { grid, cells }
+}
+
+pub spec fn Line.leaves(self, gaps: Gaps, vessel: Vessel, tow: Tow) -> Gaps {
+  after_near = @range_leaves(:near, gaps, vessel, tow)
+  @range_leaves(:far, @range_leaves(:middle, after_near, vessel, tow), vessel, tow)
+}
+
+// ## Ranking
+
+pub spec fn Line.is_allowed(
+  self,
+  grid: Grid,
+  vessel: Vessel,
+  tow: Tow,
+  directions: [Direction],
+) -> Bool {
+  directions.has(@direction)
+    and (tow.heading is none or tow.heading == @heading)
+    and @steps.size() >= 1
+    and @lanes.size() >= 1
+    and @fills_swath(grid, vessel)
+}
+
+pub spec fn Line.time(self, grid: Grid, vessel: Vessel) -> Int {
+  vessel.time_for(grid, @direction, @steps.size())
+}
+
+pub spec fn Line.has_rate(self, rate: Rate, gaps: Gaps, vessel: Vessel, tow: Tow) -> Bool {
+  rate.gain == @gain(gaps, vessel, tow) and rate.ticks * parts_per_tick == @time(gaps.grid, vessel)
+}
+
+// One along rows comes first, and then a forward one, the lowest, the longest, and the lowest end.
+pub spec fn Line.wins_tie(self, other: Line) -> Bool {
+  if @direction != other.direction { return @direction is :along_rows }
+  if @heading != other.heading { return @heading is :forward }
+  if @lanes.first != other.lanes.first { return @lanes.first < other.lanes.first }
+  if @steps.size() != other.steps.size() { return @steps.size() > other.steps.size() }
+  @steps.first <= other.steps.first
+}
+
+// The line removes more per minute than the other, or as much and wins the tie.
+pub spec fn Line.comes_first(self, other: Line, gaps: Gaps, vessel: Vessel, tow: Tow) -> Bool {
+  ours = @gain(gaps, vessel, tow) * other.time(gaps.grid, vessel)
+  theirs = other.gain(gaps, vessel, tow) * @time(gaps.grid, vessel)
+  ours > theirs or ours == theirs and @wins_tie(other)
+}
+
+// The line is allowed, removes something, and comes first of all that are allowed.
+pub spec fn Line.is_best(
+  self,
+  gaps: Gaps,
+  vessel: Vessel,
+  tow: Tow,
+  directions: [Direction],
+) -> Bool {
+  @is_allowed(gaps.grid, vessel, tow, directions)
+    and @gain(gaps, vessel, tow) > 0
+    and every other: Course {
+      if other.line().is_allowed(gaps.grid, vessel, tow, directions) {
+        @comes_first(other.line(), gaps, vessel, tow)
+      }
+    }
+}
+
+pub spec fn nothing_helps(gaps: Gaps, vessel: Vessel, tow: Tow, directions: [Direction]) -> Bool {
+  every course: Course {
+    if course.line().is_allowed(gaps.grid, vessel, tow, directions) {
+      course.line().gain(gaps, vessel, tow) <= 0
+    }
+  }
 }
