@@ -1,4 +1,5 @@
-// The search for the one straight pass that removes the most shortfall per minute.
+// The search for the one straight pass that removes the most shortfall per minute, if its readings
+// fall under the vessel. towing.stet has the search with a cable.
 part proofs/courses
 
 import ./cable { Mix }
@@ -44,6 +45,8 @@ pub fn best_course(gaps: Gaps, vessel: Vessel, directions: [Direction]) -> Cours
       and ranking.is_rate_of(course.span.rate, course.direction, course.area(), gaps, vessel)
     none => ranking.nothing_helps(gaps, vessel, directions)
   }
+
+  claim if result is some(course) { course.stays_on(gaps.grid) }
 
   best = search(gaps, vessel, directions)
   proof if best is some(course) {
@@ -208,6 +211,11 @@ pub spec fn Course.line(self) -> Line {
   }
 }
 
+pub spec fn Course.stays_on(self, grid: Grid) -> Bool {
+  0 <= @first_lane < @end_lane <= @direction.lanes(grid)
+    and 0 <= @span.start < @span.end <= @direction.steps(grid)
+}
+
 pub spec fn lane_gain(
   gaps: Gaps,
   adds: Mix,
@@ -240,8 +248,7 @@ spec fn is_sailable(course: Course, gaps: Gaps, vessel: Vessel) -> Bool {
   Course { direction, heading: _, first_lane, end_lane, span } = course
   pace = vessel.pace(gaps.grid, direction)
   end_lane == first_lane + vessel.lanes(gaps.grid, direction)
-    and 0 <= first_lane < end_lane <= direction.lanes(gaps.grid)
-    and 0 <= span.start < span.end <= direction.steps(gaps.grid)
+    and course.stays_on(gaps.grid)
     and span.rate.gain
       == gain_of(gaps, vessel.adds, direction, first_lane, end_lane, span.start, span.end)
     and span.rate.ticks == pace.turn + (span.end - span.start) * pace.per_cell

@@ -3,10 +3,11 @@ import ./cable { Range, Tally }
 import ./courses { Course }
 import ./footprints
 import ./gaps { Gaps }
+import ./lines
 import ./ranking
-import ./spans { beats }
+import ./spans { Rate, beats }
 import ./towing
-import ./vessel { Direction, Tow, Vessel }
+import ./vessel { Direction, Tow, Vessel, parts_per_tick }
 
 pub data Proposal { course: Course, removes: Tally }
 
@@ -25,8 +26,7 @@ pub fn propose(
 
   // The list stops only at the limit, or when nothing would help.
   claim gaps == left_by(result, old gaps, vessel)
-  claim result.size == limit
-    or result.size < limit and ranking.nothing_helps(gaps, vessel, directions)
+  claim result.size == limit or result.size < limit and nothing_helps(gaps, vessel, directions)
 
   // A navigator who goes down the list never finds a better rate further on.
   claim every i in 1..result.size {
@@ -68,8 +68,8 @@ pub fn propose(
 fn sail_best(edit gaps: Gaps, vessel: Vessel, directions: [Direction]) -> Proposal? {
   claim match result {
     some(proposal) => is_next(proposal, old gaps, vessel, directions)
-      and gaps == (old gaps).after(proposal.course.area(), vessel.adds)
-    none => ranking.nothing_helps(gaps, vessel, directions) and gaps == old gaps
+      and gaps == left_after(proposal.course, old gaps, vessel)
+    none => nothing_helps(gaps, vessel, directions) and gaps == old gaps
   }
 
   if vessel.tow is some(tow) {
@@ -83,6 +83,13 @@ fn sail_best(edit gaps: Gaps, vessel: Vessel, directions: [Direction]) -> Propos
 
 // Gives each range's readings to the cells that it covers, and returns the shortfall removed.
 fn fill_behind(edit gaps: Gaps, course: Course, vessel: Vessel, tow: Tow) -> Tally {
+  claim gaps == course.line().leaves(old gaps, vessel, tow)
+  claim result.near == (old gaps).near() - gaps.near()
+  claim result.middle == (old gaps).middle() - gaps.middle()
+  claim result.far == (old gaps).far() - gaps.far()
+  claim result.near + result.middle + result.far == course.line().gain(old gaps, vessel, tow)
+
+  proof course.line().gains_range_by_range(gaps, vessel, tow)
   near = fill_range(edit gaps, course, :near, vessel, tow)
   middle = fill_range(edit gaps, course, :middle, vessel, tow)
   far = fill_range(edit gaps, course, :far, vessel, tow)
@@ -90,25 +97,62 @@ fn fill_behind(edit gaps: Gaps, course: Course, vessel: Vessel, tow: Tow) -> Tal
 }
 
 fn fill_range(edit gaps: Gaps, course: Course, range: Range, vessel: Vessel, tow: Tow) -> Size {
-  area = footprints.cover(course, range, gaps.grid, vessel, tow) else return 0
+  claim gaps == course.line().range_leaves(range, old gaps, vessel, tow)
+  claim result == course.line().range_gain(range, old gaps, vessel, tow)
+  claim (old gaps).near() - gaps.near() == if range is :near { result } else { 0 }
+  claim (old gaps).middle() - gaps.middle() == if range is :middle { result } else { 0 }
+  claim (old gaps).far() - gaps.far() == if range is :far { result } else { 0 }
+
+  cover = footprints.cover(course, range, gaps.grid, vessel, tow)
+  proof course.line().gains_its_cover(range, cover, gaps, vessel, tow)
+  proof course.line().fills_its_cover(range, cover, gaps, vessel, tow)
+  proof course.line().fills_one_range(range, gaps, vessel, tow)
+  area = cover else return 0
   gaps.fill(area, vessel.adds.only(range)).total()
 }
 
 // ## What the claims mean
+// ranking.stet has the rules for a vessel with no cable, and lines.stet those for one that tows.
+
+spec fn left_after(course: Course, gaps: Gaps, vessel: Vessel) -> Gaps {
+  opaque
+  if vessel.tow is some(tow) { return course.line().leaves(gaps, vessel, tow) }
+  if not course.stays_on(gaps.grid) { return gaps }
+  gaps.after(course.area(), vessel.adds)
+}
+
+// It's the best course on these gaps, and has its true rate.
+spec fn is_best(course: Course, gaps: Gaps, vessel: Vessel, directions: [Direction]) -> Bool {
+  opaque
+  match vessel.tow {
+    some(tow) => course.line().is_best(gaps, vessel, tow, directions)
+      and course.line().has_rate(course.span.rate, gaps, vessel, tow)
+    none => course.stays_on(gaps.grid)
+      and ranking.is_best(course.direction, course.area(), gaps, vessel, directions)
+      and ranking.is_rate_of(course.span.rate, course.direction, course.area(), gaps, vessel)
+  }
+}
+
+spec fn nothing_helps(gaps: Gaps, vessel: Vessel, directions: [Direction]) -> Bool {
+  opaque
+  match vessel.tow {
+    some(tow) => lines.nothing_helps(gaps, vessel, tow, directions)
+    none => ranking.nothing_helps(gaps, vessel, directions)
+  }
+}
 
 // The gaps once these proposals have been sailed.
 spec fn left_by(proposals: [Proposal], gaps: Gaps, vessel: Vessel) -> Gaps {
   last = proposals.last() else return gaps
-  left_by(proposals[..proposals.size - 1], gaps, vessel).after(last.course.area(), vessel.adds)
+  left_after(last.course, left_by(proposals[..proposals.size - 1], gaps, vessel), vessel)
 }
 
 // It's the best pass on these gaps and has its true rate. It's credited with what it would fill of
 // them in each range, and that's the gain that it was ranked by.
 spec fn is_next(proposal: Proposal, gaps: Gaps, vessel: Vessel, directions: [Direction]) -> Bool {
   Proposal { course, removes } = proposal
-  left = gaps.after(course.area(), vessel.adds)
-  ranking.is_best(course.direction, course.area(), gaps, vessel, directions)
-    and ranking.is_rate_of(course.span.rate, course.direction, course.area(), gaps, vessel)
+  left = left_after(course, gaps, vessel)
+  is_best(course, gaps, vessel, directions)
     and removes.near == gaps.near() - left.near()
     and removes.middle == gaps.middle() - left.middle()
     and removes.far == gaps.far() - left.far()
@@ -126,15 +170,24 @@ proof fn is_no_better(
   directions: [Direction],
 ) {
   require is_next(first, gaps, vessel, directions)
-  require is_next(second, gaps.after(first.course.area(), vessel.adds), vessel, directions)
+  require is_next(second, left_after(first.course, gaps, vessel), vessel, directions)
   claim not beats(second.course.span.rate, first.course.span.rate)
 
   (one, two) = (first.course, second.course)
-  gaps.gains_less_after(one.area(), vessel.adds, two.area())
-  prove ranking.comes_first(one.direction, one.area(), two.direction, two.area(), gaps, vessel)
-  gain = ranking.gain(two.area(), gaps, vessel)
-  prove gain * one.span.rate.ticks <= one.span.rate.gain * two.span.rate.ticks
+  if vessel.tow is some(tow) {
+    two.line().gains_less_after(one.line(), gaps, vessel, tow)
+    prove one.line().comes_first(two.line(), gaps, vessel, tow)
+    less_is_no_better(one.span.rate, two.span.rate, two.line().gain(gaps, vessel, tow))
+  } else {
+    gaps.gains_less_after(one.area(), vessel.adds, two.area())
+    prove ranking.comes_first(one.direction, one.area(), two.direction, two.area(), gaps, vessel)
+    less_is_no_better(one.span.rate, two.span.rate, ranking.gain(two.area(), gaps, vessel))
+  }
+}
 
-  // What the second gains now is at most that.
-  prove two.span.rate.gain * one.span.rate.ticks <= gain * one.span.rate.ticks
+// The second didn't beat the first when it gained `earlier`, and now it gains at most that.
+proof fn less_is_no_better(first: Rate, second: Rate, earlier: Int) {
+  require earlier * (first.ticks * parts_per_tick) <= first.gain * (second.ticks * parts_per_tick)
+  require second.gain <= earlier
+  claim not beats(second, first)
 }

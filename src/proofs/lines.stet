@@ -99,3 +99,134 @@ proof fn sum_of_part(
 
   sum_same(range_list(first, end), whole, inner)
 }
+
+pub proof fn Line.fills_its_cover(
+  self,
+  range: Range,
+  cover: Area?,
+  gaps: Gaps,
+  vessel: Vessel,
+  tow: Tow,
+) {
+  require @has_cover(range, cover, gaps.grid, vessel, tow)
+  claim @range_leaves(range, gaps, vessel, tow)
+    == if cover is some(area) { gaps.after(area, vessel.adds.only(range)) } else { gaps }
+
+  left = @range_leaves(range, gaps, vessel, tow)
+  filled = if cover is some(area) { gaps.after(area, vessel.adds.only(range)) } else { gaps }
+  prove left.cells.size == filled.cells.size
+  prove every index in 0..left.cells.size { left.cells[index] == filled.cells[index] } by {
+    (column, row) = (index % gaps.grid.columns, index / gaps.grid.columns)
+    prove has(cover, column, row) == @covers_cell(range, column, row, gaps.grid, vessel, tow)
+  }
+}
+
+// The cell lacks no more than it did, and just as much in the other two ranges.
+spec fn falls_only_in(range: Range, before: Mix, after: Mix) -> Bool {
+  (after.near == before.near or range is :near and after.near < before.near)
+    and (after.middle == before.middle or range is :middle and after.middle < before.middle)
+    and (after.far == before.far or range is :far and after.far < before.far)
+}
+
+proof fn Line.lowers_one_range(self, range: Range, gaps: Gaps, vessel: Vessel, tow: Tow) {
+  spec left = @range_leaves(range, gaps, vessel, tow)
+  claim every index in 0..gaps.cells.size {
+    falls_only_in(range, gaps.cells[index], left.cells[index])
+  }
+}
+
+pub proof fn Line.fills_one_range(self, range: Range, gaps: Gaps, vessel: Vessel, tow: Tow) {
+  spec left = @range_leaves(range, gaps, vessel, tow)
+  claim range is :near or left.near() == gaps.near()
+  claim range is :middle or left.middle() == gaps.middle()
+  claim range is :far or left.far() == gaps.far()
+
+  @lowers_one_range(range, gaps, vessel, tow)
+}
+
+// Filling one range never adds to what a line gains there, and doesn't change its other ranges.
+proof fn Line.gains_after_range(
+  self,
+  range: Range,
+  sailed: Line,
+  filled: Range,
+  gaps: Gaps,
+  vessel: Vessel,
+  tow: Tow,
+) {
+  spec left = sailed.range_leaves(filled, gaps, vessel, tow)
+  claim @range_gain(range, left, vessel, tow) <= @range_gain(range, gaps, vessel, tow)
+  claim range == filled
+    or @range_gain(range, left, vessel, tow) == @range_gain(range, gaps, vessel, tow)
+
+  sailed.lowers_one_range(filled, gaps, vessel, tow)
+  @gains_no_more(range, left, gaps, vessel, tow)
+  if range != filled { @gains_no_more(range, gaps, left, vessel, tow) }
+}
+
+spec fn lack_in(range: Range, lacks: Mix) -> Int {
+  match range {
+    :near => lacks.near
+    :middle => lacks.middle
+    :far => lacks.far
+  }
+}
+
+proof fn Line.gains_no_more(self, range: Range, fewer: Gaps, gaps: Gaps, vessel: Vessel, tow: Tow) {
+  require fewer.grid == gaps.grid
+  require every index in 0..gaps.cells.size {
+    lack_in(range, fewer.cells[index]) <= lack_in(range, gaps.cells[index])
+  }
+
+  claim @range_gain(range, fewer, vessel, tow) <= @range_gain(range, gaps, vessel, tow)
+
+  prove every row in 0..gaps.grid.rows {
+    @row_gain(range, row, fewer, vessel, tow) <= @row_gain(range, row, gaps, vessel, tow)
+  } by {
+    prove every column in 0..gaps.grid.columns {
+      @gain_at(range, column, row, fewer, vessel, tow)
+        <= @gain_at(range, column, row, gaps, vessel, tow)
+    }
+  }
+}
+
+// The ranges can be filled one after another, since none takes anything from the next.
+pub proof fn Line.gains_range_by_range(self, gaps: Gaps, vessel: Vessel, tow: Tow) {
+  spec after_near = @range_leaves(:near, gaps, vessel, tow)
+  spec after_middle = @range_leaves(:middle, after_near, vessel, tow)
+  claim @gain(gaps, vessel, tow)
+    == @range_gain(:near, gaps, vessel, tow)
+      + @range_gain(:middle, after_near, vessel, tow)
+      + @range_gain(:far, after_middle, vessel, tow)
+
+  @gains_after_range(:middle, self, :near, gaps, vessel, tow)
+  @gains_after_range(:far, self, :near, gaps, vessel, tow)
+  @gains_after_range(:far, self, :middle, after_near, vessel, tow)
+}
+
+proof fn Line.gains_less_after_range(
+  self,
+  sailed: Line,
+  filled: Range,
+  gaps: Gaps,
+  vessel: Vessel,
+  tow: Tow,
+) {
+  claim @gain(sailed.range_leaves(filled, gaps, vessel, tow), vessel, tow)
+    <= @gain(gaps, vessel, tow)
+
+  @gains_after_range(:near, sailed, filled, gaps, vessel, tow)
+  @gains_after_range(:middle, sailed, filled, gaps, vessel, tow)
+  @gains_after_range(:far, sailed, filled, gaps, vessel, tow)
+}
+
+// Sailing one line never adds to what another would gain.
+pub proof fn Line.gains_less_after(self, sailed: Line, gaps: Gaps, vessel: Vessel, tow: Tow) {
+  claim @gain(sailed.leaves(gaps, vessel, tow), vessel, tow) <= @gain(gaps, vessel, tow)
+
+  after_near = sailed.range_leaves(:near, gaps, vessel, tow)
+  after_middle = sailed.range_leaves(:middle, after_near, vessel, tow)
+  @gains_less_after_range(sailed, :near, gaps, vessel, tow)
+  @gains_less_after_range(sailed, :middle, after_near, vessel, tow)
+  @gains_less_after_range(sailed, :far, after_middle, vessel, tow)
+}
