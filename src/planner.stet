@@ -106,7 +106,6 @@ fn fill_range(edit gaps: Gaps, course: Course, range: Range, vessel: Vessel, tow
   cover = footprints.cover(course, range, gaps.grid, vessel, tow)
   proof course.line().gains_its_cover(range, cover, gaps, vessel, tow)
   proof course.line().fills_its_cover(range, cover, gaps, vessel, tow)
-  proof course.line().fills_one_range(range, gaps, vessel, tow)
   area = cover else return 0
   gaps.fill(area, vessel.adds.only(range)).total()
 }

@@ -69,6 +69,7 @@ fn Sweeps.tiers(self) -> List<Tier> {
   lengths.map(shortest => @tier(shortest))
 }
 
+// Adds the range's totals to a line's marks, if the tier credits it.
 fn Sweep.add_to(self, edit marks: [Mark], shortest: Size, lane: Int) {
   claim every i in 0..marks.size { @is_added(marks[i], (old marks)[i], shortest, lane) }
 
@@ -108,6 +109,7 @@ fn Sweeps.best_in(self, tier: Tier, lane: Int, pace: Pace, floor: Rate) -> Span?
   best
 }
 
+// Returns the best span on one lane, or none if no span beats `floor`.
 fn Sweeps.best_on(self, lane: Int, tiers: [Tier], pace: Pace, floor: Rate) -> Span? {
   proved require @are_sound() and @has_tiers(tiers) and floor.gain >= 0
   claim if result is some(span) { @is_true(lane, span, pace) and beats(span.rate, floor) }
@@ -115,13 +117,7 @@ fn Sweeps.best_on(self, lane: Int, tiers: [Tier], pace: Pace, floor: Rate) -> Sp
 
   var best: Span? = none
   for i, tier in tiers {
-    invariant if best is some(span) {
-      i > 0
-        and span.end - span.start >= tiers[i - 1].shortest
-        and @is_true(lane, span, pace)
-        and beats(span.rate, floor)
-    }
-
+    // The best so far comes before every line that's long enough for an earlier tier.
     invariant if i > 0 { @lines_yield(tiers[i - 1].shortest, lane, pace, floor, best) }
 
     better = @best_in(tier, lane, pace, best?.rate else floor)
@@ -181,12 +177,10 @@ pub fn Sweeps.best_line(self, pace: Pace, floor: Rate) -> (Int, Span)? {
       rate == floor
     }
 
-    invariant rate.gain >= 0
     invariant every lower: Int {
       if lower < lane { @none_beats(lower, pace, rate) }
     }
 
-    prove @none_beats(lane - 1, pace, rate)
     if @repeats(lane) { continue }
     span = @best_on(lane, tiers, pace, rate) else continue
     proof @next_lane(lane, pace, rate, span)

@@ -87,9 +87,6 @@ proof fn Totals.corner_is_gain(
 ) {
   require @are_of(gaps, adds, direction) and 0 <= lane <= @lanes and 0 <= step <= @steps
   claim @corner(lane, step) == gain_of(gaps, adds, direction, 0, lane, 0, step)
-
-  i = lane * (@steps + 1) + step
-  prove 0 <= i < @sums.size and i / (@steps + 1) == lane and i % (@steps + 1) == step
 }
 
 pub proof fn Totals.give_gain(
@@ -132,7 +129,6 @@ proof fn Totals.total_is_gain(
 
   @corner_is_gain(lanes.first, step, gaps, adds, direction)
   @corner_is_gain(lanes.end, step, gaps, adds, direction)
-  prove range_list(0, lanes.end) == range_list(0, lanes.first) + range_list(lanes.first, lanes.end)
 }
 
 pub proof fn Totals.are_sound(self, gaps: Gaps, adds: Mix, direction: Direction) {

@@ -26,8 +26,6 @@ pub fn best_course(gaps: Gaps, vessel: Vessel, tow: Tow, directions: [Direction]
   // Lines are tried in the order that settles ties, and each has to beat the best so far.
   var best: Course? = none
   for d, direction in Direction.all {
-    invariant problem.is_best_before(2 * d, best)
-
     if not directions.has(direction) or vessel.block(gaps.grid, direction) == 0 {
       proof problem.skip(direction, :forward, best)
       proof problem.skip(direction, :backward, best)
@@ -38,10 +36,7 @@ pub fn best_course(gaps: Gaps, vessel: Vessel, tow: Tow, directions: [Direction]
     for h, heading in Heading.all {
       invariant problem.is_best_before(2 * d + h, best)
 
-      if not tow.allows(heading) {
-        proof problem.skip(direction, heading, best)
-        continue
-      }
+      if not tow.allows(heading) { continue }
 
       better = best_on(heading, direction, gains, gaps, vessel, tow, rate_of(best))
       proof problem.advance(direction, heading, best, better)
@@ -105,7 +100,6 @@ fn best_on(
     span,
   }
 
-  prove is_on(course, direction, heading, gaps, vessel)
   course
 }
 

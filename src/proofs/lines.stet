@@ -71,10 +71,6 @@ proof fn Line.row_gains_its_cover(
       column => @gain_at(range, column, row, gaps, vessel, tow),
       column => gaps.gain_at(vessel.adds.only(range), column, row),
     )
-  } else {
-    prove every column in 0..gaps.grid.columns {
-      @gain_at(range, column, row, gaps, vessel, tow) == 0
-    }
   }
 }
 
@@ -96,8 +92,6 @@ proof fn sum_of_part(
   prove range_list(0, count)
     == range_list(0, first) + range_list(first, end) + range_list(end, count)
   prove range_list(0, first).sum(whole) == 0 and range_list(end, count).sum(whole) == 0
-
-  sum_same(range_list(first, end), whole, inner)
 }
 
 pub proof fn Line.fills_its_cover(
@@ -111,37 +105,6 @@ pub proof fn Line.fills_its_cover(
   require @has_cover(range, cover, gaps.grid, vessel, tow)
   claim @range_leaves(range, gaps, vessel, tow)
     == if cover is some(area) { gaps.after(area, vessel.adds.only(range)) } else { gaps }
-
-  left = @range_leaves(range, gaps, vessel, tow)
-  filled = if cover is some(area) { gaps.after(area, vessel.adds.only(range)) } else { gaps }
-  prove left.cells.size == filled.cells.size
-  prove every index in 0..left.cells.size { left.cells[index] == filled.cells[index] } by {
-    (column, row) = (index % gaps.grid.columns, index / gaps.grid.columns)
-    prove has(cover, column, row) == @covers_cell(range, column, row, gaps.grid, vessel, tow)
-  }
-}
-
-// The cell lacks no more than it did, and just as much in the other two ranges.
-spec fn falls_only_in(range: Range, before: Mix, after: Mix) -> Bool {
-  (after.near == before.near or range is :near and after.near < before.near)
-    and (after.middle == before.middle or range is :middle and after.middle < before.middle)
-    and (after.far == before.far or range is :far and after.far < before.far)
-}
-
-proof fn Line.lowers_one_range(self, range: Range, gaps: Gaps, vessel: Vessel, tow: Tow) {
-  spec left = @range_leaves(range, gaps, vessel, tow)
-  claim every index in 0..gaps.cells.size {
-    falls_only_in(range, gaps.cells[index], left.cells[index])
-  }
-}
-
-pub proof fn Line.fills_one_range(self, range: Range, gaps: Gaps, vessel: Vessel, tow: Tow) {
-  spec left = @range_leaves(range, gaps, vessel, tow)
-  claim range is :near or left.near() == gaps.near()
-  claim range is :middle or left.middle() == gaps.middle()
-  claim range is :far or left.far() == gaps.far()
-
-  @lowers_one_range(range, gaps, vessel, tow)
 }
 
 // Filling one range never adds to what a line gains there, and doesn't change its other ranges.
@@ -159,7 +122,6 @@ proof fn Line.gains_after_range(
   claim range == filled
     or @range_gain(range, left, vessel, tow) == @range_gain(range, gaps, vessel, tow)
 
-  sailed.lowers_one_range(filled, gaps, vessel, tow)
   @gains_no_more(range, left, gaps, vessel, tow)
   if range != filled { @gains_no_more(range, gaps, left, vessel, tow) }
 }

@@ -1,21 +1,10 @@
 // The lemmas for the search with a cable.
 part of sweeps
 
-proof fn Sweep.is_flat_unless_marked(self, shortest: Int, lane: Int, at: Int) {
-  require not @changes_at(shortest, at)
-  claim @start_total(shortest, lane, at + 1) == @start_total(shortest, lane, at)
-  claim @end_total(shortest, lane, at + shortest - 1) == @end_total(shortest, lane, at + shortest)
-}
-
 proof fn Sweep.never_falls(self, lane: Int, step: Int, later: Int) {
   require @totals.never_fall()
   claim if step <= later { 0 <= @total(lane, step) <= @total(lane, later) }
   claim if step <= 0 { @total(lane, step) == 0 }
-
-  first = clipped(lane + @footprint.first_lane, @totals.lanes)
-  end = clipped(lane + @footprint.end_lane, @totals.lanes)
-  (from, to) = (clipped(step, @totals.steps), clipped(max(step, later), @totals.steps))
-  prove @totals.rise_between(first, end, from, to)
 }
 
 proof fn Sweep.rises(self, shortest: Int, lane: Int, start: Int, end: Int) {
@@ -27,7 +16,6 @@ proof fn Sweep.rises(self, shortest: Int, lane: Int, start: Int, end: Int) {
   (first, last) = (start + @footprint.start, end + @footprint.end)
   @never_falls(lane, first - 1, first)
   @never_falls(lane, first, last)
-  @never_falls(lane, last, last)
 }
 
 // An end with no mark can be moved in by a cell at no loss. If the line is the tier's shortest, all
@@ -45,20 +33,6 @@ proof fn Sweeps.can_trim(self, shortest: Int, lane: Int, start: Int, end: Int) {
   @near.rises(shortest, lane, start, end)
   @middle.rises(shortest, lane, start, end)
   @far.rises(shortest, lane, start, end)
-  @are_flat_unless_marked(shortest, lane, start)
-  @are_flat_unless_marked(shortest, lane, end - shortest)
-}
-
-proof fn Sweeps.are_flat_unless_marked(self, shortest: Int, lane: Int, at: Int) {
-  claim @changes_at(shortest, at)
-    or @start_total(shortest, lane, at + 1) == @start_total(shortest, lane, at)
-      and @end_total(shortest, lane, at + shortest - 1) == @end_total(shortest, lane, at + shortest)
-
-  if not @changes_at(shortest, at) {
-    @near.is_flat_unless_marked(shortest, lane, at)
-    @middle.is_flat_unless_marked(shortest, lane, at)
-    @far.is_flat_unless_marked(shortest, lane, at)
-  }
 }
 
 spec fn Sweeps.most_lead(self) -> Int {
@@ -87,23 +61,7 @@ spec fn is_above(best: Span?, floor: Rate) -> Bool {
   floor.gain >= 0 and if best is some(span) { beats(span.rate, floor) }
 }
 
-// A line that takes longer for no more gain is worse.
-proof fn longer_yields(
-  gain: Int,
-  start: Int,
-  end: Int,
-  from: Int,
-  to: Int,
-  pace: Pace,
-  floor: Rate,
-  best: Span?,
-) {
-  require is_above(best, floor)
-    and yields(gain, from, to, pace, floor, best)
-    and to - from < end - start
-  claim yields(gain, start, end, pace, floor, best)
-}
-
+// Any line can be trimmed until it has marks at both ends, or ends before the grid.
 proof fn Sweeps.trims_to_marks(
   self,
   shortest: Size,
@@ -119,26 +77,17 @@ proof fn Sweeps.trims_to_marks(
   decreases (max(end + @most_lead(), 0), end - start)
   claim yields(@tier_gain(shortest, lane, start, end), start, end, pace, floor, best)
 
-  gain = @tier_gain(shortest, lane, start, end)
   @can_trim(shortest, lane, start, end)
-  if end + @most_lead() <= 0 {
-    nothing_yields(gain, start, end, pace, floor, best)
-  } else if not @changes_at(shortest, end - shortest) {
+  if end + @most_lead() <= 0 { return }
+  if not @changes_at(shortest, end - shortest) {
     if end - start == shortest {
       @trims_to_marks(shortest, lane, start - 1, end - 1, pace, floor, best)
     } else {
       @trims_to_marks(shortest, lane, start, end - 1, pace, floor, best)
-      longer_yields(gain, start, end, start, end - 1, pace, floor, best)
     }
   } else if not @changes_at(shortest, start) {
     @trims_to_marks(shortest, lane, start + 1, end, pace, floor, best)
-    longer_yields(gain, start, end, start + 1, end, pace, floor, best)
   }
-}
-
-proof fn nothing_yields(gain: Int, start: Int, end: Int, pace: Pace, floor: Rate, best: Span?) {
-  require is_above(best, floor) and gain <= 0 and start <= end
-  claim yields(gain, start, end, pace, floor, best)
 }
 
 proof fn Sweeps.marks_are_enough(
@@ -162,16 +111,13 @@ proof fn Sweeps.marks_are_enough(
       yields(@tier_gain(shortest, lane, start, end), start, end, pace, floor, best)
     }
   } by {
-    prove tier.places.has(start) and tier.places.has(end - shortest)
     first = tier.places.find_where(at => at == start) else -1
     last = tier.places.find_where(at => at == end - shortest) else -1
     prove 0 <= first <= last < line.size
       and line[first].at == start
       and line[last].at + shortest == end
-    prove @tier_gain(shortest, lane, start, end) == line[last].end_total - line[first].start_total
   }
 
-  prove @marked_lines_yield(shortest, lane, pace, floor, best)
   prove every start: Int, end: Int {
     if end - start >= shortest {
       yields(@tier_gain(shortest, lane, start, end), start, end, pace, floor, best)
@@ -234,11 +180,8 @@ proof fn Sweeps.next_tier(
   } by {
     @credits_fairly(tiers, i, lane, start, end)
     gain = @gain(lane, start, end)
-    if i == 0 or end - start < tiers[i - 1].shortest {
-      prove yields(gain, start, end, pace, rate, better)
-    } else {
-      prove yields(gain, start, end, pace, floor, best)
-      if better is some(span) { courses.raise(gain, end - start, pace, rate, span.rate) }
+    if i > 0 and end - start >= tiers[i - 1].shortest and better is some(span) {
+      courses.raise(gain, end - start, pace, rate, span.rate)
     }
   }
 }
@@ -252,10 +195,6 @@ proof fn Sweeps.last_tier(self, tiers: [Tier], lane: Int, pace: Pace, floor: Rat
   prove every start: Int, end: Int {
     if start < end {
       yields(@gain(lane, start, end), start, end, pace, floor, best)
-    }
-  } by {
-    if end - start < tiers[tiers.size - 1].shortest {
-      nothing_yields(@gain(lane, start, end), start, end, pace, floor, best)
     }
   }
 }
@@ -278,6 +217,5 @@ proof fn Sweeps.next_lane(self, best_lane: Int, pace: Pace, rate: Rate, span: Sp
     }
   } by {
     prove @none_beats(lane, pace, rate)
-    courses.raise(@gain(lane, start, end), end - start, pace, rate, span.rate)
   }
 }

@@ -30,7 +30,6 @@ proof fn sweep_gives_gain(
     == sweep.gain(course.first_lane, course.span.start, course.span.end)
 
   (direction, footprint, adds) = (course.direction, sweep.footprint, vessel.adds.only(range))
-  sweep.totals.are_sound(gaps, adds, direction)
   lanes = Extent {
     first: clipped(course.first_lane + footprint.first_lane, sweep.totals.lanes),
     end: clipped(course.first_lane + footprint.end_lane, sweep.totals.lanes),
@@ -78,6 +77,7 @@ proof fn sweeps_give_gains(
     sweep_gives_gain(ranges.far, :far, course, gaps, vessel, tow)
   }
 
+  // No cell has a negative gain, so each range's totals never fall.
   ranges.near.totals.are_sound(gaps, vessel.adds.only(:near), direction)
   ranges.middle.totals.are_sound(gaps, vessel.adds.only(:middle), direction)
   ranges.far.totals.are_sound(gaps, vessel.adds.only(:far), direction)
@@ -127,12 +127,6 @@ proof fn Problem.skip(self, direction: Direction, heading: Heading, best: Course
     or not @tow.allows(heading)
 
   claim @all_give_way(turn + 1, best)
-
-  prove every other: Course {
-    if @allows(other) { turn_of(other.direction, other.heading) != turn }
-  } by {
-    @has_one_block(other)
-  }
 }
 
 proof fn Problem.advance(
@@ -155,16 +149,10 @@ proof fn Problem.advance(
       gives_way(other.line(), better else best, rate_of(none), @gaps, @vessel, @tow)
     }
   } by {
-    @has_one_block(other)
     line = other.line()
-    if turn_of(other.direction, other.heading) == turn {
-      prove gives_way(line, better, rate_of(best), @gaps, @vessel, @tow)
-    } else {
-      prove gives_way(line, best, rate_of(none), @gaps, @vessel, @tow)
-      if better is some(course) {
-        (gain, pace) = (line.gain(@gaps, @vessel, @tow), @vessel.pace(@gaps.grid, line.direction))
-        courses.raise(gain, line.steps.size(), pace, rate_of(best), course.span.rate)
-      }
+    if turn_of(other.direction, other.heading) < turn and better is some(course) {
+      (gain, pace) = (line.gain(@gaps, @vessel, @tow), @vessel.pace(@gaps.grid, line.direction))
+      courses.raise(gain, line.steps.size(), pace, rate_of(best), course.span.rate)
     }
   }
 }
@@ -185,7 +173,6 @@ proof fn Problem.finish(self, best: Course?) {
     }
   } by {
     line = other.line()
-    prove gives_way(line, best, rate_of(none), @gaps, @vessel, @tow)
     if best is some(course) {
       (gain, pace) = (line.gain(@gaps, @vessel, @tow), @vessel.pace(@gaps.grid, line.direction))
       (best_time, time) = (course.line().time(@gaps.grid, @vessel), line.time(@gaps.grid, @vessel))
