@@ -43,6 +43,12 @@ def check():
     assert patches["total_patches"] == SIDE * SIDE // 2
     assert plan["shortfall"]["near"] - plan["remaining"]["near"] == 100 * 10 * SIDE // 2
 
+    with ThreadPoolExecutor(6) as pool:
+        towing = f"/surveys/1/proposals?{vessel}&cable_length=6000"
+        plans = list(pool.map(lambda _: call("GET", towing, quality), range(6)))
+    assert plans == 6 * [call("GET", towing, quality)]
+    assert plans[0]["shortfall"]["near"] - plans[0]["remaining"]["near"] == 10 * 10 * SIDE // 2
+
     # An upload waits for its turn behind the rejection of everything.
     with ThreadPoolExecutor(1) as pool:
         rejecting = pool.submit(reject, quality, 0, SIDE)

@@ -33,10 +33,10 @@ def check():
     # This takes about a minute, so a hundred wouldn't be done in the route's two.
     plan(survey, f"{VESSEL}&{LONGEST}", 40)
 
-    # The greatest gain and the longest time.
+    # Along the one row, a line has the greatest gain and the longest time that there can be.
     survey = add_empty_survey(4_000_000, 1, required=65535, cell=10_000)
     slowest = "knots=0.01&turn_minutes=10000&near=65535&middle=65535&far=65535"
-    assert plan(survey, f"{slowest}&{LONGEST}", 1)["remaining"]["near"] == 0
+    assert plan(survey, f"{slowest}&{LONGEST}&direction=along_rows", 1)["remaining"]["near"] == 0
 
 
 with_server(check)
