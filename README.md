@@ -93,6 +93,48 @@ A change has five minutes. That's enough to remove a pass of roughly 70 million 
 90 s that 23 million took, so load a longer line as several passes. Large changes to ten or more
 surveys at once can take the database's connections, and keep other callers out.
 
+## Proposals that allow for the cable
+Readings fall up to half a cable behind the vessel, and a current pushes them aside. Without
+`cable_length`, a proposal takes them to fall under the vessel, and promises more than it will gain.
+
+| Value | What it is |
+|-|-|
+| `cable_length` | The last channel's offset, from the survey's `far_from` to 100,000. The other two need it. With it, neither it nor `swath` may be over 4,000 times a cell's shorter side |
+| `heading` | `forward`, towards higher x or y, or `backward`. If it's left out, both are allowed |
+| `tail_drift` | How far the tail is pushed towards higher y on a pass along rows, or higher x along columns, on either heading. It's 0 by default, and at most half of `cable_length` either way. Unless it's 0, it needs a `direction` |
+
+The channel at offset `o` sweeps a strip as long as the line and `swath` wide, which lies `o / 2` astern
+and `tail_drift × o / (2 × cable_length)` aside. A range covers a cell if the strips of both of its ends
+hold all of it. If no range could cover any cell, the request gets 400 `swath_too_narrow`.
+**Partly covered cells earn nothing, so plan again after each pass.**
+
+To go on with the session above:
+
+```sh
+api $NILS '/surveys/1/proposals?knots=4.5&turn_minutes=90&swath=100&near=1&middle=1&far=1&cable_length=6000&direction=along_rows&tail_drift=150&limit=1'
+```
+
+Its one proposal runs 3 km past the grid, and each range falls a row higher than the one before:
+
+```json
+{"rank": 1, "direction": "along_rows", "heading": "forward",
+ "start": {"x": 0.000, "y": 50.000}, "end": {"x": 4000.000, "y": 50.000},
+ "covers": {"first": {"column": 0, "row": 1}, "last": {"column": 39, "row": 5}},
+ "covers_by_range": {
+   "near": {"first": {"column": 0, "row": 1}, "last": {"column": 39, "row": 3}},
+   "middle": {"first": {"column": 0, "row": 2}, "last": {"column": 39, "row": 4}},
+   "far": {"first": {"column": 0, "row": 3}, "last": {"column": 39, "row": 5}}},
+ "removes": {"near": 120, "middle": 120, "far": 120}, "minutes": 118.798, "removed_per_minute": 3.030}
+```
+
+`start` and `end` are the vessel's own, in the order sailed. `covers_by_range` shows what each range
+covers, even where nothing is lacking or added, and is null for one that covers nothing. `covers` is the
+smallest rectangle around the three.
+
+On 2,000 by 2,000 cells of 25 m, ten proposals with a 6,000 m cable took 2.4 s with no readings, and
+3.4 s with one in every cell. A hundred took 26 s. With a cable and a swath of 100 km each, the largest
+grids take up to 2.5 s a proposal, so ask for 40 at most there. After two minutes a request gets 504.
+
 ## What's proved, and what's only tested
 The proofs cover every input on which the code returns an answer. They don't show that it never
 panics, or how long it takes. `stet prove --list-claims` lists them.
@@ -127,17 +169,29 @@ has enough. Reading the counts from the database for that is only tested.
 - An outline's runs have each of its patch's cells once, and no other. How they're cut up and
   ordered is only tested.
 
-**Proposals.** Given each cell's shortfall and the vessel:
+**Proposals with no cable.** Given each cell's shortfall and the vessel:
 - Each is on the grid, in an allowed direction, covers as many rows or columns as the swath can, and
   removes something.
 - On the gaps that the earlier ones leave, no rectangle of cells that fits under the swath in an
   allowed direction would remove more per minute. Ties go as NOTES.md says. The width and the time
   are proved from the metres, knots and minutes, and src/ranking.stet defines the rest.
+
+**Proposals with a cable.** Given each cell's shortfall, the vessel and its cable:
+- Each is in an allowed direction and heading, runs down as many whole rows or columns as fit under
+  the swath, and removes something.
+- A range is credited only for the cells that it covers, and every channel of the range passes over
+  the whole of each. The rectangle that's worked out for a range has just those cells.
+- On the gaps that the earlier ones leave, no allowed line, on the grid or off it, would remove more
+  per minute. Ties go as NOTES.md says. src/lines.stet defines all of this from the metres.
+
+**Both kinds of proposal.**
 - Each is credited with just what it fills of those gaps. In each range, the credits and the
   remaining shortfall add up to the shortfall at the start.
 - The rate never rises down the list, which stops only at the limit or when no pass would help.
+- A line's ends are worked out in the order sailed, and are exact or half a millimetre aside.
 
-The ends of a proposal's line, and the rounded minutes and rate that it shows, are only tested.
+It's only tested that the request is read and refused rightly, including `swath_too_narrow`, and that
+the reply shows what was worked out. So are `covers`, and the rounded minutes and rate.
 
 **Roles.** Only a caller with the navigator's role is admitted as one, and each who has it is. The
 same goes for quality staff. The compiler checks that passes and readings are written only for a
@@ -156,4 +210,4 @@ Also tested:
 - That no route saves anything for a token that was revoked or replaced while it waited.
 - The patches and the proposals, against slow models.
 - What the routes read and reply, including their pages, and that no reply has a token's hash.
-- The largest inputs, by test/largest.py and slow/full_grid.py.
+- The largest inputs, by test/largest.py, slow/full_grid.py and slow/long_cable.py.
