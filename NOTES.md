@@ -14,6 +14,9 @@
 10. A refused upload changes nothing.
 11. With a cable, a proposal is credited in a range only for cells that all of that range passes over,
     when the line is sailed as given.
+12. A target only cuts the list of proposals short. It never changes a proposal, or their order.
+13. The list never goes on once the target is reached, and stops short of it only at the limit or when
+    no pass would help.
 
 ## Other rules
 - A survey has one vessel. Positions arrive in the grid's own frame, with x along its rows and y along
@@ -39,6 +42,8 @@
 - The admin can't load or reject readings. The token in ADMIN_TOKEN can't be revoked or replaced
   through the API.
 - A cell with no readings is deficient, so a new survey is one large patch.
+- A reading beyond what its cell requires in its range adds nothing to `percent_complete` or
+  `percent_after`. So a survey is at 100 only when no cell lacks anything.
 - Cells that touch only at a corner aren't joined. They have to share an edge.
 - An extra pass follows a row or a column, and never a diagonal. The caller says how many readings it
   adds to each cell that it covers.
@@ -51,8 +56,10 @@
   middle of as many whole rows or columns as fit under the swath, even if the grid has fewer.
 - What a line covers goes by its exact middle. If that's on half a millimetre, the reply gives the
   millimetre below.
-- An empty `direction`, `cable_length`, `heading` or `tail_drift` counts as left out.
+- An empty `direction`, `cable_length`, `heading`, `tail_drift` or `target_percent` counts as left out.
 - Passes are chosen one at a time, so the whole list may not be the quickest way to fill every gap.
 - Of passes that are equally good, one along rows comes first, then a `forward` one, and then the
   lowest line. On the same line, the longer comes first, and then the one whose lower end is lower.
 - Proposals aren't stored, and change nothing. They stop when no pass would remove any shortfall.
+- A target that the vessel can't reach isn't refused. One that's reached already gives an empty list,
+  but doesn't excuse a request that would be refused without it.
