@@ -1218,6 +1218,90 @@ test "a short line on the right heading fills holes that are a cable apart" {
   })
 }
 
+// ## Progress
+
+// Asks for proposals that are each one row of long_cells wide.
+fn Crew.plan_rows(self, query: Str, survey: Int = 3) -> Reply { @plan("swath=100&{query}", survey) }
+
+// The survey's figure, on which the patches, a later page of them and the proposals have to agree.
+fn Crew.percent_complete(self, survey: Int = 3) -> Text {
+  percent = @plan_rows("", survey).json_at("percent_complete")
+  for page in ["patches", "patches?skip=5", "patches?limit=1"] {
+    expect @navigator.get("/surveys/{survey}/{page}").json_at("percent_complete") == percent
+  }
+
+  percent
+}
+
+// Loads one shot along row 0 of long_cells. Each reading is an x and an offset, from channel 1 on.
+fn Crew.load_row(self, points: [(Int, Int)], survey: Int = 3) {
+  readings = List.filled_by(points.size, i => {
+    (x, offset) = points[i]
+    json.object().put("channel", i + 1).put("x", x).put("y", 50).put("offset", offset).finish()
+  })
+
+  body = pass_body("L301", [
+    "\{\"fired_at\": \"2027-01-07T14:00:00Z\", \"readings\": [{readings.join(",")}]}",
+  ])
+  expect @navigator.post("/surveys/{survey}/passes", body).int_at("added") == points.size
+}
+
+// All that row 0 requires, with the far readings on channels 9 to 12, and one outside the grid.
+fn full_row() -> List<(Int, Int)> {
+  [150, 3000, 5000].flat_map(offset => [500, 1500, 2500, 3500].map(x => (x, offset)))
+    + [(9000, 150)]
+}
+
+fn Crew.reject_far_of_row(self) {
+  body = `
+    {"reason": "swell", "stretch": {"first_channel": 9, "last_channel": 12,
+      "first_shot": "2027-01-07T14:00:00Z", "last_shot": "2027-01-07T14:00:00Z"}}
+    `
+  expect @quality.post("/surveys/3/rejections", body).status() == 201
+}
+
+// Adds a survey like long_cells, and returns its id.
+fn add_requiring(near: Int, middle: Int, far: Int, columns: Int = 4, rows: Int = 3) -> Int {
+  required = json.object().put("near", near).put("middle", middle).put("far", far).finish()
+  body = long_cells
+    .replace("Long cells", "Requiring {near}, {middle}, {far}")
+    .replace(`"columns": 4, "rows": 3`, "\"columns\": {columns}, \"rows\": {rows}")
+    .replace(`{"near": 1, "middle": 1, "far": 1}`, required)
+  admin().post("/surveys", body).int_at("id")
+}
+
+test "a survey's figure follows its accepted readings" {
+  with_server(() => {
+    crew = set_up_long_cells()
+    expect crew.percent_complete() == "0.000"
+    crew.load_row(full_row())
+    expect crew.percent_complete() == "33.333"
+    crew.reject_far_of_row()
+    expect crew.percent_complete() == "22.222"
+    expect crew.withdraw(1, survey: 3).status() == 204
+    expect crew.percent_complete() == "33.333"
+  })
+}
+
+test "each required reading weighs the same, and a survey that requires none is complete" {
+  with_server(() => {
+    crew = set_up()
+    expect crew.percent_complete(add_requiring(0, 0, 0)) == "100.000"
+
+    one_cell = add_requiring(5, 2, 1, columns: 1, rows: 1)
+    crew.load_row([(500, 150), (500, 5000)], one_cell)
+    expect crew.percent_complete(one_cell) == "25.000"
+  })
+}
+
+test "a surplus doesn't raise the figure, for another range or for another cell" {
+  with_server(() => {
+    crew = set_up_long_cells()
+    crew.load_row(List.filled(36, (500, 150)))  // As many as the whole survey requires.
+    expect crew.percent_complete() == "2.777"
+  })
+}
+
 // ## Waiting
 
 type Lock = first_survey | readings | accounts | revoking_tokens | replacing_tokens

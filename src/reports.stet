@@ -10,6 +10,7 @@ import ./footprints { Covers }
 import ./grid { Area, Cell, Grid }
 import ./patches { Patch }
 import ./planner { Proposal }
+import ./progress { Percent, Progress }
 import ./surveys { Survey }
 import ./vessel { Direction, Drift, Heading, Knots, Point, Swath, Tow, TurnMinutes, Vessel }
 
@@ -74,7 +75,12 @@ fn Paging.of<T: Copy>(self, all: [T]) -> List<T> {
 }
 
 // The totals are for the whole survey.
-data Patches is Json { total_patches: Size, deficient_cells: Int, items: List<Patch> }
+data Patches is Json {
+  total_patches: Size,
+  deficient_cells: Int,
+  percent_complete: Percent,
+  items: List<Patch>,
+}
 
 fn list_patches(
   _: SignedIn<Bearer>,
@@ -82,12 +88,14 @@ fn list_patches(
   survey: Int,
   paging: Paging,
 ) -> Patches {
-  gaps = coverage.gaps_of(surveys.find(survey))
+  found = surveys.find(survey)
+  gaps = coverage.gaps_of(found)
   request.compute(() => {
     all = patches.find_all(gaps)
     Patches {
       total_patches: all.size,
       deficient_cells: all.sum(patch => patch.cells),
+      percent_complete: Progress(gaps, found.required).percent(),
       items: paging.of(all),
     }
   })
@@ -182,7 +190,12 @@ data ProposalView is Json {
 }
 
 // `remaining` is the shortfall that would be left once all of the proposals were sailed.
-data Plan is Json { shortfall: Tally, remaining: Tally, items: List<ProposalView> }
+data Plan is Json {
+  shortfall: Tally,
+  remaining: Tally,
+  percent_complete: Percent,
+  items: List<ProposalView>,
+}
 
 fn list_proposals(
   _: SignedIn<Bearer>,
@@ -219,7 +232,12 @@ fn list_proposals(
       items.push(view_of(proposal, i + 1, ship, found.grid))
     }
 
-    Plan { shortfall: gaps.total(), remaining: left.total(), items }
+    Plan {
+      shortfall: gaps.total(),
+      remaining: left.total(),
+      percent_complete: Progress(gaps, found.required).percent(),
+      items,
+    }
   })
 }
 
