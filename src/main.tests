@@ -1049,17 +1049,21 @@ fn Crew.plan(self, query: Str, survey: Int = 3) -> Reply {
   @navigator.get("/surveys/{survey}/proposals?{others.join("&")}&{query}")
 }
 
+fn ends_of(plan: Reply, item: Int) -> Text {
+  ends = ["start", "end"].map(end => {
+    ["x", "y"].map(axis => plan.json_at("items.{item}.{end}.{axis}").replace(".000", "")).join(",")
+  })
+
+  ends.join(" to ")
+}
+
 // Each proposal's heading and ends, the near, middle and far readings that it removes, and its
 // time.
 fn lines_of(plan: Reply) -> List<Text> {
   List.filled_by(plan.int_at("items.size"), i => {
-    ends = ["start", "end"].map(end => {
-      ["x", "y"].map(axis => plan.json_at("items.{i}.{end}.{axis}").replace(".000", "")).join(",")
-    })
-
     removes = ["near", "middle", "far"].map(range => plan.json_at("items.{i}.removes.{range}"))
     (heading, minutes) = (plan.text_at("items.{i}.heading"), plan.json_at("items.{i}.minutes"))
-    "{heading} {ends.join(" to ")} removes {removes.join(",")} in {minutes}"
+    "{heading} {ends_of(plan, i)} removes {removes.join(",")} in {minutes}"
   })
 }
 
@@ -1088,7 +1092,8 @@ test "without a cable, a proposal has no heading and no covers by range" {
         `[{"rank":1,"direction":"along_rows",`,
         `"start":{"x":0.000,"y":100.000},"end":{"x":4000.000,"y":100.000},`,
         `"covers":{"first":{"column":0,"row":0},"last":{"column":3,"row":1}},`,
-        `"removes":{"near":8,"middle":8,"far":8},"minutes":115.918,"removed_per_minute":0.207}]`,
+        `"removes":{"near":8,"middle":8,"far":8},"minutes":115.918,"removed_per_minute":0.207,`,
+        `"percent_after":66.666}]`,
       ].join("")
   })
 }
@@ -1299,6 +1304,25 @@ test "a surplus doesn't raise the figure, for another range or for another cell"
     crew = set_up_long_cells()
     crew.load_row(List.filled(36, (500, 150)))  // As many as the whole survey requires.
     expect crew.percent_complete() == "2.777"
+  })
+}
+
+// Each proposal's ends, and its `percent_after`.
+fn steps_of(plan: Reply) -> List<Text> {
+  List.filled_by(plan.int_at("items.size"), i => {
+    "{ends_of(plan, i)} makes {plan.json_at("items.{i}.percent_after")}"
+  })
+}
+
+const row_by_row: List<Text> = [
+  "0,50 to 4000,50 makes 33.333",
+  "0,150 to 4000,150 makes 66.666",
+  "0,250 to 4000,250 makes 100.000",
+]
+
+test "each proposal says how complete the survey would be after it" {
+  with_server(() => {
+    expect steps_of(set_up_long_cells().plan_rows("")) == row_by_row
   })
 }
 

@@ -1,19 +1,23 @@
 // Ranks extra passes, each on the gaps that the ones before it would leave.
-import ./cable { Range, Tally }
+import ./cable { Mix, Range, Tally }
 import ./courses { Course }
 import ./footprints
 import ./gaps { Gaps }
 import ./lines
+import ./progress { Percent, Progress }
 import ./ranking
 import ./spans { Rate, beats }
 import ./towing
 import ./vessel { Direction, Tow, Vessel, parts_per_tick }
 
-pub data Proposal { course: Course, removes: Tally }
+// `percent_after` is how complete the survey would be after this and the proposals before it.
+pub data Proposal { course: Course, removes: Tally, percent_after: Percent }
 
 // Returns up to `limit` passes, best first, and leaves `gaps` as they'd be once all were sailed.
+// Each of the survey's cells requires the mix in `required`.
 pub fn propose(
   edit gaps: Gaps,
+  required: Mix,
   vessel: Vessel,
   directions: [Direction],
   limit: Size,
@@ -38,14 +42,16 @@ pub fn propose(
   claim result.sum(proposal => proposal.removes.middle) + gaps.middle() == (old gaps).middle()
   claim result.sum(proposal => proposal.removes.far) + gaps.far() == (old gaps).far()
 
-  var proposals = List<Proposal>()
+  var proposals = List<Proposal>(), so_far = Progress(gaps, required)
   while proposals.size < limit {
     invariant proposals.size <= limit and gaps == left_by(proposals, old gaps, vessel)
     invariant every i in 0..proposals.size {
       is_next(proposals[i], left_by(proposals[..i], old gaps, vessel), vessel, directions)
     }
 
-    proposals.push(sail_best(edit gaps, vessel, directions) else break)
+    (course, removes) = sail_best(edit gaps, vessel, directions) else break
+    so_far.lacking -= removes.total()
+    proposals.push(Proposal { course, removes, percent_after: so_far.percent() })
   }
 
   prove every i in 1..proposals.size {
@@ -64,21 +70,23 @@ pub fn propose(
   proposals
 }
 
-// Takes the best pass on these gaps, and fills what it covers.
-fn sail_best(edit gaps: Gaps, vessel: Vessel, directions: [Direction]) -> Proposal? {
+// Takes the best pass on these gaps, fills what it covers, and returns it with the shortfall
+// removed.
+fn sail_best(edit gaps: Gaps, vessel: Vessel, directions: [Direction]) -> (Course, Tally)? {
   claim match result {
-    some(proposal) => is_next(proposal, old gaps, vessel, directions)
-      and gaps == left_after(proposal.course, old gaps, vessel)
+    some((course, removes)) => is_best(course, old gaps, vessel, directions)
+      and is_credit(removes, course, old gaps, vessel)
+      and gaps == left_after(course, old gaps, vessel)
     none => nothing_helps(gaps, vessel, directions) and gaps == old gaps
   }
 
   if vessel.tow is some(tow) {
     course = try towing.best_course(gaps, vessel, tow, directions)
-    return Proposal { course, removes: fill_behind(edit gaps, course, vessel, tow) }
+    return (course, fill_behind(edit gaps, course, vessel, tow))
   }
 
   course = try courses.best_course(gaps, vessel, directions)
-  Proposal { course, removes: gaps.fill(course.area(), vessel.adds) }
+  (course, gaps.fill(course.area(), vessel.adds))
 }
 
 // Gives each range's readings to the cells that it covers, and returns the shortfall removed.
@@ -146,13 +154,17 @@ spec fn left_by(proposals: [Proposal], gaps: Gaps, vessel: Vessel) -> Gaps {
   left_after(last.course, left_by(proposals[..proposals.size - 1], gaps, vessel), vessel)
 }
 
-// It's the best pass on these gaps and has its true rate. It's credited with what it would fill of
-// them in each range, and that's the gain that it was ranked by.
+// It's the best pass on these gaps, and has its true rate and credit.
 spec fn is_next(proposal: Proposal, gaps: Gaps, vessel: Vessel, directions: [Direction]) -> Bool {
-  Proposal { course, removes } = proposal
+  is_best(proposal.course, gaps, vessel, directions)
+    and is_credit(proposal.removes, proposal.course, gaps, vessel)
+}
+
+// It's what the course would fill of these gaps in each range, and is the gain that it was ranked
+// by.
+spec fn is_credit(removes: Tally, course: Course, gaps: Gaps, vessel: Vessel) -> Bool {
   left = left_after(course, gaps, vessel)
-  is_best(course, gaps, vessel, directions)
-    and removes.near == gaps.near() - left.near()
+  removes.near == gaps.near() - left.near()
     and removes.middle == gaps.middle() - left.middle()
     and removes.far == gaps.far() - left.far()
     and removes.near + removes.middle + removes.far == course.span.rate.gain

@@ -13,9 +13,12 @@ const slow_vessel = Vessel {
   adds: Mix { near: 2, middle: 1, far: 1 },
 }
 
+// No drawn or scattered cell lacks more than this.
+const required = Mix { near: 9, middle: 2, far: 5 }
+
 fn plan(rows: [Str], vessel: Vessel = slow_vessel) -> List<Proposal> {
   var gaps = drawn(rows)
-  propose(edit gaps, vessel, Direction.all, 100)
+  propose(edit gaps, required, vessel, Direction.all, 100)
 }
 
 test "of two passes that cross, only the first is credited with the cell that they share" {
@@ -30,6 +33,10 @@ test "of two passes that cross, only the first is credited with the cell that th
 
 test "a deep hole is sailed again until it's full" {
   expect plan([".5."]).map(p => p.removes.near) == [2, 2, 1]
+}
+
+test "a proposal's percentage counts those before it too" {
+  expect plan([".5."]).map(p => p.percent_after) == [93.75, 97.916, 100]
 }
 
 test "a short rich pass ranks above a long one that removes more" {
@@ -49,8 +56,13 @@ fn first_cells(proposals: [Proposal]) -> List<(Size, Size)> {
 
 test "of passes that are as good, one along rows is first, however the directions are listed" {
   var gaps = drawn(["11"])
-  proposals =
-    propose(edit gaps, slow_vessel, each([Direction.along_columns, :along_rows], Direction.all), 9)
+  proposals = propose(
+    edit gaps,
+    required,
+    slow_vessel,
+    each([Direction.along_columns, :along_rows], Direction.all),
+    9,
+  )
   expect proposals.map(p => p.course.direction) == [:along_rows]
 }
 
@@ -149,6 +161,13 @@ fn every_pass(gaps: Gaps, vessel: Vessel, directions: [Direction]) -> List<Tried
   tried
 }
 
+// The required readings that the cells have make up this percentage, and not a thousandth more.
+fn is_share(percent: Percent, left: Gaps) -> Bool {
+  has = left.cells.sum(lacks => required.without(lacks).total())
+  whole = left.cells.sum(_ => required.total())
+  percent * whole <= Percent.units(100_000) * has < (percent + 0.001) * whole
+}
+
 type Few = u16 where it <= 3
 type Turn = Int where 1 <= it <= 30
 type Narrow = Int where 40 <= it <= 400
@@ -171,7 +190,7 @@ test "each proposal is the first of the best of all passes on the gaps that are 
 
   directions = Direction.all.filter(direction => only is none or only == direction)
   var planned = scattered(columns, rows, seed), left = copy planned, last_rate = F64.infinity()
-  proposals = propose(edit planned, vessel, directions, 8)
+  proposals = propose(edit planned, required, vessel, directions, 8)
 
   for proposal in proposals {
     passes = every_pass(left, vessel, directions)
@@ -185,6 +204,7 @@ test "each proposal is the first of the best of all passes on the gaps that are 
     as_good = passes.filter(pass => pass.per_minute() >= same.per_minute() - 1e-9)
     expect as_good.all(pass => same.tie_order() <= pass.tie_order())
     expect proposal.removes == sail(edit left.cells, columns, same.area, vessel.adds)
+    expect is_share(proposal.percent_after, left)
     last_rate = same.per_minute()
   }
 
@@ -284,7 +304,7 @@ test "with a cable, each proposal is the first of the best of all lines on the g
   expect lines.is_empty()
     == directions.all(direction => not footprints.can_cover_a_cell(left.grid, vessel, direction))
 
-  proposals = propose(edit planned, vessel, directions, 12)
+  proposals = propose(edit planned, required, vessel, directions, 12)
   for proposal in proposals {
     best = first_best(lines, left, vessel.adds) else panic("no line removes anything")
     Course { direction, heading, first_lane, end_lane, span } = proposal.course
@@ -292,6 +312,7 @@ test "with a cable, each proposal is the first of the best of all lines on the g
       == best.line
     expect end_lane - first_lane == vessel.swath.units / best.line.cell_size(left.grid).1
     expect proposal.removes == best.sail_over(edit left, vessel.adds)
+    expect is_share(proposal.percent_after, left)
     expect span.rate.gain == proposal.removes.total() and span.rate.ticks * 2000 == best.time
   }
 

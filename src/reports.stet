@@ -187,6 +187,7 @@ data ProposalView is Json {
   removes: Tally,
   minutes: Rounded,
   removed_per_minute: Rounded,
+  percent_after: Percent,
 }
 
 // `remaining` is the shortfall that would be left once all of the proposals were sailed.
@@ -228,7 +229,7 @@ fn list_proposals(
   gaps = coverage.gaps_of(found)
   request.compute(() => {
     var left = copy gaps, items = List<ProposalView>()
-    for i, proposal in planner.propose(edit left, ship, directions, asked.limit) {
+    for i, proposal in planner.propose(edit left, found.required, ship, directions, asked.limit) {
       items.push(view_of(proposal, i + 1, ship, found.grid))
     }
 
@@ -242,7 +243,7 @@ fn list_proposals(
 }
 
 fn view_of(proposal: Proposal, rank: Int, ship: Vessel, on: Grid) -> ProposalView {
-  Proposal { course, removes } = proposal
+  Proposal { course, removes, percent_after } = proposal
   (start, end) = course.ends(on)
   covers_by_range = ship.tow.map(tow => Covers(course, on, ship, tow))
   covers = match covers_by_range {
@@ -262,6 +263,7 @@ fn view_of(proposal: Proposal, rank: Int, ship: Vessel, on: Grid) -> ProposalVie
     removes,
     minutes: rounded(minutes),
     removed_per_minute: rounded(F64(removes.total()) / minutes),
+    percent_after,
   }
 }
 
