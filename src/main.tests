@@ -1326,6 +1326,81 @@ test "each proposal says how complete the survey would be after it" {
   })
 }
 
+fn remaining_of(plan: Reply) -> List<Int> {
+  ["near", "middle", "far"].map(range => plan.int_at("remaining.{range}"))
+}
+
+test "the list ends with the first proposal that reaches the target, or at the limit" {
+  with_server(() => {
+    crew = set_up_long_cells()
+    expect crew.plan_rows("target_percent=").body == crew.plan_rows("").body
+    for (query, count, left) in [
+      ("66.666", 2, 4),
+      ("66.667", 3, 0),
+      ("0.001", 1, 8),
+      ("100", 3, 0),
+      ("100&limit=2", 2, 4),
+    ] {
+      plan = crew.plan_rows("target_percent={query}")
+      expect steps_of(plan) == row_by_row[..count] and remaining_of(plan) == [left, left, left]
+      expect plan.json_at("percent_complete") == "0.000"
+    }
+  })
+}
+
+test "a target ends the list with a cable too" {
+  with_server(() => {
+    plan = set_up_long_cells().plan_rows("cable_length=6000&target_percent=50")
+    expect steps_of(plan) == ["0,50 to 7000,50 makes 33.333", "0,150 to 7000,150 makes 66.666"]
+    expect remaining_of(plan) == [4, 4, 4]
+  })
+}
+
+test "the list ends short of the target when no pass would help" {
+  with_server(() => {
+    plan = set_up_long_cells().plan_rows("far=0&target_percent=90")
+    expect steps_of(plan) == [
+      "0,50 to 4000,50 makes 22.222",
+      "0,150 to 4000,150 makes 44.444",
+      "0,250 to 4000,250 makes 66.666",
+    ]
+    expect remaining_of(plan) == [0, 0, 12]
+  })
+}
+
+test "the readings that are accepted count towards a target, and may have reached it" {
+  with_server(() => {
+    crew = set_up_long_cells()
+    crew.load_row(full_row())
+    reached = crew.plan_rows("target_percent=33.333")
+    expect reached.json_at("items") == "[]" and remaining_of(reached) == [8, 8, 8]
+    expect steps_of(crew.plan_rows("target_percent=33.334")) == ["0,150 to 4000,150 makes 66.666"]
+
+    crew.reject_far_of_row()
+    far_only = crew.plan_rows("near=0&middle=0&target_percent=40")
+    expect steps_of(far_only) == ["0,50 to 4000,50 makes 33.333", "0,150 to 4000,150 makes 44.444"]
+    expect remaining_of(far_only) == [8, 8, 4]
+
+    expect crew.plan_rows("target_percent=100", add_requiring(0, 0, 0)).json_at("items") == "[]"
+  })
+}
+
+test "a bad target is refused, and so is a bad request whose target is reached" {
+  with_server(() => {
+    crew = set_up_long_cells()
+    crew.load_row(full_row())
+    for bad in ["0", "-1", "100.001", "99.9999", "most"] {
+      expect crew.plan_rows("target_percent={bad}").status() == 400
+    }
+
+    narrow = crew.plan("swath=99&target_percent=10")
+    expect narrow.status() == 400 and narrow.text_at("code") == "swath_too_narrow"
+    for bad in ["heading=forward", "cable_length=3999", "limit=0"] {
+      expect crew.plan_rows("{bad}&target_percent=10").status() == 400
+    }
+  })
+}
+
 // ## Waiting
 
 type Lock = first_survey | readings | accounts | revoking_tokens | replacing_tokens
@@ -1537,6 +1612,7 @@ fn set_up_crew(name: Str) -> Customer {
 
   _ = crew.quality.get(ask_for_plan.replace("/1/", "/{survey}/"))
   expect crew.plan("heading=forward&{drifting}10", survey).status() == 200
+  expect crew.plan("target_percent=50", survey).status() == 200
   Customer {
     people: [crew.navigator, crew.quality],
     staff: [admin()],

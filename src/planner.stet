@@ -4,7 +4,7 @@ import ./courses { Course }
 import ./footprints
 import ./gaps { Gaps }
 import ./lines
-import ./progress { Percent, Progress }
+import ./progress { Percent, Progress, Target }
 import ./ranking
 import ./spans { Rate, beats }
 import ./towing
@@ -14,13 +14,14 @@ import ./vessel { Direction, Tow, Vessel, parts_per_tick }
 pub data Proposal { course: Course, removes: Tally, percent_after: Percent }
 
 // Returns up to `limit` passes, best first, and leaves `gaps` as they'd be once all were sailed.
-// Each of the survey's cells requires the mix in `required`.
+// Each cell requires the mix in `required`, and the list ends once the survey would reach `target`.
 pub fn propose(
   edit gaps: Gaps,
   required: Mix,
   vessel: Vessel,
   directions: [Direction],
   limit: Size,
+  target: Target? = none,
 ) -> List<Proposal> {
   // Each is the best on what the earlier ones leave, and is credited only with what it fills of
   // that.
@@ -28,9 +29,11 @@ pub fn propose(
     is_next(result[i], left_by(result[..i], old gaps, vessel), vessel, directions)
   }
 
-  // The list stops only at the limit, or when nothing would help.
+  // The list stops only at the limit or the target, or when nothing would help.
   claim gaps == left_by(result, old gaps, vessel)
-  claim result.size == limit or result.size < limit and nothing_helps(gaps, vessel, directions)
+  claim result.size == limit
+    or result.size < limit
+      and (Progress(gaps, required).has_reached(target) or nothing_helps(gaps, vessel, directions))
 
   // A navigator who goes down the list never finds a better rate further on.
   claim every i in 1..result.size {
@@ -43,7 +46,7 @@ pub fn propose(
   claim result.sum(proposal => proposal.removes.far) + gaps.far() == (old gaps).far()
 
   var proposals = List<Proposal>(), so_far = Progress(gaps, required)
-  while proposals.size < limit {
+  while proposals.size < limit and not so_far.has_reached(target) {
     invariant proposals.size <= limit and gaps == left_by(proposals, old gaps, vessel)
     invariant every i in 0..proposals.size {
       is_next(proposals[i], left_by(proposals[..i], old gaps, vessel), vessel, directions)

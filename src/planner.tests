@@ -319,3 +319,31 @@ test "with a cable, each proposal is the first of the best of all lines on the g
   expect planned == left
   expect proposals.size == 12 or first_best(lines, left, vessel.adds) is none
 }
+
+// ## Targets
+
+test "a target cuts the list at the first proposal that reaches it, and changes nothing else" (
+  columns: Side,
+  rows: Side,
+  seed: u32,
+  has_cable: Bool,
+) {
+  var rng = random.new(seed)
+  vessel = if has_cable { random_towing(edit rng).0 } else { slow_vessel }
+  gaps = scattered(columns, rows, seed)
+  var uncut = copy gaps
+  all = propose(edit uncut, required, vessel, Direction.all, 6)
+
+  // `figures[n]` is the survey's after n proposals. Each is a target, as are its neighbours.
+  figures = [Progress(gaps, required).percent()] + all.map(p => p.percent_after)
+  for figure in figures {
+    for units in max(figure.units - 1, 1)..=min(figure.units + 1, 100_000) {
+      target = Target.units(units)
+      count = figures.find_where(reached => reached.units >= units) else all.size
+      var cut = copy gaps, limited = copy gaps
+      expect propose(edit cut, required, vessel, Direction.all, 6, target) == all[..count]
+      _ = propose(edit limited, required, vessel, Direction.all, count)
+      expect cut == limited
+    }
+  }
+}

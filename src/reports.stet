@@ -10,7 +10,7 @@ import ./footprints { Covers }
 import ./grid { Area, Cell, Grid }
 import ./patches { Patch }
 import ./planner { Proposal }
-import ./progress { Percent, Progress }
+import ./progress { Percent, Progress, Target }
 import ./surveys { Survey }
 import ./vessel { Direction, Drift, Heading, Knots, Point, Swath, Tow, TurnMinutes, Vessel }
 
@@ -135,6 +135,7 @@ data PlanRequest is http.Query {
   far: u16,
   direction: Direction? = none,
   limit: ProposalCount = 10,
+  target_percent: Target? = none,
   cable_length: Offset? = none,
   heading: Heading? = none,
   tail_drift: Drift? = none,
@@ -229,9 +230,15 @@ fn list_proposals(
   gaps = coverage.gaps_of(found)
   request.compute(() => {
     var left = copy gaps, items = List<ProposalView>()
-    for i, proposal in planner.propose(edit left, found.required, ship, directions, asked.limit) {
-      items.push(view_of(proposal, i + 1, ship, found.grid))
-    }
+    proposals = planner.propose(
+      edit left,
+      found.required,
+      ship,
+      directions,
+      asked.limit,
+      asked.target_percent,
+    )
+    for i, proposal in proposals { items.push(view_of(proposal, i + 1, ship, found.grid)) }
 
     Plan {
       shortfall: gaps.total(),
