@@ -46,7 +46,7 @@ pub fn best_course(gaps: Gaps, vessel: Vessel, directions: [Direction]) -> Cours
     none => ranking.nothing_helps(gaps, vessel, directions)
   }
 
-  claim if result is some(course) { course.stays_on(gaps.grid) }
+  claim if result is some(course) { course.stays_on(gaps.grid) and course.heading is :forward }
 
   best = search(gaps, vessel, directions)
   proof if best is some(course) {
@@ -245,9 +245,10 @@ pub spec fn gain_of(
 
 // The course is on the grid, is as wide as the swath, and has its true gain and time.
 spec fn is_sailable(course: Course, gaps: Gaps, vessel: Vessel) -> Bool {
-  Course { direction, heading: _, first_lane, end_lane, span } = course
+  Course { direction, heading, first_lane, end_lane, span } = course
   pace = vessel.pace(gaps.grid, direction)
   end_lane == first_lane + vessel.lanes(gaps.grid, direction)
+    and heading is :forward
     and course.stays_on(gaps.grid)
     and span.rate.gain
       == gain_of(gaps, vessel.adds, direction, first_lane, end_lane, span.start, span.end)

@@ -1,4 +1,6 @@
 // Ranks extra passes, each on the gaps that the ones before it would leave.
+part proofs/planner
+
 import ./cable { Mix, Range, Tally }
 import ./courses { Course }
 import ./footprints
@@ -24,16 +26,21 @@ pub fn propose(
   target: Target? = none,
 ) -> List<Proposal> {
   // Each is the best on what the earlier ones leave, and is credited only with what it fills of
-  // that.
+  // that. Its percentage is that of the gaps that it leaves.
   claim every i in 0..result.size {
-    is_next(result[i], left_by(result[..i], old gaps, vessel), vessel, directions)
+    is_next(result[i], left_by(result[..i], old gaps, vessel), required, vessel, directions)
   }
 
   // The list stops only at the limit or the target, or when nothing would help.
   claim gaps == left_by(result, old gaps, vessel)
   claim result.size == limit
     or result.size < limit
-      and (Progress(gaps, required).has_reached(target) or nothing_helps(gaps, vessel, directions))
+      and (progress.meets(target, gaps, required) or nothing_helps(gaps, vessel, directions))
+
+  // The vessel is never sent on a pass once the target is met.
+  claim every i in 0..result.size {
+    not progress.meets(target, left_by(result[..i], old gaps, vessel), required)
+  }
 
   // A navigator who goes down the list never finds a better rate further on.
   claim every i in 1..result.size {
@@ -49,7 +56,12 @@ pub fn propose(
   while proposals.size < limit and not so_far.has_reached(target) {
     invariant proposals.size <= limit and gaps == left_by(proposals, old gaps, vessel)
     invariant every i in 0..proposals.size {
-      is_next(proposals[i], left_by(proposals[..i], old gaps, vessel), vessel, directions)
+      is_next(proposals[i], left_by(proposals[..i], old gaps, vessel), required, vessel, directions)
+    }
+
+    invariant so_far.is_of(gaps, required)
+    invariant every i in 0..proposals.size {
+      not progress.meets(target, left_by(proposals[..i], old gaps, vessel), required)
     }
 
     (course, removes) = sail_best(edit gaps, vessel, directions) else break
@@ -65,6 +77,7 @@ pub fn propose(
       proposals[i - 1],
       proposals[i],
       left_by(proposals[..i - 1], old gaps, vessel),
+      required,
       vessel,
       directions,
     )
@@ -82,6 +95,8 @@ fn sail_best(edit gaps: Gaps, vessel: Vessel, directions: [Direction]) -> (Cours
       and gaps == left_after(course, old gaps, vessel)
     none => nothing_helps(gaps, vessel, directions) and gaps == old gaps
   }
+
+  claim gaps.grid == (old gaps).grid
 
   if vessel.tow is some(tow) {
     course = try towing.best_course(gaps, vessel, tow, directions)
@@ -138,6 +153,7 @@ spec fn is_best(course: Course, gaps: Gaps, vessel: Vessel, directions: [Directi
     some(tow) => course.line().is_best(gaps, vessel, tow, directions)
       and course.line().has_rate(course.span.rate, gaps, vessel, tow)
     none => course.stays_on(gaps.grid)
+      and course.heading is :forward
       and ranking.is_best(course.direction, course.area(), gaps, vessel, directions)
       and ranking.is_rate_of(course.span.rate, course.direction, course.area(), gaps, vessel)
   }
@@ -157,10 +173,18 @@ spec fn left_by(proposals: [Proposal], gaps: Gaps, vessel: Vessel) -> Gaps {
   left_after(last.course, left_by(proposals[..proposals.size - 1], gaps, vessel), vessel)
 }
 
-// It's the best pass on these gaps, and has its true rate and credit.
-spec fn is_next(proposal: Proposal, gaps: Gaps, vessel: Vessel, directions: [Direction]) -> Bool {
-  is_best(proposal.course, gaps, vessel, directions)
-    and is_credit(proposal.removes, proposal.course, gaps, vessel)
+// It's the best pass on these gaps, and has its true rate, credit and percentage.
+spec fn is_next(
+  proposal: Proposal,
+  gaps: Gaps,
+  required: Mix,
+  vessel: Vessel,
+  directions: [Direction],
+) -> Bool {
+  Proposal { course, removes, percent_after } = proposal
+  is_best(course, gaps, vessel, directions)
+    and is_credit(removes, course, gaps, vessel)
+    and progress.is_share(percent_after, left_after(course, gaps, vessel), required)
 }
 
 // It's what the course would fill of these gaps in each range, and is the gain that it was ranked
@@ -180,11 +204,12 @@ proof fn is_no_better(
   first: Proposal,
   second: Proposal,
   gaps: Gaps,
+  required: Mix,
   vessel: Vessel,
   directions: [Direction],
 ) {
-  require is_next(first, gaps, vessel, directions)
-  require is_next(second, left_after(first.course, gaps, vessel), vessel, directions)
+  require is_next(first, gaps, required, vessel, directions)
+  require is_next(second, left_after(first.course, gaps, vessel), required, vessel, directions)
   claim not beats(second.course.span.rate, first.course.span.rate)
 
   (one, two) = (first.course, second.course)
