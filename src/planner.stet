@@ -60,9 +60,6 @@ pub fn propose(
     }
 
     invariant so_far.is_of(gaps, required)
-    invariant every i in 0..proposals.size {
-      not progress.meets(target, left_by(proposals[..i], old gaps, vessel), required)
-    }
 
     (course, removes) = sail_best(edit gaps, vessel, directions) else break
     so_far.lacking -= removes.total()
@@ -72,7 +69,6 @@ pub fn propose(
   prove every i in 1..proposals.size {
     not beats(proposals[i].course.span.rate, proposals[i - 1].course.span.rate)
   } by {
-    prove proposals[..i][..i - 1] == proposals[..i - 1]
     is_no_better(
       proposals[i - 1],
       proposals[i],

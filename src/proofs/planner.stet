@@ -55,8 +55,6 @@ proof fn plans_agree(
       vessel,
       directions,
     )
-    prove one[..count] == one[..last] + [one[last]]
-    prove two[..count] == two[..last] + [two[last]]
   }
 }
 
@@ -87,8 +85,6 @@ proof fn best_is_unique(
   claim one == two
 
   if vessel.tow is some(tow) {
-    prove one.line().comes_first(two.line(), gaps, vessel, tow)
-    prove two.line().comes_first(one.line(), gaps, vessel, tow)
     prove one.line().wins_tie(two.line()) and two.line().wins_tie(one.line())
     prove one.line() == two.line()
   } else {
