@@ -41,6 +41,8 @@ def check():
     with ThreadPoolExecutor(6) as pool:
         patches, plan, *_ = pool.map(lambda path: call("GET", path, quality), 3 * paths)
     assert patches["total_patches"] == SIDE * SIDE // 2
+    assert patches["percent_complete"] == plan["percent_complete"] == 50
+    assert plan["items"][-1]["percent_after"] == 75
     assert plan["shortfall"]["near"] - plan["remaining"]["near"] == 100 * 10 * SIDE // 2
 
     with ThreadPoolExecutor(6) as pool:

@@ -105,6 +105,7 @@ def check():
     patches = call("GET", "/surveys/1/patches?limit=10000", quality)
     assert patches["total_patches"] == ROWS_IN_UPLOAD + 1
     assert patches["deficient_cells"] == SIDE * SIDE - readings
+    assert patches["percent_complete"] == 4.2
     outline = call("GET", f"/surveys/1/patches/0/{SIDE - 1}?limit=10000", quality)
     assert outline["total_runs"] == SIDE - 2 * ROWS_IN_UPLOAD
     cells = call("GET", "/surveys/1/cells?columns=200&rows=200", quality)["items"]
@@ -116,6 +117,16 @@ def check():
     removed = sum(proposal["removes"]["near"] for proposal in plan["items"])
     assert len(rates) == 100 and rates == sorted(rates, reverse=True)
     assert removed == 100 * 10 * SIDE == plan["shortfall"]["near"] - plan["remaining"]["near"]
+
+    # Each of those adds half a percent.
+    cut = call("GET", f"/surveys/1/proposals?{vessel}&limit=100&target_percent=9.2", navigator)
+    assert cut["items"] == plan["items"][:10] and cut["items"][-1]["percent_after"] == 9.2
+
+    # This requires the most readings that a survey can, and one pass gives it all but one of each cell's.
+    most = add_empty_survey(SIDE, SIDE, required=65535)
+    widest = "knots=4.5&turn_minutes=90&swath=50000&near=65535&middle=65535&far=65534"
+    filled = call("GET", f"/surveys/{most}/proposals?{widest}&target_percent=100", navigator)
+    assert [line["percent_after"] for line in filled["items"]] == [99.999, 100]
 
     # Here it pays to sail only while all three ranges are on the grid, so each covers 48 of its 50 km.
     began = time.monotonic()
