@@ -64,9 +64,9 @@ Columns count along x and rows along y, from 0. Anyone with a token may use a GE
 | `DELETE /surveys/:s/rejections/:id` | quality | Withdraws a rejection |
 | `GET /surveys/:s/rejections` | | Lists rejections |
 | `GET /surveys/:s/cells` | | Shows counts and shortfalls, for `columns` by `rows` cells (50 each, up to 200) from `column` and `row` |
-| `GET /surveys/:s/patches` | | Lists patches, worst first |
+| `GET /surveys/:s/patches` | | Lists patches, worst first, and says how complete the survey is |
 | `GET /surveys/:s/patches/:column/:row` | | Outlines the patch that has a cell, as runs of cells along its rows |
-| `GET /surveys/:s/proposals` | | Ranks extra passes |
+| `GET /surveys/:s/proposals` | | Ranks extra passes, up to a target if there is one |
 | `GET /healthz` | anyone | Says whether the server is up |
 
 Patches and runs are paged by `skip` and `limit`. Other lists take a `limit`, and the last page's
@@ -92,6 +92,30 @@ On the largest grid, on four cores, a full upload takes about 4 s, the patches 2
 A change has five minutes. That's enough to remove a pass of roughly 70 million readings, going by the
 90 s that 23 million took, so load a longer line as several passes. Large changes to ten or more
 surveys at once can take the database's connections, and keep other callers out.
+
+## Progress, and stopping at a target
+The lists of patches and of proposals both have `percent_complete`. It's the share of its required
+readings that the survey has, over all cells and ranges, rounded down to three decimals. Only accepted
+readings count, and a surplus adds nothing, so it's 100 only when no cell lacks anything. A proposal's
+`percent_after` is that figure once it and those before it have been sailed.
+
+If the vessel may leave at an agreed percentage, add a `target_percent`, with or without a cable. It's
+above 0 and at most 100, with up to three decimals. To go on with the session above:
+
+```sh
+api $NILS '/surveys/1/proposals?knots=4.5&turn_minutes=90&swath=100&near=1&middle=1&far=1&target_percent=85' |
+  jq -c '{percent_complete, after: [.items[].percent_after], remaining}'
+```
+
+That takes two passes, where filling every gap takes three:
+
+```json
+{"percent_complete":0.104,"after":[50.104,87.604],"remaining":{"near":39,"middle":40,"far":40}}
+```
+
+The list ends with the first proposal that reaches the target, which isn't shortened, and is empty if
+the survey is there already. It still ends at `limit`, or when no pass would help, so look at the last
+`percent_after` to see whether it gets there. `remaining` is what the listed proposals would leave.
 
 ## Proposals that allow for the cable
 Readings fall up to half a cable behind the vessel, and a current pushes them aside. Without
@@ -124,12 +148,17 @@ Its one proposal runs 3 km past the grid, and each range falls a row higher than
    "near": {"first": {"column": 0, "row": 1}, "last": {"column": 39, "row": 3}},
    "middle": {"first": {"column": 0, "row": 2}, "last": {"column": 39, "row": 4}},
    "far": {"first": {"column": 0, "row": 3}, "last": {"column": 39, "row": 5}}},
- "removes": {"near": 120, "middle": 120, "far": 120}, "minutes": 118.798, "removed_per_minute": 3.030}
+ "removes": {"near": 120, "middle": 120, "far": 120}, "minutes": 118.798, "removed_per_minute": 3.030,
+ "percent_after": 37.604}
 ```
 
 `start` and `end` are the vessel's own, in the order sailed. `covers_by_range` shows what each range
 covers, even where nothing is lacking or added, and is null for one that covers nothing. `covers` is the
 smallest rectangle around the three.
+
+The best line may leave the grid's ends for later passes, since it earns less per minute while only
+some of its ranges are over the grid. On an empty grid 50 km long, with a 6,000 m cable, it goes from
+2 km to 51 km, and leaves 2 km of each range.
 
 On 2,000 by 2,000 cells of 25 m, ten proposals with a 6,000 m cable took 2.4 s with no readings, and
 3.4 s with one in every cell. A hundred took 26 s. With a cable and a swath of 100 km each, the largest
@@ -187,8 +216,16 @@ has enough. Reading the counts from the database for that is only tested.
 **Both kinds of proposal.**
 - Each is credited with just what it fills of those gaps. In each range, the credits and the
   remaining shortfall add up to the shortfall at the start.
-- The rate never rises down the list, which stops only at the limit or when no pass would help.
+- The rate never rises down the list, which stops only at the limit, at the target, or when no pass
+  would help.
 - A line's ends are worked out in the order sailed, and are exact or half a millimetre aside.
+
+**Progress and targets.** Given each cell's shortfall and the mix that's required:
+- `percent_complete` is the share of the required readings that aren't lacking, rounded down. It's 100
+  just when no cell lacks anything.
+- Each `percent_after` is that share on the gaps left by its proposal and the earlier ones.
+- No pass is proposed once the target is reached.
+- The list with a target is the start of the list without one, or all of it.
 
 It's only tested that the request is read and refused rightly, including `swath_too_narrow`, and that
 the reply shows what was worked out. So are `covers`, and the rounded minutes and rate.
