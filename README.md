@@ -168,29 +168,31 @@ grids take up to 2.5 s a proposal, so ask for 40 at most there. After two minute
 The proofs cover every input on which the code returns an answer. They don't show that it never
 panics, or how long it takes. `stet prove --list-claims` lists them.
 
+The rules below are proved of the code that works each answer out. **What goes into that code and comes
+out of it is only tested:** reading or refusing a request, handing on its values, fetching the survey
+and its counts, saving, and putting the answer in the reply.
+
 **Readings.** A point on the grid is given the one cell that holds it, and an offset its one range.
-Given the stored readings that an upload repeats, the readings that are chosen to be added are the
-upload's others, each once. Looking up the stored ones, and saving each with its survey, cell and
-range, is only tested. The database's key also refuses a second copy.
+Each of an upload's readings is picked to be added once, unless it was found to be stored already.
+Finding the stored ones is only tested, though the database also refuses a second copy. A repeat is
+known by its time and channel, so nothing is proved of a pass that's sent again with those changed.
 
-**Shot numbers.** Leaving out shots with no readings, an upload is found to mix numbered and unnumbered
-shots just when it does. Otherwise each of its numbers, and no other, is given with its time to the
-step that saves them, and its readings are added to the pass only once that step has succeeded. It's
-only tested that the step saves them and refuses a clash, and that a pass stays numbered or unnumbered
-from one upload to the next. The database's keys also refuse a second time for a number, and a second
-number for a time.
+**Shot numbers.** An upload that mixes numbered and unnumbered shots is caught, with no false alarms.
+No reading is added until all of the upload's numbers have passed the check for clashes. Shots with no
+readings are ignored. It's only tested that the check finds each clash, and that a pass stays numbered
+or unnumbered from one upload to the next. The database also refuses to store a second time for a
+number, or a second number for a time.
 
-**Counts.** Each change to the readings or the rejections adjusts the counts once, for the readings
-that it's about, with the survey's lock taken in the same transaction. It adds them after a write
-that lets them in, and subtracts them before one that takes them out. Only src/coverage.stet is given
-those tables to write, and the compiler refuses a write that goes through none of the functions that
-src/main.stet lists. A proof can't see what SQL does, so it's only tested that the stored counts
-come out right, and a running server doesn't check them.
+**Counts.** It's only tested that the stored counts are right, and a running server doesn't check them.
+That includes leaving out rejected readings. What's proved is the order of the steps: each upload,
+removal, rejection and withdrawal adjusts the counts once, for its own readings, after locking the
+survey. It adds after readings are let in, and subtracts before they're taken out. The compiler lets
+only src/coverage.stet write readings, rejections and counts.
 
-**Shortfall.** A cell's shortfall is worked out for each range alone, and it's empty only if each
-has enough. Reading the counts from the database for that is only tested.
+**Shortfall.** A cell's shortfall is worked out for each range alone, and the cell lacks nothing just
+when each range has enough. The rules below take each cell's shortfall as given.
 
-**Patches.** Given each cell's shortfall:
+**Patches.**
 - Every deficient cell is in exactly one patch, with just the deficient cells that it's joined to by
   their edges. No other cell is in any.
 - A patch's first cell, number of cells, bounds and shortfall are those of its cells.
@@ -198,42 +200,41 @@ has enough. Reading the counts from the database for that is only tested.
 - An outline's runs have each of its patch's cells once, and no other. How they're cut up and
   ordered is only tested.
 
-**Proposals with no cable.** Given each cell's shortfall and the vessel:
+**Proposals with no cable.** These take the readings to fall under the vessel.
 - Each is on the grid, in an allowed direction, covers as many rows or columns as the swath can, and
   removes something.
 - On the gaps that the earlier ones leave, no rectangle of cells that fits under the swath in an
-  allowed direction would remove more per minute. Ties go as NOTES.md says. The width and the time
-  are proved from the metres, knots and minutes, and src/ranking.stet defines the rest.
+  allowed direction would remove more per minute. Ties go as NOTES.md says.
 
-**Proposals with a cable.** Given each cell's shortfall, the vessel and its cable:
+**Proposals with a cable.** These take the cable to be straight, with the drift that was given.
 - Each is in an allowed direction and heading, runs down as many whole rows or columns as fit under
   the swath, and removes something.
 - A range is credited only for the cells that it covers, and every channel of the range passes over
   the whole of each. The rectangle that's worked out for a range has just those cells.
 - On the gaps that the earlier ones leave, no allowed line, on the grid or off it, would remove more
-  per minute. Ties go as NOTES.md says. src/lines.stet defines all of this from the metres.
+  per minute. Ties go as NOTES.md says.
 
 **Both kinds of proposal.**
-- Each is credited with just what it fills of those gaps. In each range, the credits and the
-  remaining shortfall add up to the shortfall at the start.
+- Each is credited with just what it fills of the gaps that the earlier ones leave. In each range, the
+  credits and the remaining shortfall add up to the shortfall at the start.
 - The rate never rises down the list, which stops only at the limit, at the target, or when no pass
   would help.
 - A line's ends are worked out in the order sailed, and are exact or half a millimetre aside.
 
-**Progress and targets.** Given each cell's shortfall and the mix that's required:
+Each pass is the best next one, but the list as a whole may not be the quickest way to a target.
+The reply's `covers`, `minutes` and `removed_per_minute` are only tested, and so is `swath_too_narrow`.
+
+**Progress and targets.**
 - `percent_complete` is the share of the required readings that aren't lacking, rounded down. It's 100
   just when no cell lacks anything.
 - Each `percent_after` is that share on the gaps left by its proposal and the earlier ones.
 - No pass is proposed once the target is reached.
 - The list with a target is the start of the list without one, or all of it.
 
-It's only tested that the request is read and refused rightly, including `swath_too_narrow`, and that
-the reply shows what was worked out. So are `covers`, and the rounded minutes and rate.
-
-**Roles.** Only a caller with the navigator's role is admitted as one, and each who has it is. The
-same goes for quality staff. The compiler checks that passes and readings are written only for a
-navigator, and rejections only for quality staff. Finding a token's role is only tested, and so is
-keeping the admin's routes to admins.
+**Roles.** The check for a navigator passes every caller with that role, and no other. So does the
+check for quality staff. The compiler lets passes and readings be written only after the first check,
+and rejections only after the second. Finding a token's role is only tested, and so is keeping the
+admin's routes to admins.
 
 Also tested:
 - The counts in the database, against a model, over random uploads, rejections and removals, and
