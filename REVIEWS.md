@@ -1,5 +1,53 @@
 # Reviews
 
+## 2027-01-08, at d1e14f6
+**One bug was found.** This review looked where the one below didn't, on the built server with Postgres 15.
+
+### Bug: rejecting a channel takes minutes, or fails, once earlier surveys have many rejections
+The input is all sent through the API, starting with an empty database.
+
+1. Add 12 surveys, and give each 3,000 rejections. They need no readings. Each rejection is of channel 1
+   for 20 s, and no two share a time, even in different surveys. Wait 75 s.
+2. Add a 13th, of 2,000 by 2,000 cells of 25 m. Load 200 passes of 2,000 numbered shots, 10 s apart and
+   later than those rejections. Each shot has channels 1 to 3 on the grid, so there are 1.2 million readings.
+3. Give it 3,000 such rejections too, spread evenly over its shots, which is 15 a pass. Wait 75 s.
+4. Reject channel 2 from its first shot to its last, as quality staff would for a bad sensor. That's
+   400,000 readings. A second later, upload one new reading. Then withdraw the rejection.
+
+**The right answer** comes in seconds, as it does without step 1. The earlier surveys share no reading
+or time with this one, and README.md says that rejecting four million readings takes half a minute.
+
+**The program** took over 20 times as long, and the survey's uploads waited all that time:
+
+| Input | Rejecting | The upload | Withdrawing |
+|-|-|-|-|
+| Without step 1 | 8 s | 7 s | 9 s |
+| As above | 188 s | 187 s | 193 s |
+| With 6,000 rejections in each survey | 279 s | 278 s | 272 s |
+
+On that last database, after a restart, 100 more passes were loaded. Rejecting channel 3 of all 600,000
+shots then got **503 after five minutes**, and saved nothing, so those readings still counted.
+
+Running `analyze rejection` by hand brought the second row's rejection down to 31 s, but left the third's
+at 261 s. The 503 came after that too. Showing a pass is also slow: one of 70,000 readings, each in its
+own shot, took 35 s, with 3,500 rejections in its survey and 40,000 in an earlier one.
+
+### Also tried, with no bug
+- Cutting the database connection before and after each statement of an upload, removal, rejection,
+  withdrawal, patch list and plan, in 262 runs. Each reply was true of what was saved, each change was
+  made once after a retry, and a recount matched.
+- Reading patches, plans and a pass while a whole grid was rejected and restored. None of 1,500 replies
+  showed half of a change.
+- Uploads while 40 plans or 60 patch lists ran on the largest grid. All got 200, and the server took 5 GB.
+- A full upload after small ones, one of 201,000 channels, one that took 329 s to arrive, and callers
+  who hung up during or after the body.
+- One survey with 14 million readings in 100 passes, and 40,000 rejections. No call took over 3 s.
+- Upgrading a database from 220a624, before shots had numbers, with both builds running on it.
+- Repeated JSON keys and query names, bodies that are cut short, doubled, gzipped or not UTF-8, times finer
+  than a microsecond, and one survey's pass or rejection asked for through another.
+
+The five points for the owner, below, are still open.
+
 ## 2027-01-07, at 9750f9a
 **No bug was found.** All of this was tried on the built server, with Postgres:
 
