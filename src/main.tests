@@ -1401,6 +1401,27 @@ test "a bad target is refused, and so is a bad request whose target is reached" 
   })
 }
 
+// ## Names
+
+fn post_survey(name: Str) -> Reply {
+  admin().post("/surveys", small_survey.replace(`"Troll"`, json.quote(name)))
+}
+
+fn post_account(name: Str) -> Reply {
+  admin().post("/accounts", json.object().put("name", name).put("role", Role.quality).finish())
+}
+
+test "a name can't be blank, or have a space at either end" {
+  with_server(() => {
+    crew = set_up()
+    expect post_survey(" ").status() == 400
+    expect post_account("nils ").status() == 400
+    expect crew.load(" L702", line_one).status() == 400
+    expect post_survey("\t").status() == 400
+    expect post_survey("Troll West").status() == 201
+  })
+}
+
 // ## Waiting
 
 type Lock = first_survey | readings | accounts | revoking_tokens | replacing_tokens
