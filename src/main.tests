@@ -1422,6 +1422,33 @@ test "a name can't be blank, or have a space at either end" {
   })
 }
 
+test "a survey, an account or a pass keeps the name that it's given, unless an end of it is blank" {
+  with_server(() => {
+    crew = set_up()
+    blanks = [" ", "\t", "\r", "\n"]
+    var second = 0
+
+    // Other kinds of space are allowed anywhere.
+    for letter in blanks[..] + ["å", "\u{b}", "\u{c}", "\u{a0}"] {
+      for name in [letter, "{letter}a", "a{letter}", "a{letter}a"] {
+        second += 1
+        is_allowed = name == "a{letter}a" or not blanks.has(letter)
+        for (reply, path) in [
+          (post_survey(name), "name"),
+          (post_account(name), "name"),
+          (crew.load(name, [Sounding { second, channel: 1 }]), "pass.name"),
+        ] {
+          if is_allowed {
+            expect reply.text_at(path) == name
+          } else {
+            expect reply.status() == 400 and reply.text_at("field") == "name"
+          }
+        }
+      }
+    }
+  })
+}
+
 // ## Waiting
 
 type Lock = first_survey | readings | accounts | revoking_tokens | replacing_tokens
