@@ -38,6 +38,8 @@
 - A survey's changes are made one at a time. One that isn't done in five minutes, counting its wait,
   is given up, and may be sent again. Patches and proposals have two minutes.
 - A survey can't be changed or deleted. No two surveys, or accounts, have the same name.
+- A name that's already stored with white space at an end still works, but nothing more can be
+  uploaded to such a pass. Other kinds of space, such as a no-break one, are allowed at a name's ends.
 - A cell can require up to 65,535 readings of each range.
 - The admin can't load or reject readings. The token in ADMIN_TOKEN can't be revoked or replaced
   through the API.

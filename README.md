@@ -50,6 +50,8 @@ api $NILS '/surveys/1/proposals?knots=4.5&turn_minutes=90&swath=100&near=1&middl
 Lengths are in metres, with up to three decimals. A reading's `x` and `y` are the point that was
 sounded, and its `offset` is the distance from the source to its channel, which decides its range.
 Columns count along x and rows along y, from 0. Anyone with a token may use a GET under /surveys.
+The name of a survey, an account or a pass has 1 to 100 characters, and can't begin or end with a
+space, a tab, a carriage return or a line feed.
 
 | Route | Who | What it does |
 |-|-|-|

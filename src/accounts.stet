@@ -8,6 +8,7 @@ import server/http { Created, Staff }
 import server/owned
 import server/verbs { Verbs }
 import ./access { Admin, Bearer, Role }
+import ./names { Name }
 
 pub fn add_routes(edit router: http.Router<Bearer>) {
   router.read("GET /accounts", list_accounts)
@@ -16,7 +17,6 @@ pub fn add_routes(edit router: http.Router<Bearer>) {
   router.change("DELETE /accounts/:id/token", revoke_token)
 }
 
-type Name = Text where 1 <= it.char_count() <= 100
 data NewAccount is Json { name: Name, role: Role }
 data Account is Json, Row { id: Int, name: Text, role: Role }
 

@@ -1449,6 +1449,36 @@ test "a survey, an account or a pass keeps the name that it's given, unless an e
   })
 }
 
+test "an empty or a long name is refused for its length" {
+  with_server(() => {
+    expect post_account("å".repeat(100)).status() == 201
+    for name in ["", "å".repeat(101)] {
+      expect post_account(name).text_at("error") == "name: must have 1 to 100 characters"
+    }
+  })
+}
+
+test "names that were stored with blank ends still work, except in an upload" {
+  old_rows: Sql = """
+    insert into account (name, role) values ('nils ', 'navigator');
+    insert into survey values (default, ' ', 1000, -50, 25, 50, 4, 3, 2000, 4000, 2, 1, 1);
+    insert into pass values (default, 1, ' L1');
+    insert into reading values (1, '2027-01-15T08:00:00Z', 1, 1, 0, 0, 'near', 1012.5, -25, 100);
+    insert into coverage values (1, 0, 0, 1, 0, 0)
+    """
+  test_db.run(main, database.Migrations.steps, inserts: [old_rows], () => {
+    nils = with_token("nils", admin().post("/accounts/2/token", "").text_at("token"))
+    crew = Crew { navigator: nils, quality: anonymous() }
+    expect admin().get("/accounts").text_at("items.1.name") == "nils "
+    expect nils.get("/surveys").text_at("items.0.name") == " "
+    expect nils.get("/surveys/1/passes").text_at("items.0.name") == " L1"
+    expect nils.get("/surveys/1/passes/1").int_at("accepted") == 1
+    expect crew.load(" L1", line_one).status() == 400
+    expect nils.delete("/surveys/1/passes/1").status() == 204
+    expect crew.load("L1", line_one).status() == 200 and covered() == line_one_covers
+  })
+}
+
 // ## Waiting
 
 type Lock = first_survey | readings | accounts | revoking_tokens | replacing_tokens

@@ -10,6 +10,7 @@ import server/slots
 import server/verbs { Verbs }
 import ./access { Bearer, Navigator, Turn }
 import ./coverage { Placed }
+import ./names { Name }
 import ./readings { NumberedShot, Reading, Shot }
 import ./surveys { Survey }
 
@@ -27,7 +28,6 @@ pub fn add_routes(edit router: http.Router<Bearer>) {
   router.read("GET /surveys/:survey/passes", list_passes)
 }
 
-type Name = Text where 1 <= it.char_count() <= 100
 data Upload is Json { name: Name, shots: List<Shot> }
 data Pass is Json, Row { id: Int, name: Text }
 

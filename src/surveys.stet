@@ -9,6 +9,7 @@ import server/verbs { Verbs }
 import ./access { Admin, Bearer }
 import ./cable { Cable, Mix }
 import ./grid { Grid }
+import ./names { Name }
 
 pub fn add_routes(edit router: http.Router<Bearer>) {
   router.change("POST /surveys", add_survey)
@@ -16,7 +17,6 @@ pub fn add_routes(edit router: http.Router<Bearer>) {
   router.read("GET /surveys/:survey", show_survey)
 }
 
-type Name = Text where 1 <= it.char_count() <= 100
 data NewSurvey is Json { name: Name, grid: Grid, cable: Cable, required: Mix }
 
 // A survey never changes, since the cells and ranges of its readings were worked out from it.
