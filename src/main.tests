@@ -1401,6 +1401,30 @@ test "a bad target is refused, and so is a bad request whose target is reached" 
   })
 }
 
+test "a plan says whether it reaches its target" {
+  with_server(() => {
+    crew = set_up_long_cells()
+    crew.load_row(full_row())
+    for (query, after, is_reached) in [
+      ("target_percent=100&limit=2", "66.666 100.000", true),
+      ("target_percent=100&limit=1", "66.666", false),
+      ("target_percent=33.333", "", true),
+      ("far=0&target_percent=90", "55.555 77.777", false),
+      ("cable_length=6000&limit=1&target_percent=66.666", "66.666", true),
+      ("cable_length=6000&limit=1&target_percent=66.667", "66.666", false),
+    ] {
+      plan = crew.plan_rows(query)
+      expect steps_of(plan).map(step => step.cut_last(' ').1 else "").join(" ") == after
+      expect plan.json_at("target_reached") == "{is_reached}"
+    }
+
+    for query in ["", "target_percent="] {
+      plan = crew.plan_rows(query)
+      expect plan.status() == 200 and not plan.contains("target_reached")
+    }
+  })
+}
+
 // ## Names
 
 fn post_survey(name: Str) -> Reply {
