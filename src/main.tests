@@ -12,6 +12,7 @@ import server/scenarios {
   Call, Reply, TestClient, anonymous, as_user, kill, served_routes, start, wait,
 }
 import server/test_db
+import ./progress
 
 with scenarios
 
@@ -1422,6 +1423,31 @@ test "a plan says whether it reaches its target" {
       plan = crew.plan_rows(query)
       expect plan.status() == 200 and not plan.contains("target_reached")
     }
+  })
+}
+
+test "a target is said to be reached just when few enough readings would still be missing" {
+  var rng = random.new(each(0..4))
+  with_server(() => {
+    crew = set_up_long_cells()
+    crew.load_row(full_row()[rng.below(13)..])
+    var answers = Set<Bool>()
+    for _ in 0..25 {
+      cable = ["", "cable_length=6000", "{drifting}0&heading=backward"][rng.below(3)]
+      vessel = "near={rng.below(2)}&far={rng.below(2)}&limit={1 + rng.below(3)}&{cable}"
+
+      // long_cells requires 36 readings. The targets are around the most that this vessel reaches.
+      most = 100_000 * (36 - remaining_of(crew.plan_rows(vessel)).sum()) / 36
+      for thousandths in [most - 1, most, most + 1, rng.below(100_001)] {
+        target = progress.Target.units(thousandths.clamp(1, 100_000))
+        plan = crew.plan_rows("{vessel}&target_percent={target}")
+        is_reached = 100_000 * (36 - remaining_of(plan).sum()) >= 36 * target.units
+        expect plan.json_at("target_reached") == "{is_reached}"
+        answers.add(is_reached)
+      }
+    }
+
+    expect answers.size == 2
   })
 }
 
