@@ -106,18 +106,19 @@ above 0 and at most 100, with up to three decimals. To go on with the session ab
 
 ```sh
 api $NILS '/surveys/1/proposals?knots=4.5&turn_minutes=90&swath=100&near=1&middle=1&far=1&target_percent=85' |
-  jq -c '{percent_complete, after: [.items[].percent_after], remaining}'
+  jq -c '{percent_complete, target_reached, after: [.items[].percent_after], remaining}'
 ```
 
 That takes two passes, where filling every gap takes three:
 
 ```json
-{"percent_complete":0.104,"after":[50.104,87.604],"remaining":{"near":39,"middle":40,"far":40}}
+{"percent_complete":0.104,"target_reached":true,"after":[50.104,87.604],"remaining":{"near":39,"middle":40,"far":40}}
 ```
 
 The list ends with the first proposal that reaches the target, which isn't shortened, and is empty if
-the survey is there already. It still ends at `limit`, or when no pass would help, so look at the last
-`percent_after` to see whether it gets there. `remaining` is what the listed proposals would leave.
+the survey is there already. It still ends at `limit`, or when no pass would help, so look at
+`target_reached`. That's true if the survey is at the target, or the listed proposals would bring it
+there, and is left out if there's no target. `remaining` is what the listed proposals would leave.
 
 ## Proposals that allow for the cable
 Readings fall up to half a cable behind the vessel, and a current pushes them aside. Without
@@ -232,6 +233,8 @@ The reply's `covers`, `minutes` and `removed_per_minute` are only tested, and so
 - Each `percent_after` is that share on the gaps left by its proposal and the earlier ones.
 - No pass is proposed once the target is reached.
 - The list with a target is the start of the list without one, or all of it.
+- The check of a figure against a target is exact. That `target_reached` is that check, on the gaps
+  that the whole list leaves, is only tested.
 
 **Roles.** The check for a navigator passes every caller with that role, and no other. So does the
 check for quality staff. The compiler lets passes and readings be written only after the first check,

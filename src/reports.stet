@@ -192,10 +192,12 @@ data ProposalView is Json {
 }
 
 // `remaining` is the shortfall that would be left once all of the proposals were sailed.
+// `target_reached` is whether the survey would then be at the target, if there is one.
 data Plan is Json {
   shortfall: Tally,
   remaining: Tally,
   percent_complete: Percent,
+  target_reached: Bool?,
   items: List<ProposalView>,
 }
 
@@ -244,6 +246,9 @@ fn list_proposals(
       shortfall: gaps.total(),
       remaining: left.total(),
       percent_complete: Progress(gaps, found.required).percent(),
+      target_reached: asked.target_percent.map(
+        target => Progress(left, found.required).has_reached(target)
+      ),
       items,
     }
   })

@@ -121,12 +121,15 @@ def check():
     # Each of those adds half a percent.
     cut = call("GET", f"/surveys/1/proposals?{vessel}&limit=100&target_percent=9.2", navigator)
     assert cut["items"] == plan["items"][:10] and cut["items"][-1]["percent_after"] == 9.2
+    assert cut["target_reached"] and "target_reached" not in plan
 
     # This requires the most readings that a survey can, and one pass gives it all but one of each cell's.
     most = add_empty_survey(SIDE, SIDE, required=65535)
     widest = "knots=4.5&turn_minutes=90&swath=50000&near=65535&middle=65535&far=65534"
     filled = call("GET", f"/surveys/{most}/proposals?{widest}&target_percent=100", navigator)
     assert [line["percent_after"] for line in filled["items"]] == [99.999, 100]
+    short = call("GET", f"/surveys/{most}/proposals?{widest}&target_percent=100&limit=1", navigator)
+    assert filled["target_reached"] and not short["target_reached"]
 
     # Here it pays to sail only while all three ranges are on the grid, so each covers 48 of its 50 km.
     began = time.monotonic()
