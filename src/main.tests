@@ -1529,6 +1529,41 @@ test "names that were stored with blank ends still work, except in an upload" {
   })
 }
 
+// ## Query names
+
+// The name that a request was refused for.
+fn unknown_name(reply: Reply) -> Text {
+  expect reply.status() == 400 and reply.text_at("code") == "unknown_name"
+  reply.text_at("field")
+}
+
+test "a misspelt query name is refused, and its request changes nothing" {
+  with_server(() => {
+    crew = set_up_long_cells()
+    crew.load_row(full_row())
+    plan = "/surveys/3/proposals?knots=5&turn_minutes=90&swath=100&near=1&middle=1&far=1"
+    for (path, name) in [
+      ("{plan}&cable-length=6000", "cable-length"),
+      ("{plan}&target=40", "target"),
+      ("{plan}&drift=", "drift"),
+      ("/surveys/3/cells?colum=1", "colum"),
+      ("/surveys/3/patches?after=1", "after"),
+      ("/surveys/3?x=1", "x"),
+    ] {
+      expect unknown_name(crew.navigator.get(path)) == name
+      expect anonymous().get(path).status() == 401
+    }
+
+    for path in ["{plan}&tail_drift=", "{plan}&"] {
+      expect crew.navigator.get(path).status() == 200
+    }
+
+    expect unknown_name(crew.navigator.delete("/surveys/3/passes/1?channel=1")) == "channel"
+    expect crew.percent_complete() == "33.333"
+    expect anonymous().get("/healthz?x=1").status() == 200
+  })
+}
+
 // ## Waiting
 
 type Lock = first_survey | readings | accounts | revoking_tokens | replacing_tokens
