@@ -1564,6 +1564,50 @@ test "a misspelt query name is refused, and its request changes nothing" {
   })
 }
 
+// The query names that README.md gives each GET route, by the end of its path.
+const documented_names: List<(Text, Text)> = [
+  ("/accounts", "after limit"),
+  ("/surveys", "after limit"),
+  ("/passes", "after limit"),
+  ("/rejections", "after limit"),
+  ("/cells", "column row columns rows"),
+  ("/patches", "skip limit"),
+  ("/patches/0/0", "skip limit"),
+  ("/proposals", "knots turn_minutes swath near middle far direction limit"),
+  ("/proposals", "target_percent cable_length heading tail_drift"),
+]
+
+test "every route takes just its own query names, whatever their values" {
+  with_server(() => {
+    calls = call_for_each_route().filter(call => call.path != "/healthz")
+    saved = rows_without_tokens()
+    names = "{documented_names.map(((_, words)) => words).join(" ")} x Limit limit[] survey id name"
+    for name in Set.of(names.words().list()) {
+      for call in calls {
+        (path, query) = call.path.cut('?')
+        is_taken = call.method == "GET"
+          and documented_names.any(
+            ((end, words)) => path.ends_with(end) and words.words().has(name)
+          )
+        for value in ["=1", "=", ""] {
+          reply = Call { ..call, path: "{path}?{query else ""}&{name}{value}" }.send()
+          if is_taken {
+            expect not reply.contains("unknown_name")
+          } else {
+            expect unknown_name(reply) == name
+          }
+        }
+      }
+    }
+
+    expect rows_without_tokens() == saved
+    for call in calls {
+      stranger = anonymous().new_request(call.method, "{call.path.cut('?').0}?x=1", call.body)
+      expect stranger.send().status() == 401
+    }
+  })
+}
+
 // ## Waiting
 
 type Lock = first_survey | readings | accounts | revoking_tokens | replacing_tokens
