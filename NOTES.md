@@ -11,7 +11,7 @@
 8. Once a token has been revoked or replaced, nothing more is saved for it. A write that was under
    way gets 401.
 9. A numbered shot never has two times in one pass, whatever the order in which the pieces arrive.
-10. A refused upload changes nothing.
+10. A refused request changes nothing.
 11. With a cable, a proposal is credited in a range only for cells that all of that range passes over,
     when the line is sailed as given.
 12. A target only cuts the list of proposals short. It never changes a proposal, or their order.

@@ -72,7 +72,8 @@ space, a tab, a carriage return or a line feed.
 | `GET /healthz` | anyone | Says whether the server is up |
 
 Patches and runs are paged by `skip` and `limit`. Other lists take a `limit`, and the last page's
-`next` as `after`.
+`next` as `after`. A name that a route doesn't take, in the query or the body, gets 400 `unknown_name`
+with that name as `field`, even if its value is empty. Only `/healthz` ignores its query.
 
 Give each shot its `number` from the vessel's files, from 0 to 1,000,000,000, so that a pass whose
 clock was corrected isn't counted twice. In one pass, a number has one time and a time has one number,
@@ -253,4 +254,5 @@ Also tested:
 - That no route saves anything for a token that was revoked or replaced while it waited.
 - The patches and the proposals, against slow models.
 - What the routes read and reply, including their pages, and that no reply has a token's hash.
+- That each route takes its own query names, and refuses the others.
 - The largest inputs, by test/largest.py, slow/full_grid.py and slow/long_cable.py.

@@ -14,6 +14,7 @@ import ./accounts
 import ./coverage
 import ./database
 import ./passes
+import ./queries
 import ./rejections
 import ./reports
 import ./surveys
@@ -83,6 +84,7 @@ fn main() {
           request => access.sign_in(request, admin_token),
           http.json_errors,
           add_routes,
+          order: queries.KnownNamesOnly {},
         )
       }
     })

@@ -1608,6 +1608,20 @@ test "every route takes just its own query names, whatever their values" {
   })
 }
 
+test "a query name is decoded before it's judged, and is refused just as one in a body is" {
+  with_server(() => {
+    expect admin().get("/surveys?%6Cimit=1&&").status() == 200
+    expect admin().new_request("HEAD", "/surveys?limit=1", "").send().status() == 200
+    expect admin().get("/nowhere?x=1").status() == 404
+    expect admin().delete("/surveys?x=1").status() == 405
+    for (sent, name) in [("colour", "colour"), ("m%C3%A5l+1", "mål 1"), ("%zz", "%zz"), ("", "")] {
+      in_body = admin().post("/accounts", "\{{json.quote(name)}: 1}")
+      in_query = admin().get("/accounts?{sent}=1")
+      expect in_query.status() == 400 and in_query.body == in_body.body
+    }
+  })
+}
+
 // ## Waiting
 
 type Lock = first_survey | readings | accounts | revoking_tokens | replacing_tokens

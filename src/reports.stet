@@ -30,7 +30,7 @@ pub fn add_routes(edit router: http.Router<Bearer>) {
 // A rectangle of cells, which may reach past the grid's far edges.
 type WindowSize = Int where 1 <= it <= 200
 
-data Window is http.Query {
+pub data Window is http.Query {
   column: Size = 0,
   row: Size = 0,
   columns: WindowSize = 50,
@@ -68,7 +68,7 @@ fn list_cells(_: SignedIn<Bearer>, survey: Int, window: Window) -> Cells {
 
 // Patches aren't stored, so a page of them goes by position.
 type PageSize = Int where 1 <= it <= 10_000
-data Paging is http.Query { skip: Size = 0, limit: PageSize = 100 }
+pub data Paging is http.Query { skip: Size = 0, limit: PageSize = 100 }
 
 fn Paging.of<T: Copy>(self, all: [T]) -> List<T> {
   copy all[min(@skip, all.size)..].first_items(@limit)
@@ -126,7 +126,7 @@ fn show_patch(
 type ProposalCount = Int where 1 <= it <= 100
 
 // The vessel is described afresh each time, since its speed and its cables change during a survey.
-data PlanRequest is http.Query {
+pub data PlanRequest is http.Query {
   knots: Knots,
   turn_minutes: TurnMinutes,
   swath: Swath,
