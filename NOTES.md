@@ -17,6 +17,7 @@
 12. A target only cuts the list of proposals short. It never changes a proposal, or their order.
 13. The list never goes on once the target is reached, and stops short of it only at the limit or when
     no pass would help. Then the reply says that the target isn't reached.
+14. Other surveys' rejections never make a survey's calls much slower, with no upkeep by hand.
 
 ## Other rules
 - A survey has one vessel. Positions arrive in the grid's own frame, with x along its rows and y along

@@ -91,6 +91,8 @@ Each proposal is the best on the gaps that the ones before it would leave.
 
 On the largest grid, on four cores, a full upload takes about 4 s, the patches 2 s, and each proposal
 0.1 s. Rejecting four million readings takes half a minute, and the survey's other changes wait.
+Rejecting one channel of 400,000 shots, in a survey with 3,000 rejections, takes 8 s. After 12 other
+surveys with as many, it takes 10 s.
 
 A change has five minutes. That's enough to remove a pass of roughly 70 million readings, going by the
 90 s that 23 million took, so load a longer line as several passes. Large changes to ten or more
@@ -256,3 +258,5 @@ Also tested:
 - What the routes read and reply, including their pages, and that no reply has a token's hash.
 - That each route takes its own query names, and refuses the others.
 - The largest inputs, by test/largest.py, slow/full_grid.py and slow/long_cable.py.
+- That other surveys' rejections don't slow a survey's calls. test/other_surveys.py counts the rows
+  that they read, and slow/earlier_surveys.py times them. Both need psql.

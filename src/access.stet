@@ -168,8 +168,10 @@ pub fn readings_to_load(_: Navigator, turn: Turn) -> sql.Writable<Readings, sql.
 pub type Rejections {}
 Rejections is tables.Shared { name = "rejection" }
 
+// Only the index by survey and time can answer this. Given `survey_id = …`, Postgres may go through
+// all of the survey's rejections for each shot.
 pub fn rejections(survey: Int) -> sql.Rows<Rejections> {
-  Rejections.rows().where("survey_id = {survey}").read_only()
+  Rejections.rows().where("survey_key(survey_id) @> {survey}::bigint").read_only()
 }
 
 pub fn rejections_to_change(_: Quality, turn: Turn) -> sql.Writable<Rejections, sql.Everyone> {

@@ -107,5 +107,24 @@ pub Migrations is db.Schema {
           unique (fired_at, pass_id))
         """,
     ),
+    // Rejections are searched once for each shot, so that has to be by their survey and their times
+    // together. A gist index needs the survey as a range. The function's high cost keeps Postgres
+    // from working that out for each row instead, whatever its statistics say.
+    db.step(
+      "create_survey_key",
+      """
+        create function survey_key(id bigint) returns int8range
+        language plpgsql immutable parallel safe cost 10000
+        as $$ begin return int8range(id, id, '[]'); end $$
+        """,
+    ),
+    db.step(
+      "index_rejection_by_survey_and_time",
+      """
+        create index concurrently if not exists rejection_by_survey_and_time on rejection
+        using gist (survey_key(survey_id), tstzrange(first_shot, last_shot, '[]'))
+        """,
+    ),
+    db.step("drop_rejection_by_time", "drop index concurrently if exists rejection_by_time"),
   ]
 }

@@ -1,6 +1,7 @@
 // Quality staff reject noisy stretches, and can withdraw a rejection.
 import error
 import json { Json }
+import sql
 import server/db { Page }
 import server/http { Created, SignedIn }
 import server/owned
@@ -43,5 +44,7 @@ fn withdraw(staff: Quality, survey: Int, id: Int) {
 }
 
 fn list_rejections(_: SignedIn<Bearer>, survey: Int, paging: owned.Wanted<100>) -> Page<Rejection> {
-  db.page<Rejection>(access.rejections(surveys.find(survey).id), "id", paging.page())
+  // The `offset` makes Postgres find this survey's first, and not go through every survey's by id.
+  own: sql.Rows<Rejection> = "select * from {access.rejections(surveys.find(survey).id)} offset 0"
+  db.page<Rejection>(own, "id", paging.page())
 }
