@@ -539,19 +539,17 @@ test "a shot's number is a whole number from 0 to 1,000,000,000" {
   })
 }
 
+const two_cells: Str = `
+  {"name": "Two cells",
+  "grid": {"origin_x": 0, "origin_y": 0, "cell_width": 25, "cell_height": 25, "columns": 2, "rows": 1},
+  "cable": {"middle_from": 2000, "far_from": 4000},
+  "required": {"near": 2, "middle": 0, "far": 0}}
+  `
+
 // Adds survey 2, whose two cells each need two near readings.
 fn set_up_two_cells() -> Crew {
   crew = set_up()
-  added = admin().post(
-    "/surveys",
-    `
-      {"name": "Two cells",
-      "grid": {"origin_x": 0, "origin_y": 0, "cell_width": 25, "cell_height": 25, "columns": 2, "rows": 1},
-      "cable": {"middle_from": 2000, "far_from": 4000},
-      "required": {"near": 2, "middle": 0, "far": 0}}
-      `,
-  )
-  expect added.int_at("id") == 2
+  expect admin().post("/surveys", two_cells).int_at("id") == 2
   crew
 }
 
@@ -758,6 +756,109 @@ test "each reading of a numbered pass counts once, whatever its pieces' clocks a
     }
 
     expect not sounded.is_empty()
+  })
+}
+
+// ## Corrected clocks
+
+// Adds survey 7, whose two cells each need two near readings.
+fn set_up_survey_seven() -> Crew {
+  crew = set_up_two_cells()
+  for name in 3..7 { _ = post_survey("{name}") }
+  expect admin().post("/surveys", two_cells.replace("Two cells", "Seventh")).int_at("id") == 7
+  crew
+}
+
+// The second of that time on 2027-01-07.
+fn clock(hour: Int, second: Int = 0) -> Int { (hour - 8 - 8 * 24) * 3600 + second }
+
+// Each reading is a shot and a channel. Shot 1 is at `second` and `x`, and shot 2 is 10 s and 25 m
+// on.
+fn Crew.load_at(
+  self,
+  second: Int,
+  readings: [(Int, Int)] = [(1, 1), (1, 2), (2, 1), (2, 2)],
+  x: Int = 10,
+  name: Str = "L701",
+) -> Reply {
+  shots = readings.map(((number, channel)) => """
+    \{"number": {number}, "fired_at": "{at(second + 10 * (number - 1))}",
+      "readings": [\{"channel": {channel}, "x": {x + 25 * (number - 1)}, "y": 10, "offset": 150}]}
+    """)
+  @navigator.post("/surveys/7/passes", pass_body(name, shots))
+}
+
+fn Crew.remove_the_pass(self) {
+  id = @navigator.get("/surveys/7/passes").int_at("items.0.id")
+  expect @navigator.delete("/surveys/7/passes/{id}").status() == 204
+}
+
+fn Crew.reject_channel_two(self, second: Int) -> Int {
+  @reject((second, second), (2, 2), survey: 7).int_at("rejection.id")
+}
+
+fn figure() -> Text {
+  admin().get("/surveys/7/patches").json_at("percent_complete")
+}
+
+fn held_message(number: Int, channel: Int, rejection: Int) -> Text {
+  "Shot {number} had channel {channel} rejected, by rejection {rejection}. "
+    + "Quality staff must reject the corrected stretch, or withdraw the old one."
+}
+
+fn was_rejected(reply: Reply) -> Text {
+  expect conflict_code(reply) == "was_rejected"
+  reply.text_at("error")
+}
+
+test "a rejected reading doesn't come back when its pass's clock is corrected" {
+  with_server(() => {
+    crew = set_up_survey_seven()
+    expect "{at(clock(10, 18))}" == "2027-01-07T10:00:18.000Z"
+    expect crew.load_at(clock(10)).status() == 200 and figure() == "100.000"
+    a = crew.reject_channel_two(clock(10))
+    expect figure() == "75.000"
+    crew.remove_the_pass()
+    start([])
+    saved = rows_without_tokens()
+    expect was_rejected(crew.load_at(clock(10, 18))) == held_message(1, 2, a)
+    expect crew.quality.get("/surveys/7/passes").json_at("items") == "[]" and figure() == "0.000"
+    expect rows_without_tokens() == saved
+
+    // Only the rejected reading is refused, wherever it lies, and however often the pass is
+    // removed.
+    expect crew.load_at(clock(10, 18), [(1, 1), (2, 1)]).int_at("added") == 2
+    expect crew.load_at(clock(10, 18), [(2, 2)]).int_at("added") == 1 and figure() == "75.000"
+    for x in [10, 900] {
+      expect was_rejected(crew.load_at(clock(10, 18), [(1, 2)], x)) == held_message(1, 2, a)
+    }
+
+    crew.remove_the_pass()
+    expect was_rejected(crew.load_at(clock(10, 18))) == held_message(1, 2, a)
+
+    // It may be loaded at any time that's rejected.
+    expect crew.load_at(clock(10), x: 11).int_at("added") == 4 and figure() == "75.000"
+    crew.remove_the_pass()
+    b = crew.reject_channel_two(clock(10, 18))
+    expect crew.load_at(clock(10, 18)).int_at("added") == 4 and figure() == "75.000"
+
+    // Now each of them holds it, until it's withdrawn.
+    crew.remove_the_pass()
+    for holder in [a, b] {
+      expect was_rejected(crew.load_at(clock(11))) == held_message(1, 2, holder)
+      expect crew.withdraw(holder, survey: 7).status() == 204
+    }
+
+    expect crew.load_at(clock(11)).int_at("added") == 4 and figure() == "100.000"
+
+    // Nothing is held under another name, or by a rejection that came after the removal.
+    _ = crew.reject((clock(11, 10), clock(11, 10)), survey: 7)
+    expect figure() == "50.000"
+    crew.remove_the_pass()
+    expect crew.load_at(clock(12), name: "L702").status() == 200 and figure() == "100.000"
+    crew.remove_the_pass()
+    expect crew.reject((clock(12), clock(12, 10)), survey: 7).status() == 201
+    expect crew.load_at(clock(13), name: "L702").status() == 200 and figure() == "100.000"
   })
 }
 
