@@ -867,7 +867,8 @@ test "a rejected reading doesn't come back when its pass's clock is corrected" {
 
 data Loaded { pass: Int, sounding: Sounding }
 data Rejected { id: Int, seconds: (Int, Int), channels: (Int, Int) }
-data Model { loaded: List<Loaded> = [], rejected: List<Rejected> = [] }
+data Held { pass: Int, number: Int, by: Rejected }
+data Model { loaded: List<Loaded> = [], rejected: List<Rejected> = [], held: List<Held> = [] }
 
 fn Rejected.has(self, sounding: Sounding) -> Bool {
   @seconds.0 <= sounding.second <= @seconds.1 and @channels.0 <= sounding.channel <= @channels.1
@@ -897,9 +898,35 @@ fn refusals(one: Loaded, other: Loaded) -> List<Text> {
 fn Model.load(edit self, pass: Int, soundings: [Sounding]) -> List<Text> {
   var after = @loaded
   for sounding in soundings { after.push_unique(Loaded { pass, sounding }) }
-  codes = after.flat_map(one => after.flat_map(other => refusals(one, other)))
+  var codes = after.flat_map(one => after.flat_map(other => refusals(one, other)))
+  if not @held_messages(pass, soundings).is_empty() { codes.push("was_rejected") }
   if codes.is_empty() { @loaded = after }
   codes
+}
+
+// What an upload could be told, for each held reading that it would add outside any rejected
+// stretch.
+fn Model.held_messages(self, pass: Int, soundings: [Sounding]) -> List<Text> {
+  soundings
+    .filter(s => not @loaded.has(Loaded { pass, sounding: s }) and not @rejected.any(r => r.has(s)))
+    .flat_map(
+      s => @held
+        .filter(held => held.pass == pass and s.number == some(held.number))
+        .filter(held => @rejected.has(held.by))
+        .filter(held => held.by.channels.0 <= s.channel <= held.by.channels.1)
+        .map(held => held_message(held.number, s.channel, held.by.id))
+    )
+}
+
+fn Model.remove(edit self, pass: Int) {
+  for one in @loaded.filter(one => one.pass == pass) {
+    number = one.sounding.number else continue
+    for by in @rejected.filter(by => by.seconds.0 <= one.sounding.second <= by.seconds.1) {
+      @held.push_unique(Held { pass, number, by })
+    }
+  }
+
+  @loaded.retain(one => one.pass != pass)
 }
 
 fn Model.covered(self) -> List<SeenCell> {
@@ -979,12 +1006,78 @@ test "the counts agree with a model after any mix of changes" {
         }
         else => if pass_ids.swap_remove(pass) is some(id) {
           expect crew.navigator.delete("/surveys/1/passes/{id}").status() == 204
-          model.loaded.retain(one => one.pass != pass)
+          model.remove(pass)
         }
       }
 
       expect covered() == model.covered()
     }
+  })
+}
+
+// Each reading has a cell to itself, by its shot and its channel, whatever the clock says.
+fn counted_cells() -> List<(Int, Int)> { covered().map(cell => (cell.column, cell.row)) }
+
+test "no upload makes a reading count that was rejected on an earlier clock" {
+  set_time_limit(5m)
+  var rng = random.new(each(0..8))
+  with_server(() => {
+    crew = set_up()
+    var model = Model {}, refusals_seen = 0
+
+    // Each rejection's id, with the cell of each reading it had.
+    var noisy = List<(Int, (Int, Int))>()
+    for _ in 0..12 {
+      clock_error = rng.below(4)
+      var pass_id: Int? = none
+      for _ in 0..8 {
+        match rng.below(8) {
+          0..=4 => {
+            piece = List.filled_by(1 + rng.below(3), _ => {
+              (column, row) = (rng.below(5), rng.below(3))
+              second = 2 * column + clock_error
+              Sounding { second, channel: 1 + row, column, row, number: 900 - 7 * column }
+            })
+
+            (counted, messages) = (counted_cells(), model.held_messages(1, piece))
+            reply = crew.load("L1", piece)
+            for cell in counted_cells().filter(cell => not counted.has(cell)) {
+              expect not noisy.any(((_, rejected)) => rejected == cell)
+            }
+
+            if model.load(1, piece).is_empty() {
+              pass_id = reply.int_at("pass.id")
+            } else {
+              expect messages.has(was_rejected(reply))
+              refusals_seen += 1
+            }
+          }
+          5 | 6 => {
+            (seconds, channels) = (random_span(edit rng, 0, 12), random_span(edit rng, 1, 3))
+            if model.rejected.any(r => r.seconds == seconds and r.channels == channels) { continue }
+            id = crew.reject(seconds, channels).int_at("rejection.id")
+            model.rejected.push(Rejected { id, seconds, channels })
+          }
+          else => while model.rejected.size > 1 {
+            withdrawn = model.rejected.remove(rng.below(model.rejected.size))
+            expect crew.withdraw(withdrawn.id).status() == 204
+            noisy.retain(((id, _)) => id != withdrawn.id)
+          }
+        }
+
+        expect covered() == model.covered()
+        for rejected in model.rejected {
+          for s in model.loaded.map(one => one.sounding).filter(s => rejected.has(s)) {
+            noisy.push_unique((rejected.id, (s.column, s.row)))
+          }
+        }
+      }
+
+      expect crew.navigator.delete("/surveys/1/passes/{pass_id else continue}").status() == 204
+      model.remove(1)
+    }
+
+    expect refusals_seen > 0
   })
 }
 
