@@ -1,5 +1,9 @@
 # Notes
 
+## Open questions
+- Should withdrawing a corrected stretch be refused while the old rejection still holds its shots?
+  Today it's allowed, and those readings then count, since counts go by time alone.
+
 ## Rules that must always hold
 1. A surplus in one cable range never makes up for a shortage in another.
 2. Each accepted reading counts in exactly one cell, even if its pass is uploaded twice.
@@ -18,6 +22,8 @@
 13. The list never goes on once the target is reached, and stops short of it only at the limit or when
     no pass would help. Then the reply says that the target isn't reached.
 14. Other surveys' rejections never make a survey's calls much slower, with no upkeep by hand.
+15. Loading a numbered pass again, under the same name, numbers and channels, never makes a reading
+    count while a rejection holds it.
 
 ## Other rules
 - A survey has one vessel. Positions arrive in the grid's own frame, with x along its rows and y along
@@ -36,6 +42,10 @@
   readings is in a pass of another name, or has a different position or offset than before.
 - A rejected stretch includes both of its ends, and applies to the whole survey. It stays when a pass
   is removed. Stretches may overlap, but rejecting the very same one again gets 409.
+- A rejection holds a shot even if that had no reading on its channels. One that's made after a pass's
+  removal holds none of it, even if it repeats a withdrawn stretch.
+- A held reading that's stored already may be sent again. Of several held readings in an upload, the
+  refusal names one, of the lowest shot number.
 - A survey's changes are made one at a time. One that isn't done in five minutes, counting its wait,
   is given up, and may be sent again. Patches and proposals have two minutes.
 - A survey can't be changed or deleted. No two surveys, or accounts, have the same name.

@@ -61,7 +61,7 @@ space, a tab, a carriage return or a line feed.
 | `GET /surveys`, `/surveys/:s` | | Shows surveys |
 | `POST /surveys/:s/passes` | navigator | Loads up to 8 MiB of readings. Send a longer pass in pieces, under one name |
 | `GET /surveys/:s/passes`, `…/passes/:id` | | Lists passes, or says how many of one's readings are accepted, rejected and outside the grid |
-| `DELETE /surveys/:s/passes/:id` | navigator | Removes a pass and frees its shot numbers, so that it can be loaded with corrected positions or times |
+| `DELETE /surveys/:s/passes/:id` | navigator | Removes a pass and frees its shot numbers, so that it can be loaded with corrected positions or times. Its rejections hold their shots |
 | `POST /surveys/:s/rejections` | quality | Rejects a stretch of time, on all channels or from `first_channel` to `last_channel` |
 | `DELETE /surveys/:s/rejections/:id` | quality | Withdraws a rejection |
 | `GET /surveys/:s/rejections` | | Lists rejections |
@@ -75,6 +75,7 @@ Patches and runs are paged by `skip` and `limit`. Other lists take a `limit`, an
 `next` as `after`. A name that a route doesn't take, in the query or the body, gets 400 `unknown_name`
 with that name as `field`, even if its value is empty. Only `/healthz` ignores its query.
 
+### Shot numbers
 Give each shot its `number` from the vessel's files, from 0 to 1,000,000,000, so that a pass whose
 clock was corrected isn't counted twice. In one pass, a number has one time and a time has one number,
 or the upload gets 409 `shots_differ`. Remove the pass before you load corrected times. Every shot in
@@ -84,11 +85,30 @@ several pieces.
 **A pass still counts twice** if its channels are renumbered, or if its times change and it has either
 no numbers, new numbers or a new name.
 
+### Correcting a clock
+Rejections go by time, so they don't move with a pass. Instead, when a pass is removed, each rejection
+*holds* those of its numbered shots that are within the rejection's times. It holds them by survey, pass
+name and shot number, until it's withdrawn. An upload gets 409 `was_rejected` if it would add a reading
+of a held shot, on one of that rejection's channels, and no rejected stretch has the reading. That's so
+outside the grid too. The message names the shot, the channel and the rejection.
+
+1. The navigator removes the pass.
+2. Quality staff reject each of its noisy stretches again, at the corrected times. If the readings
+   were good after all, they withdraw the old rejection instead.
+3. The navigator loads the pass with corrected times, under the same name, numbers and channels.
+4. Quality staff may then withdraw the old rejection, which would still reject any reading at its times.
+
+Counts go by time alone, so withdrawing the corrected stretch later lets its readings count.
+**This doesn't protect** a pass with no numbers, new numbers, new channels or a new name, or one that was
+removed before the server had holds.
+
+### Proposals
 To get proposals, describe the vessel: its `knots`, the `turn_minutes` that each pass costs, the
 width of its `swath`, and the `near`, `middle` and `far` readings that a pass adds to each cell
 under it. You may add a `direction` (`along_rows` or `along_columns`) and a `limit` (10, up to 100).
 Each proposal is the best on the gaps that the ones before it would leave.
 
+### Times
 On the largest grid, on four cores, a full upload takes about 4 s, the patches 2 s, and each proposal
 0.1 s. Rejecting four million readings takes half a minute, and the survey's other changes wait.
 Rejecting one channel of 400,000 shots, in a survey with 3,000 rejections, takes 8 s. After 12 other
@@ -189,6 +209,10 @@ readings are ignored. It's only tested that the check finds each clash, and that
 or unnumbered from one upload to the next. The database also refuses to store a second time for a
 number, or a second number for a time.
 
+**Held shots.** No pass is deleted until the step that holds its shots has run, in the same transaction.
+No reading is added until it has passed the check against held shots. It's only tested that the step
+holds the right shots, and that the check refuses just the right readings.
+
 **Counts.** It's only tested that the stored counts are right, and a running server doesn't check them.
 That includes leaving out rejected readings. What's proved is the order of the steps: each upload,
 removal, rejection and withdrawal adjusts the counts once, for its own readings, after locking the
@@ -250,6 +274,7 @@ Also tested:
 - The counts again, recounted at every commit while generated requests try each route. That finds
   routes by itself, so it covers any that are added later.
 - That a numbered pass counts once, when pieces on different clocks are sent at the same time.
+- That no upload brings back a rejected reading of a numbered pass, over random clock corrections.
 - The counts and the shot numbers when two copies of the server race, by test/two_copies.py.
 - That a revocation gets 204 just when no token is left that signs in as that account.
 - That the admin is still served while 20 calls to any one route wait for the readings.

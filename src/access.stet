@@ -154,6 +154,17 @@ pub fn shots_to_load(_: Navigator, _: Turn, pass: Int) -> sql.Writable<Shots, sq
   Shots.rows().where("pass_id = {pass}")
 }
 
+pub type HeldShots {}
+HeldShots is tables.Shared { name = "held_shot" }
+
+pub fn held_shots(survey: Int) -> sql.Rows<HeldShots> {
+  HeldShots.rows().where("survey_id = {survey}").read_only()
+}
+
+pub fn held_shots_to_add(_: Navigator, turn: Turn) -> sql.Writable<HeldShots, sql.Everyone> {
+  HeldShots.rows().where("survey_id = {turn.survey}")
+}
+
 pub type Readings {}
 Readings is tables.Shared { name = "reading" }
 

@@ -126,5 +126,18 @@ pub Migrations is db.Schema {
         """,
     ),
     db.step("drop_rejection_by_time", "drop index concurrently if exists rejection_by_time"),
+    // A removed pass's shots that were within a rejection's times. holds.stet explains them.
+    db.step(
+      "create_held_shot",
+      """
+        create table held_shot (
+          survey_id bigint not null,
+          pass_name text not null,
+          number integer not null,
+          fired_at timestamptz not null,
+          last_holder bigint not null,
+          primary key (survey_id, pass_name, number, fired_at))
+        """,
+    ),
   ]
 }

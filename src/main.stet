@@ -13,6 +13,7 @@ import ./access { Bearer, Role }
 import ./accounts
 import ./coverage
 import ./database
+import ./holds
 import ./passes
 import ./queries
 import ./rejections
@@ -26,6 +27,7 @@ claim never uses Db.write except [
   coverage.remove_readings,
   coverage.reject,
   coverage.withdraw,
+  holds.hold_shots,
   passes.find_or_add,
   passes.save_numbers,
   passes.delete_pass,
@@ -38,6 +40,11 @@ claim never uses Db.write except [
 // A change to a survey's data waits for that survey's lock in the same transaction.
 claim before coverage.adjust(_, turn, _, _) inside db.transaction {
   access.take_turn(_, turn.survey) returned _
+}
+
+// A pass's shot numbers are never lost before its rejections have held them.
+claim before passes.delete_pass(_, _, turn, pass) inside db.transaction {
+  holds.hold_shots(_, _, turn, pass, _) returned _
 }
 
 fn add_routes(edit router: http.Router<Bearer>) {

@@ -862,6 +862,71 @@ test "a rejected reading doesn't come back when its pass's clock is corrected" {
   })
 }
 
+test "a shot is held on channels that it didn't have, but only in its own survey" {
+  with_server(() => {
+    crew = set_up_survey_seven()
+    _ = crew.load_at(clock(10), [(1, 1)])
+    id = crew.reject_channel_two(clock(10))
+    crew.remove_the_pass()
+    expect was_rejected(crew.load_at(clock(11))) == held_message(1, 2, id)
+
+    _ = crew.reject((clock(10), clock(10)), survey: 2)
+    expect crew.send("L701", [shot(1, "11:00:00Z", 10, channel: 2)]).int_at("added") == 1
+
+    // The same stretch, rejected anew, is another rejection.
+    _ = crew.withdraw(id, survey: 7)
+    _ = crew.reject_channel_two(clock(10))
+    expect crew.load_at(clock(11)).status() == 200
+  })
+}
+
+test "a held reading that's loaded counts by its time alone, and may be sent again" {
+  with_server(() => {
+    crew = set_up_survey_seven()
+    _ = crew.load_at(clock(10))
+    _ = crew.reject_channel_two(clock(10))
+    crew.remove_the_pass()
+    corrected = crew.reject_channel_two(clock(11))
+    _ = crew.load_at(clock(11))
+    expect crew.withdraw(corrected, survey: 7).status() == 204 and figure() == "100.000"
+    expect added_and_repeated(crew.load_at(clock(11))) == (0, 4)
+  })
+}
+
+test "a rejection that races with a clock correction holds the reading just if it found it" {
+  set_time_limit(5m)
+  with_server(() => {
+    crew = set_up_survey_seven()
+    _ = crew.load_at(clock(10))
+    replies = simulate(only: [], () => tasks.map_index(3, i => match i {
+      0 => crew.reject((clock(10), clock(10)), (2, 2), survey: 7)
+      1 => crew.navigator.delete("/surveys/7/passes/1")
+      else => crew.load_at(clock(11))
+    }))
+
+    again = crew.load_at(clock(11))
+    if replies[0].int_at("readings") == 1 {
+      expect was_rejected(again) == held_message(1, 2, 1) and figure() == "0.000"
+    } else {
+      expect again.status() == 200 and figure() == "100.000"
+    }
+  })
+}
+
+test "a removal that's cut off either leaves the pass, or holds its shots" {
+  set_time_limit(5m)
+  with_server(() => {
+    crew = set_up_two_cells()
+    _ = crew.send("L1", [shot(1, "10:00:00Z", 10)])
+    _ = crew.reject((clock(10), clock(10)), survey: 2)
+    _ = simulate(() => crew.navigator.delete("/surveys/2/passes/1"))
+    wait(6m)  // A write goes on after its client has gone.
+    is_left = crew.quality.get("/surveys/2/passes").contains("L1")
+    expect conflict_code(crew.send("L1", [shot(1, "10:00:18Z", 10)]))
+      == if is_left { "shots_differ" } else { "was_rejected" }
+  })
+}
+
 // ## A model of the counts
 // It keeps plain lists, and counts from scratch after each step.
 
@@ -1999,6 +2064,7 @@ fn rows_without_tokens() -> List<List<Text?>> {
     union all select survey::text from survey
     union all select pass::text from pass
     union all select shot::text from shot
+    union all select held_shot::text from held_shot
     union all select reading::text from reading
     union all select rejection::text from rejection
     union all select coverage::text from coverage
@@ -2021,6 +2087,8 @@ fn set_up_crew(name: Str) -> Customer {
   next = crew.quality.get("/surveys/{survey}/passes?limit=1").text_at("next")
   _ = crew.quality.get("/surveys/{survey}/passes?after={next}")
   _ = crew.reject((0, 10), survey: survey)
+  held = crew.load("{name} held", [Sounding { second: 5, channel: 1, number: 1 }], survey)
+  _ = crew.navigator.delete("/surveys/{survey}/passes/{held.int_at("pass.id")}")
   for report in ["passes/{pass}", "patches/0/0"] {
     _ = crew.quality.get("/surveys/{survey}/{report}")
   }
@@ -2037,6 +2105,7 @@ fn set_up_crew(name: Str) -> Customer {
       ([crew.quality, admin()], "select * from reading"),
       ([crew.quality, admin()], "select * from pass"),
       ([crew.quality, admin()], "select * from shot"),
+      ([crew.quality, admin()], "select * from held_shot"),
     ],
     never_sees: [
       ([crew.navigator, crew.quality, admin()], "select encode(token_hash, 'hex') from account"),

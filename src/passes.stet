@@ -10,6 +10,7 @@ import server/slots
 import server/verbs { Verbs }
 import ./access { Bearer, Navigator, Turn }
 import ./coverage { Placed }
+import ./holds
 import ./names { Name }
 import ./readings { NumberedShot, Reading, Shot }
 import ./surveys { Survey }
@@ -39,14 +40,16 @@ fn load(navigator: Navigator, survey: Int, upload: Upload) -> Receipt {
 }
 
 fn save(edit tx: Tx, navigator: Navigator, turn: Turn, upload: Upload) -> Receipt {
-  // No reading is added until its pass has taken the upload's numbers, or its lack of them.
-  claim before coverage.add_readings(_, _, _, added) {
+  // No reading is added until its pass has taken the upload's numbers, or its lack of them, and it
+  // has been checked against the held shots of that name.
+  claim before coverage.add_readings(_, _, loaded_in, added) {
     any readings.numbers_of(shots) returned numbered {
       any find_or_add(_, _, _, name, is_numbered) returned pass {
         shots == upload.shots
           and name == upload.name
           and is_numbered == (numbered.size > 0)
           and save_numbers(_, _, _, pass.id, numbered) returned _
+          and holds.refuse_held(_, loaded_in, name, numbered, added) returned _
           and added.all(placed => placed.pass_id == pass.id)
       }
     }
@@ -80,6 +83,7 @@ fn save(edit tx: Tx, navigator: Navigator, turn: Turn, upload: Upload) -> Receip
   }
 
   added = new.map(reading => place(found, pass, reading))
+  holds.refuse_held(edit tx, turn, upload.name, numbered, added)
   coverage.add_readings(edit tx, navigator, turn, added)
   Receipt {
     pass,
@@ -195,10 +199,12 @@ fn summarize(edit tx: Tx, survey: Int, id: Int) -> Summary {
   }
 }
 
-// This is how wrong positions are corrected. Rejections stay, and apply when the pass is loaded
-// again.
+// This is how wrong positions and times are corrected. Rejections stay, and apply when the pass is
+// loaded again.
 fn remove(navigator: Navigator, survey: Int, id: Int) {
   access.in_turn(survey, navigator.bearer, (tx, turn) => {
+    pass = error.found(tx.find<Pass>(access.passes(survey), id))
+    holds.hold_shots(edit tx, navigator, turn, id, pass.name)
     coverage.remove_readings(edit tx, navigator, turn, id)
     delete_pass(edit tx, navigator, turn, id)
   })
