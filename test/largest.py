@@ -152,7 +152,17 @@ def check():
     refusal = call("POST", "/surveys/1/passes", navigator, numbered_upload(0.5), 409)
     assert refusal["error"].startswith(f"Shot {SHOTS_IN_UPLOAD - 1} ")
     call("DELETE", f"/surveys/1/passes/{receipts[0]['pass']['id']}", navigator, status=204)
-    assert call("POST", "/surveys/1/passes", navigator, numbered_upload(0.5))["added"] == SHOTS_IN_UPLOAD
+    corrected = call("POST", "/surveys/1/passes", navigator, numbered_upload(0.5))
+    assert corrected["added"] == SHOTS_IN_UPLOAD
+
+    # Every shot is held, and only the last is then moved out of the rejected stretch.
+    stretch = {"first_shot": fired_at(0), "last_shot": fired_at(SHOTS_IN_UPLOAD)}
+    call("POST", "/surveys/1/rejections", quality, {"stretch": stretch, "reason": "swell"}, 201)
+    call("DELETE", f"/surveys/1/passes/{corrected['pass']['id']}", navigator, status=204)
+    refusal = call("POST", "/surveys/1/passes", navigator, numbered_upload(2), 409)
+    assert refusal["code"] == "was_rejected" and refusal["error"].startswith(f"Shot {SHOTS_IN_UPLOAD - 1} ")
+    assert call("POST", "/surveys/1/passes", navigator, numbered_upload(1))["added"] == SHOTS_IN_UPLOAD
+    assert call("GET", "/surveys/1/patches", quality)["deficient_cells"] == SIDE * SIDE
 
 
 def with_server(scene):

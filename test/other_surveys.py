@@ -57,6 +57,8 @@ def use_each_route(survey, navigator, quality):
     for report in [f"rejections?after={page['next']}", "passes", "cells", "patches", "patches/0/0", plan]:
         call("GET", f"{at}/{report}", quality)
     call("DELETE", f"{at}/passes/{line}", navigator, status=204)
+    later = [{**shot, "fired_at": fired_at(shot["number"] + 1)} for shot in upload["shots"]]
+    assert call("POST", f"{at}/passes", navigator, {**upload, "shots": later}, 409)["code"] == "was_rejected"
     call("POST", f"{at}/passes", navigator, upload)
     call("DELETE", f"{at}/rejections/{rejection['id']}", quality, status=204)
 
