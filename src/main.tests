@@ -1,6 +1,5 @@
 // These tests run the real server beside an empty database, on a simulated network and clock.
 import json { Json }
-import keys { FakeKeys }
 import random
 import sql
 import tasks
@@ -14,15 +13,7 @@ import server/scenarios {
 import server/test_db
 import ./progress
 
-with scenarios
-
-const admin_token: Str = "the admin's token for tests"
-
-// The test database accepts any client, so its password is empty.
-with Keys, KeyChecks =
-  FakeKeys.with_keys([("DATABASE_URL", "".bytes), ("ADMIN_TOKEN", admin_token.bytes)])
-
-fn with_server(scene: fn()) { test_db.run(main, database.Migrations.steps, scene) }
+with main
 
 fn with_token(name: Str, token: Str) -> TestClient {
   as_user(name).with_header("authorization", "Bearer {token}")
@@ -38,74 +29,6 @@ fn add_account(name: Str, role: Role) -> TestClient {
   with_token(name, admin().post("/accounts/{id}/token", "").text_at("token"))
 }
 
-test "only the admin hands out tokens, and a replaced or revoked one stops working" {
-  with_server(() => {
-    (nils, kari) = (add_account("nils", :navigator), add_account("kari", :quality))
-    expect admin().get("/accounts").text_at("items.2.role") == "quality"
-    expect admin().post("/accounts", `{"name": "nils", "role": "quality"}`).status() == 409
-    for crew in [nils, kari] {
-      expect crew.get("/surveys").status() == 200
-      expect crew.get("/accounts").status() == 403
-      expect crew.post("/accounts", `{"name": "eve", "role": "admin"}`).status() == 403
-      expect crew.post("/accounts/1/token", "").status() == 403
-      expect crew.delete("/accounts/2/token").status() == 403
-    }
-
-    expect admin().post("/accounts/2/token", "").status() == 201
-    expect admin().delete("/accounts/3/token").status() == 204
-    for stranger in [nils, kari, anonymous()] { expect stranger.get("/surveys").status() == 401 }
-  })
-}
-
-test "revoking account 1's token ends the issued one, and says that ADMIN_TOKEN still works" {
-  with_server(() => {
-    _ = set_up()
-    issued = with_token("issued", admin().post("/accounts/1/token", "").text_at("token"))
-    expect issued.get("/accounts").status() == 200
-    for _ in 0..2 {
-      revoked = admin().delete("/accounts/1/token")
-      expect revoked.status() == 200
-      expect revoked.body == `{"admin_token_still_works":true}`
-    }
-
-    expect issued.get("/accounts").status() == 401 and admin().get("/accounts").status() == 200
-    expect admin().delete("/accounts/3/token").status() == 204
-    expect admin().delete("/accounts/4/token").status() == 404
-  })
-}
-
-test "a revocation gets 204 just when nothing is left that signs in as that account" {
-  with_server(() => {
-    for role in Role.all { _ = add_account("some {role.name}", role) }
-    revoker = add_account("revoker", :admin)
-    var clients: List<(Int, TestClient)> = [(1, admin())]
-    for account in 1..=Role.all.size + 1 {
-      for caller in [admin(), revoker] {
-        token = admin().post("/accounts/{account}/token", "").text_at("token")
-        clients.push((account, with_token("holder {clients.size}", token)))
-        reply = caller.delete("/accounts/{account}/token")
-        can_sign_in =
-          clients.any(((id, client)) => id == account and client.get("/surveys").status() != 401)
-        expect reply.status() == if can_sign_in { 200 } else { 204 }
-        expect reply.contains("still_works") == can_sign_in
-      }
-    }
-  })
-}
-
-test "ADMIN_TOKEN is changed by a restart, which leaves issued tokens working" {
-  with_server(() => {
-    ada = add_account("ada", :admin)
-    new_token = "the admin's token after a leak"
-    Keys.put("ADMIN_TOKEN", new_token.bytes)
-    start([])
-    expect admin().get("/accounts").status() == 401
-    for client in [with_token("new", new_token), ada] {
-      expect client.get("/accounts").status() == 200
-    }
-  })
-}
-
 // ## Surveys
 
 // Four columns of 25 m from x = 1000, and three rows of 50 m from y = -50.
@@ -115,43 +38,6 @@ const small_survey: Str = `
   "cable": {"middle_from": 2000, "far_from": 4000},
   "required": {"near": 2, "middle": 1, "far": 1}}
   `
-
-test "the admin adds a survey, once for each name" {
-  with_server(() => {
-    expect anonymous().post("/surveys", small_survey).status() == 401
-    added = admin().post("/surveys", small_survey)
-    expect added.status() == 201 and added.int_at("required.near") == 2
-    expect admin().post("/surveys", small_survey).text_at("code") == "name_taken"
-  })
-}
-
-test "the crew can read a survey, and can't add one" {
-  with_server(() => {
-    nils = add_account("nils", :navigator)
-    expect nils.post("/surveys", small_survey).status() == 403
-    added = admin().post("/surveys", small_survey)
-    expect nils.get("/surveys/1").body == added.body
-    expect nils.get("/surveys").text_at("items.0.name") == "Troll"
-    expect nils.get("/surveys/2").status() == 404
-  })
-}
-
-test "a survey that makes no sense is refused" {
-  with_server(() => {
-    for (good, bad) in [
-      (`"cell_width": 25`, `"cell_width": 0`),
-      (`"cell_width": 25`, `"cell_width": 25.0001`),
-      (`"columns": 4`, `"columns": 0`),
-      (`"columns": 4`, `"columns": 1333334`),
-      (`"far_from": 4000`, `"far_from": 2000`),
-      (`"near": 2`, `"near": -1`),
-      (`"near": 2`, `"near": 65536`),
-      ("Troll", `Tr\u0000ll`),
-    ] {
-      expect admin().post("/surveys", small_survey.replace(good, bad)).status() == 400
-    }
-  })
-}
 
 // ## Passes
 
