@@ -94,79 +94,6 @@ fn added_and_repeated(reply: Reply) -> (Int, Int) {
   (reply.int_at("added"), reply.int_at("repeated"))
 }
 
-test "a pass can be loaded in pieces, and again" {
-  with_server(() => {
-    crew = set_up()
-    expect added_and_repeated(crew.load("L1", line_one[..2] + line_one[..1])) == (2, 1)
-    whole = crew.load("L1", line_one)
-    expect added_and_repeated(whole) == (3, 2) and whole.int_at("outside_grid") == 1
-    expect added_and_repeated(crew.load("L1", line_one)) == (0, 5)
-    expect crew.quality.get("/surveys/1/passes").json_at("items") == `[{"id":1,"name":"L1"}]`
-  })
-}
-
-test "an upload that contradicts what's loaded is refused as a whole" {
-  with_server(() => {
-    crew = set_up()
-    _ = crew.load("L1", line_one)
-    fresh = Sounding { second: 99, channel: 1 }
-    renamed = crew.load("L1 copy", [fresh, line_one[0]])
-    expect renamed.status() == 409 and renamed.text_at("code") == "in_another_pass"
-    moved = crew.load("L1", [fresh, Sounding { ..line_one[0], column: 4 }])
-    expect moved.status() == 409 and moved.text_at("code") == "readings_differ"
-    expect moved.text_at("error") == "Channel 1 at {at(0)} has two different readings."
-    expect crew.quality.get("/surveys/1/passes").int_at("items.size") == 1
-    expect added_and_repeated(crew.load("L1", [fresh])) == (1, 0)
-  })
-}
-
-test "a shot is known again however its time is written" {
-  is_numbered = each(false, true)
-  with_server(() => {
-    crew = set_up()
-    for i, (first, again) in [
-      ("2027-01-15T08:00:00.123456789Z", "2027-01-15T09:00:00.123456789+01:00"),
-      ("1969-12-31T23:59:59.9999999Z", "1969-12-31T23:59:59.9999999Z"),
-      ("2016-12-31T23:59:60Z", "2017-01-01T00:00:00Z"),
-      ("0000-01-01T00:00:00Z", "0000-01-01T00:00:00.000Z"),
-      ("9999-12-31T23:59:59.999999Z", "9999-12-31T23:59:59.999999Z"),
-    ] {
-      body =
-        upload_body("L1", [Sounding { ..line_one[0], number: if is_numbered { i } else { none } }])
-      for (time, counts) in [(first, (1, 0)), (again, (0, 1))] {
-        reply = crew.navigator.post("/surveys/1/passes", body.replace("{at(0)}", time))
-        expect added_and_repeated(reply) == counts
-      }
-    }
-  })
-}
-
-test "a shot outside the years 0 to 9999 in UTC is refused" {
-  with_server(() => {
-    crew = set_up()
-    for time in ["0000-01-01T00:00:00+23:59", "9999-12-31T23:59:59-23:59"] {
-      body = upload_body("L1", line_one).replace("{at(0)}", time)
-      expect crew.navigator.post("/surveys/1/passes", body).status() == 400
-    }
-
-    expect crew.quality.get("/surveys/1/passes").int_at("items.size") == 0
-  })
-}
-
-test "only a navigator loads a pass, and only a sound one" {
-  with_server(() => {
-    crew = set_up()
-    body = upload_body("L1", line_one)
-    expect anonymous().post("/surveys/1/passes", body).status() == 401
-    expect crew.quality.post("/surveys/1/passes", body).status() == 403
-    expect admin().post("/surveys/1/passes", body).status() == 403
-    expect crew.load("L1", line_one, survey: 2).status() == 404
-    expect crew.load("L1", []).status() == 400
-    expect crew.load("L1", [Sounding { second: 0, channel: 0 }]).status() == 400
-    expect crew.load("L1", [Sounding { second: 0, channel: 1, offset: -1 }]).status() == 400
-  })
-}
-
 // ## Coverage
 
 data Counts is Json { near: Int = 0, middle: Int = 0, far: Int = 0 }
@@ -182,40 +109,6 @@ const line_one_covers: List<SeenCell> = [
   SeenCell { column: 0, row: 0, accepted: Counts { near: 1, middle: 1, far: 1 } },
   SeenCell { column: 1, row: 0, accepted: Counts { near: 1 } },
 ]
-
-test "a pass that's uploaded twice counts once, and outlasts a restart" {
-  with_server(() => {
-    crew = set_up()
-    for name in ["L1", "L1", "L1 copy"] {
-      _ = crew.load(name, line_one)
-      expect covered() == line_one_covers
-    }
-
-    kill()
-    start([])
-    expect covered() == line_one_covers
-  })
-}
-
-test "a pass that several navigators upload at once counts once" {
-  with_server(() => {
-    crew = set_up()
-    replies = tasks.map_index(4, i => crew.load("L1", line_one[i % 2..]))
-    expect replies.sum(reply => reply.int_at("added")) == 5
-    expect covered() == line_one_covers
-  })
-}
-
-test "an upload that's cut off counts wholly or not at all, and once after a retry" {
-  set_time_limit(5m)
-  with_server(() => {
-    crew = set_up()
-    _ = simulate(() => crew.load("L1", line_one))
-    expect covered().is_empty() or covered() == line_one_covers
-    expect crew.load("L1", line_one).status() == 200
-    expect covered() == line_one_covers
-  })
-}
 
 test "cells are shown for a window of the grid, with what each lacks" {
   with_server(() => {

@@ -1,0 +1,65 @@
+// A navigator and one of the quality staff, and the calls that they make about one survey.
+import json { Json }
+import server/scenarios { Reply, TestClient }
+import ./layouts { Counts, Layout }
+import ./people { add_account, admin }
+import ./shots { Shot, upload_body }
+
+pub data Crew { navigator: TestClient, quality: TestClient, survey: Int }
+
+// Returns the new survey's id.
+pub fn add_survey(layout: Layout) -> Int {
+  added = admin().post("/surveys", layout.body())
+  expect added.status() == 201
+  added.int_at("id")
+}
+
+// Adds a survey, and its crew as accounts 2 and 3.
+pub fn set_up(layout: Layout) -> Crew {
+  Crew {
+    survey: add_survey(layout),
+    navigator: add_account("nils", :navigator),
+    quality: add_account("kari", :quality),
+  }
+}
+
+// The same people, on another survey.
+pub fn Crew.on(self, survey: Int) -> Crew { Crew { ..self, survey } }
+
+pub const no_such_survey = 999
+
+pub fn Crew.path(self, rest: Str) -> Text { "/surveys/{@survey}/{rest}" }
+
+pub fn Crew.get(self, rest: Str) -> Reply { @quality.get(@path(rest)) }
+
+// ## Changes
+
+pub fn Crew.load(self, name: Str, shots: [Shot]) -> Reply {
+  @navigator.post(@path("passes"), upload_body(name, shots))
+}
+
+pub fn added_and_repeated(receipt: Reply) -> (Int, Int) {
+  (receipt.int_at("added"), receipt.int_at("repeated"))
+}
+
+pub fn conflict_code(reply: Reply) -> Text {
+  expect reply.status() == 409
+  reply.text_at("code")
+}
+
+// ## Reports
+
+pub data SeenCell is Json { column: Int, row: Int, accepted: Counts }
+
+// The cells that have any accepted readings, row by row. The admin asks, since a scene may have
+// revoked the crew's tokens.
+pub fn Crew.covered(self) -> List<SeenCell> {
+  cells = json.decode<List<SeenCell>>(admin().get(@path("cells")).json_at("items"))
+  cells.filter(cell => cell.accepted != Counts {})
+}
+
+// What `covered` returns once Troll has `line_one`.
+pub const line_one_covers: List<SeenCell> = [
+  SeenCell { column: 0, row: 0, accepted: Counts { near: 1, middle: 1, far: 1 } },
+  SeenCell { column: 1, row: 0, accepted: Counts { near: 1 } },
+]

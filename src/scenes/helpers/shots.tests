@@ -1,0 +1,39 @@
+// The times, shots and stretches that scenes send.
+import json { Json }
+import time
+
+const midnight = time.parse("2027-01-07T00:00:00Z") else panic("that's a time")
+
+// A time of day on 2027-01-07 in UTC, such as `at(10h + 18s)`, written as the server writes it.
+pub fn at(time_of_day: Duration) -> Text { "{midnight + time_of_day}" }
+
+// These have none of the server's limits, so that a test can break them.
+pub data Echo is Json { channel: Int = 1, x: F64, y: F64, offset: F64 }
+pub data Shot is Json { number: Int? = none, fired_at: Text, readings: List<Echo> }
+
+// A shot with one reading, in the middle of a cell of `troll`. Column 4 is outside that grid.
+pub fn shot(
+  fired_at: Str,
+  number: Int? = none,
+  channel: Int = 1,
+  column: Int = 0,
+  row: Int = 0,
+  offset: Int = 100,
+) -> Shot {
+  (x, y) = (1012.5 + F64(25 * column), F64(50 * row - 25))
+  Shot { number, fired_at, readings: [Echo { channel, x, y, offset: F64(offset) }] }
+}
+
+pub fn upload_body(name: Str, shots: [Shot]) -> Text {
+  json.object().put("name", name).put("shots", shots).finish()
+}
+
+// Troll's first cell gets a near, a middle and a far reading, and its neighbour a near one. The
+// last is outside the grid.
+pub const line_one: List<Shot> = [
+  shot(at(0s)),
+  shot(at(0s), channel: 2, offset: 2000),
+  shot(at(10s), channel: 2, offset: 4000),
+  shot(at(20s), column: 1),
+  shot(at(30s), column: 4),
+]
