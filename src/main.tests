@@ -143,165 +143,6 @@ fn Crew.withdraw(self, id: Int, survey: Int = 1) -> Reply {
   @quality.delete("/surveys/{survey}/rejections/{id}")
 }
 
-test "a rejected reading stays out, whether it's loaded before, after or again" {
-  with_server(() => {
-    crew = set_up()
-    _ = crew.load("L1", line_one[..2])
-    expect crew.reject((0, 10), (2, 2)).int_at("readings") == 1
-    for _ in 0..2 {
-      _ = crew.load("L1", line_one)
-      expect covered().map(cell => cell.accepted) == [Counts { near: 1 }, Counts { near: 1 }]
-    }
-  })
-}
-
-test "a stretch that names no channels has them all, and stops at its own microsecond" {
-  with_server(() => {
-    crew = set_up()
-    _ = crew.load("L1", [1, 1_000_000].map(channel => Sounding { second: 0, channel }))
-    for time in ["2027-01-15T07:59:59.999999Z", "2027-01-15T08:00:00.000001Z"] {
-      _ = crew.navigator.post(
-        "/surveys/1/passes",
-        upload_body("L1", line_one[..1]).replace("{at(0)}", time),
-      )
-    }
-
-    expect crew.reject((0, 0)).int_at("readings") == 2
-    expect covered().map(cell => cell.accepted) == [Counts { near: 2 }]
-  })
-}
-
-test "a stretch may reach past both ends of the calendar" {
-  with_server(() => {
-    crew = set_up()
-    _ = crew.load("L1", line_one)
-    body = rejection_body((0, 1))
-      .replace("{at(0)}", "0000-01-01T00:00:00+23:59")
-      .replace("{at(1)}", "9999-12-31T23:59:59-23:59")
-    expect crew.quality.post("/surveys/1/rejections", body).int_at("readings") == 5
-    expect covered().is_empty() and crew.quality.get("/surveys/1/rejections").status() == 200
-    expect crew.withdraw(1).status() == 204 and covered() == line_one_covers
-  })
-}
-
-test "a reading comes back when the last rejection that has it is withdrawn" {
-  with_server(() => {
-    crew = set_up()
-    _ = crew.load("L1", line_one)
-    first = crew.reject((0, 10)).int_at("rejection.id")
-    second = crew.reject((10, 30)).int_at("rejection.id")
-    expect crew.reject((0, 10)).text_at("code") == "already_rejected"
-    expect covered().is_empty()
-    expect crew.withdraw(first).status() == 204 and crew.withdraw(first).status() == 404
-    expect covered().map(cell => cell.accepted) == [Counts { near: 1, middle: 1 }]
-    expect crew.navigator.get("/surveys/1/rejections").int_at("items.0.rejected_by") == 3
-    expect crew.withdraw(second).status() == 204
-    expect covered() == line_one_covers
-  })
-}
-
-// Sends an upload, two rejections that overlap and the withdrawal of rejection 1, all at once.
-fn Crew.race(self) {
-  _ = tasks.map_index(4, i => match i {
-    0 => @load("L1", line_one)
-    1 => @reject((0, 10), (2, 2))
-    2 => @reject((10, 15))
-    else => @withdraw(1)
-  })
-}
-
-test "changes that race, fail and are retried leave the right counts" {
-  set_time_limit(5m)
-  with_server(() => {
-    crew = set_up()
-    _ = crew.reject((10, 20))
-    _ = crew.load("L1", line_one[2..])
-    simulate(() => crew.race())
-    crew.race()
-    expect covered().map(cell => cell.accepted) == [Counts { near: 1 }, Counts { near: 1 }]
-  })
-}
-
-test "only quality staff reject, and a survey's rejections are its own" {
-  with_server(() => {
-    crew = set_up()
-    _ = admin().post("/surveys", small_survey.replace("Troll", "Oseberg"))
-    for survey in [1, 2] { _ = crew.load("L1", line_one, survey) }
-    id = crew.reject((0, 30)).int_at("rejection.id")
-    for other in [crew.navigator, admin()] {
-      expect other.post("/surveys/2/rejections", rejection_body((0, 30))).status() == 403
-      expect other.delete("/surveys/1/rejections/{id}").status() == 403
-    }
-
-    expect crew.withdraw(id, survey: 2).status() == 404
-    expect crew.reject((10, 0), survey: 2).status() == 400
-    expect crew.reject((0, 10), (2, 1), survey: 2).status() == 400
-    expect covered(1).is_empty() and covered(2) == line_one_covers
-  })
-}
-
-// ## Looking at a pass, and removing it
-
-test "a pass says what became of its readings" {
-  with_server(() => {
-    crew = set_up()
-    _ = crew.load("L1", line_one)
-    _ = crew.load("L2", [Sounding { second: 25, channel: 1 }])
-    _ = crew.reject((20, 30))
-    pass = crew.quality.get("/surveys/1/passes/1")
-    expect ["accepted", "rejected", "outside_grid"].map(name => pass.int_at(name)) == [3, 1, 1]
-    expect pass.text_at("first_shot") == "{at(0)}" and pass.text_at("last_shot") == "{at(30)}"
-    expect crew.quality.get("/surveys/2/passes/1").status() == 404
-  })
-}
-
-test "the times that a pass shows are exact enough to reject all of it" {
-  with_server(() => {
-    crew = set_up()
-    body = upload_body("L1", line_one[..1]).replace("{at(0)}", "2027-01-15T08:00:00.123456Z")
-    _ = crew.navigator.post("/surveys/1/passes", body)
-    shown = crew.quality.get("/surveys/1/passes/1").text_at("last_shot")
-    rejection = rejection_body((0, 0)).replace("{at(0)}", shown)
-    expect crew.quality.post("/surveys/1/rejections", rejection).int_at("readings") == 1
-    expect covered().is_empty()
-  })
-}
-
-test "a pass can be removed and loaded with new positions, and its rejections still apply" {
-  with_server(() => {
-    crew = set_up()
-    _ = admin().post("/surveys", small_survey.replace("Troll", "Oseberg"))
-    _ = crew.load("L1", line_one)
-    _ = crew.reject((10, 30))
-    expect crew.quality.delete("/surveys/1/passes/1").status() == 403
-    expect crew.navigator.delete("/surveys/2/passes/1").status() == 404
-    expect crew.navigator.delete("/surveys/1/passes/1").status() == 204
-    expect crew.navigator.delete("/surveys/1/passes/1").status() == 404
-    expect covered().is_empty()
-    _ = crew.load("L1", line_one.map(sounding => Sounding { ..sounding, row: 2 }))
-    expect covered() == [SeenCell { column: 0, row: 2, accepted: Counts { near: 1, middle: 1 } }]
-  })
-}
-
-test "a removal that races with other changes leaves the counts of what's left" {
-  set_time_limit(5m)
-  with_server(() => {
-    crew = set_up()
-    _ = crew.load("L1", line_one)
-    _ = crew.reject((10, 20))
-    other = [Sounding { second: 10, channel: 7 }, Sounding { second: 0, channel: 7 }]
-    statuses = simulate(only: [], () => tasks.map_index(5, i => match i {
-      0 | 1 => crew.navigator.delete("/surveys/1/passes/1").status()
-      2 => crew.reject((0, 0)).status()
-      3 => crew.withdraw(1).status()
-      else => crew.load("L2", other).status()
-    }))
-
-    expect statuses[..2].sorted() == [204, 404] and statuses[2..] == [201, 204, 200]
-    expect covered() == [SeenCell { column: 0, row: 0, accepted: Counts { near: 1 } }]
-  })
-}
-
 // ## Numbered shots
 
 test "a shot's number is a whole number from 0 to 1,000,000,000" {

@@ -3,7 +3,7 @@ import json { Json }
 import server/scenarios { Reply, TestClient }
 import ./layouts { Counts, Layout }
 import ./people { add_account, admin }
-import ./shots { Shot, upload_body }
+import ./shots { Shot, rejection_body, upload_body }
 
 pub data Crew { navigator: TestClient, quality: TestClient, survey: Int }
 
@@ -36,6 +36,16 @@ pub fn Crew.get(self, rest: Str) -> Reply { @quality.get(@path(rest)) }
 
 pub fn Crew.load(self, name: Str, shots: [Shot]) -> Reply {
   @navigator.post(@path("passes"), upload_body(name, shots))
+}
+
+pub fn Crew.remove(self, pass: Int) -> Reply { @navigator.delete(@path("passes/{pass}")) }
+
+pub fn Crew.reject(self, first: Str, last: Str, channels: (Int, Int)? = none) -> Reply {
+  @quality.post(@path("rejections"), rejection_body(first, last, channels))
+}
+
+pub fn Crew.withdraw(self, rejection: Int) -> Reply {
+  @quality.delete(@path("rejections/{rejection}"))
 }
 
 pub fn added_and_repeated(receipt: Reply) -> (Int, Int) {

@@ -28,6 +28,16 @@ pub fn upload_body(name: Str, shots: [Shot]) -> Text {
   json.object().put("name", name).put("shots", shots).finish()
 }
 
+// The stretch goes from the first time to the last, on all channels unless it names some.
+pub fn rejection_body(first: Str, last: Str, channels: (Int, Int)? = none) -> Text {
+  var stretch = json.object().put("first_shot", first).put("last_shot", last)
+  if channels is some((low, high)) {
+    stretch = stretch.put("first_channel", low).put("last_channel", high)
+  }
+
+  json.object().object("stretch", stretch).put("reason", "swell").finish()
+}
+
 // Troll's first cell gets a near, a middle and a far reading, and its neighbour a near one. The
 // last is outside the grid.
 pub const line_one: List<Shot> = [
