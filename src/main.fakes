@@ -14,3 +14,8 @@ with Keys, KeyChecks =
   FakeKeys.with_keys([("DATABASE_URL", "".bytes), ("ADMIN_TOKEN", admin_token.bytes)])
 
 pub fn with_server(scene: fn()) { test_db.run(main, database.Migrations.steps, scene) }
+
+// Starts on the database of an older build, which had run `steps` and had stored `rows`.
+pub fn with_old_database(steps: [db.Step], rows: Sql, scene: fn()) {
+  test_db.run(main, steps, inserts: [rows], scene)
+}

@@ -145,20 +145,6 @@ fn Crew.withdraw(self, id: Int, survey: Int = 1) -> Reply {
 
 // ## Numbered shots
 
-test "a shot's number is a whole number from 0 to 1,000,000,000" {
-  with_server(() => {
-    crew = set_up()
-    body = upload_body("L1", [Sounding { second: 0, channel: 1, number: 77 }])
-    for bad in ["-1", "1.5", "1000000001", "1e30", `"77"`, "null", "true", "[77]"] {
-      expect crew.navigator.post("/surveys/1/passes", body.replace("77", bad)).status() == 400
-    }
-
-    ends =
-      [(0, 1_000_000_000), (1, 0)].map(((second, n)) => Sounding { second, channel: 1, number: n })
-    expect added_and_repeated(crew.load("L1", ends)) == (2, 0)
-  })
-}
-
 const two_cells: Str = `
   {"name": "Two cells",
   "grid": {"origin_x": 0, "origin_y": 0, "cell_width": 25, "cell_height": 25, "columns": 2, "rows": 1},
@@ -188,152 +174,6 @@ fn Crew.send(self, name: Str, shots: [Text]) -> Reply {
 fn conflict_code(reply: Reply) -> Text {
   expect reply.status() == 409
   reply.text_at("code")
-}
-
-fn near_counts() -> List<Int> { covered(2).map(cell => cell.accepted.near) }
-
-// Each patch's first column, its number of cells and the near readings that it lacks.
-fn holes() -> List<[Int; 3]> {
-  found = admin().get("/surveys/2/patches")
-  List.filled_by(found.int_at("items.size"), i => [
-    found.int_at("items.{i}.first_cell.column"),
-    found.int_at("items.{i}.cells"),
-    found.int_at("items.{i}.shortfall.near"),
-  ])
-}
-
-test "a numbered pass takes corrected times only once it has been removed" {
-  with_server(() => {
-    crew = set_up_two_cells()
-    first = [shot(1001, "10:00:00Z", 10), shot(1002, "10:00:11Z", 35)]
-    expect added_and_repeated(crew.send("L101", first)) == (2, 0)
-    expect added_and_repeated(crew.send("L101", first)) == (0, 2)
-    expect holes() == [[0, 2, 2]]
-
-    corrected = [
-      shot(1001, "10:00:00.001Z", 10),
-      shot(1002, "10:00:11.001Z", 35),
-      shot(1003, "10:00:22.001Z", 35),
-    ]
-    expect conflict_code(crew.send("L101", corrected)) == "shots_differ"
-    expect conflict_code(crew.send("L101", [shot(1001, "10:00:18Z", 10)])) == "shots_differ"
-    expect holes() == [[0, 2, 2]]
-
-    start([])
-    expect conflict_code(crew.send("L101", [shot(2001, "10:00:00Z", 10)])) == "shots_differ"
-    expect conflict_code(crew.send("L101", [shot(none, "10:00:22Z", 35)])) == "numbers_mixed"
-
-    expect crew.send("L101", [shot(1001, "11:00:00+01:00", 10, channel: 2)]).int_at("added") == 1
-    expect holes() == [[1, 1, 1]]
-
-    twice = [shot(7, "12:00:00Z", 10), shot(7, "12:00:11Z", 900)]
-    expect conflict_code(crew.send("L102", twice)) == "shots_differ"
-    expect not crew.quality.get("/surveys/2/passes").contains("L102")
-    expect crew.send("L102", [shot(1002, "12:00:00Z", 35)]).int_at("added") == 1
-    expect holes().is_empty()
-
-    expect crew.navigator.delete("/surveys/2/passes/1").status() == 204
-    expect crew.send("L101", corrected).int_at("added") == 3
-    expect near_counts() == [1, 3]
-
-    expect added_and_repeated(crew.send("L103", [shot(none, "13:00:00Z", 10)])) == (1, 0)
-    expect added_and_repeated(crew.send("L103", [shot(none, "13:00:00Z", 10)])) == (0, 1)
-    expect conflict_code(crew.send("L103", [shot(1, "13:00:00Z", 10)])) == "numbers_mixed"
-    expect near_counts() == [2, 3]
-  })
-}
-
-test "a refusal names the shot that clashes, even by a microsecond, and saves nothing" {
-  with_server(() => {
-    crew = set_up_two_cells()
-    _ = crew.send("L1", [shot(1001, "10:00:00Z", 10)])
-    saved = rows_without_tokens()
-    fresh = shot(1002, "10:00:11Z", 35)
-    expect crew.send("L1", [fresh, shot(1001, "10:00:00.000001Z", 10)]).text_at("error")
-      == "Shot 1001 at 2027-01-07T10:00:00.000001Z shares its number or its time with a different "
-        + "shot. Remove the pass before loading corrected times."
-
-    for (name, other, code) in [
-      ("L1", shot(1003, "10:00:00Z", 10, channel: 2), "shots_differ"),
-      ("L2", shot(1003, "10:00:11Z", 10, channel: 2), "shots_differ"),
-      ("L1", shot(none, "10:00:00Z", 10), "numbers_mixed"),
-      ("L2", shot(none, "10:00:22Z", 10), "numbers_mixed"),
-      ("L1", shot(1001, "10:00:00Z", 35), "readings_differ"),
-      ("L1 copy", shot(1001, "10:00:00Z", 10), "in_another_pass"),
-    ] {
-      expect conflict_code(crew.send(name, [fresh, other])) == code
-      expect conflict_code(crew.send(name, [other, fresh])) == code
-    }
-
-    expect rows_without_tokens() == saved
-  })
-}
-
-fn empty_shot(number: Int?, time: Str) -> Text {
-  "\{{number_field(number)}\"fired_at\": \"2027-01-07T{time}\", \"readings\": []}"
-}
-
-test "a shot with no readings takes no number, and clashes with none" {
-  with_server(() => {
-    crew = set_up_two_cells()
-    empty = [empty_shot(1, "10:00:05Z"), empty_shot(2, "10:00:00Z"), empty_shot(none, "10:00:11Z")]
-    expect crew.send("L1", empty).status() == 400
-    expect crew.send("L1", empty + [shot(1, "10:00:00Z", 10)]).int_at("added") == 1
-    expect crew.send("L1", empty + [shot(2, "10:00:05Z", 10)]).int_at("added") == 1
-    expect crew.send("L2", empty + [shot(none, "11:00:00Z", 35)]).int_at("added") == 1
-    expect near_counts() == [2, 1]
-  })
-}
-
-test "a shot keeps its number though it's rejected or outside the grid, in its own survey" {
-  with_server(() => {
-    crew = set_up()
-    _ = admin().post("/surveys", small_survey.replace("Troll", "Oseberg"))
-    _ = crew.reject((0, 0))
-    shots = [
-      Sounding { second: 0, channel: 1, number: 1 },
-      Sounding { second: 10, channel: 1, column: 4, number: 2 },
-    ]
-    _ = crew.load("L1", shots)
-    for sounding in shots {
-      later = [Sounding { ..sounding, second: sounding.second + 1, column: 0 }]
-      expect conflict_code(crew.load("L1", later)) == "shots_differ"
-      expect crew.load("L1", later, survey: 2).int_at("added") == 1
-    }
-
-    expect crew.load("L1", [Sounding { second: 20, channel: 1, column: 4 }]).status() == 409
-    expect covered().is_empty()
-  })
-}
-
-test "a numbered upload that's cut off keeps its numbers just when it keeps its readings" {
-  set_time_limit(5m)
-  with_server(() => {
-    crew = set_up_two_cells()
-    _ = simulate(() => crew.send("L1", [shot(1, "10:00:00Z", 10)]))
-    wait(6m)  // A write goes on after its client has gone.
-    was_saved = not near_counts().is_empty()
-    expect crew.send("L1", [shot(1, "10:00:01Z", 10)]).status() == if was_saved { 409 } else { 200 }
-    expect near_counts() == [1]
-  })
-}
-
-test "a pass that was stored before shots had numbers has none" {
-  old_rows: Sql = """
-    insert into survey values (default, 'Troll', 1000, -50, 25, 50, 4, 3, 2000, 4000, 2, 1, 1);
-    insert into pass values (default, 1, 'L1');
-    insert into reading values (1, '2027-01-15T08:00:00Z', 1, 1, 0, 0, 'near', 1012.5, -25, 100);
-    insert into coverage values (1, 0, 0, 1, 0, 0)
-    """
-  test_db.run(main, database.Migrations.steps[..6], inserts: [old_rows], () => {
-    crew = Crew { navigator: add_account("nils", :navigator), quality: anonymous() }
-    numbered = [Sounding { second: 1, channel: 1, number: 1 }]
-    expect conflict_code(crew.load("L1", numbered)) == "numbers_mixed"
-    expect added_and_repeated(crew.load("L1", line_one)) == (4, 1)
-    expect covered() == line_one_covers
-    expect crew.navigator.delete("/surveys/1/passes/1").status() == 204
-    expect crew.load("L1", numbered).status() == 200
-  })
 }
 
 // Some of the readings of a pass whose four shots were ten seconds apart. Each reading has a cell

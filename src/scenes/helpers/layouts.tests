@@ -47,3 +47,12 @@ pub const troll = Layout {
 
 // A second survey with the same grid.
 pub const oseberg = Layout { ..troll, name: "Oseberg" }
+
+// Troll's first two cells, each of which needs two near readings.
+pub const two_cells = Layout {
+  ..troll,
+  name: "Two cells",
+  columns: 2,
+  rows: 1,
+  required: Counts { near: 2 },
+}
