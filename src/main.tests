@@ -159,18 +159,6 @@ fn set_up_two_cells() -> Crew {
   crew
 }
 
-// A shot with one near reading, for survey 2.
-fn shot(number: Int?, time: Str, x: Int, channel: Int = 1) -> Text {
-  """
-    \{{number_field(number)}"fired_at": "2027-01-07T{time}",
-      "readings": [\{"channel": {channel}, "x": {x}, "y": 10, "offset": 150}]}
-    """
-}
-
-fn Crew.send(self, name: Str, shots: [Text]) -> Reply {
-  @navigator.post("/surveys/2/passes", pass_body(name, shots))
-}
-
 fn conflict_code(reply: Reply) -> Text {
   expect reply.status() == 409
   reply.text_at("code")
@@ -221,46 +209,6 @@ test "each reading of a numbered pass counts once, whatever its pieces' clocks a
 
 // ## Corrected clocks
 
-// Adds survey 7, whose two cells each need two near readings.
-fn set_up_survey_seven() -> Crew {
-  crew = set_up_two_cells()
-  for name in 3..7 { _ = post_survey("{name}") }
-  expect admin().post("/surveys", two_cells.replace("Two cells", "Seventh")).int_at("id") == 7
-  crew
-}
-
-// The second of that time on 2027-01-07.
-fn clock(hour: Int, second: Int = 0) -> Int { (hour - 8 - 8 * 24) * 3600 + second }
-
-// Each reading is a shot and a channel. Shot 1 is at `second` and `x`, and shot 2 is 10 s and 25 m
-// on.
-fn Crew.load_at(
-  self,
-  second: Int,
-  readings: [(Int, Int)] = [(1, 1), (1, 2), (2, 1), (2, 2)],
-  x: Int = 10,
-  name: Str = "L701",
-) -> Reply {
-  shots = readings.map(((number, channel)) => """
-    \{"number": {number}, "fired_at": "{at(second + 10 * (number - 1))}",
-      "readings": [\{"channel": {channel}, "x": {x + 25 * (number - 1)}, "y": 10, "offset": 150}]}
-    """)
-  @navigator.post("/surveys/7/passes", pass_body(name, shots))
-}
-
-fn Crew.remove_the_pass(self) {
-  id = @navigator.get("/surveys/7/passes").int_at("items.0.id")
-  expect @navigator.delete("/surveys/7/passes/{id}").status() == 204
-}
-
-fn Crew.reject_channel_two(self, second: Int) -> Int {
-  @reject((second, second), (2, 2), survey: 7).int_at("rejection.id")
-}
-
-fn figure() -> Text {
-  admin().get("/surveys/7/patches").json_at("percent_complete")
-}
-
 fn held_message(number: Int, channel: Int, rejection: Int) -> Text {
   "Shot {number} had channel {channel} rejected, by rejection {rejection}. "
     + "Quality staff must reject the corrected stretch, or withdraw the old one."
@@ -269,122 +217,6 @@ fn held_message(number: Int, channel: Int, rejection: Int) -> Text {
 fn was_rejected(reply: Reply) -> Text {
   expect conflict_code(reply) == "was_rejected"
   reply.text_at("error")
-}
-
-test "a rejected reading doesn't come back when its pass's clock is corrected" {
-  with_server(() => {
-    crew = set_up_survey_seven()
-    expect "{at(clock(10, 18))}" == "2027-01-07T10:00:18.000Z"
-    expect crew.load_at(clock(10)).status() == 200 and figure() == "100.000"
-    a = crew.reject_channel_two(clock(10))
-    expect figure() == "75.000"
-    crew.remove_the_pass()
-    start([])
-    saved = rows_without_tokens()
-    expect was_rejected(crew.load_at(clock(10, 18))) == held_message(1, 2, a)
-    expect crew.quality.get("/surveys/7/passes").json_at("items") == "[]" and figure() == "0.000"
-    expect rows_without_tokens() == saved
-
-    // Only the rejected reading is refused, wherever it lies, and however often the pass is
-    // removed.
-    expect crew.load_at(clock(10, 18), [(1, 1), (2, 1)]).int_at("added") == 2
-    expect crew.load_at(clock(10, 18), [(2, 2)]).int_at("added") == 1 and figure() == "75.000"
-    for x in [10, 900] {
-      expect was_rejected(crew.load_at(clock(10, 18), [(1, 2)], x)) == held_message(1, 2, a)
-    }
-
-    crew.remove_the_pass()
-    expect was_rejected(crew.load_at(clock(10, 18))) == held_message(1, 2, a)
-
-    // It may be loaded at any time that's rejected.
-    expect crew.load_at(clock(10), x: 11).int_at("added") == 4 and figure() == "75.000"
-    crew.remove_the_pass()
-    b = crew.reject_channel_two(clock(10, 18))
-    expect crew.load_at(clock(10, 18)).int_at("added") == 4 and figure() == "75.000"
-
-    // Now each of them holds it, until it's withdrawn.
-    crew.remove_the_pass()
-    for holder in [a, b] {
-      expect was_rejected(crew.load_at(clock(11))) == held_message(1, 2, holder)
-      expect crew.withdraw(holder, survey: 7).status() == 204
-    }
-
-    expect crew.load_at(clock(11)).int_at("added") == 4 and figure() == "100.000"
-
-    // Nothing is held under another name, or by a rejection that came after the removal.
-    _ = crew.reject((clock(11, 10), clock(11, 10)), survey: 7)
-    expect figure() == "50.000"
-    crew.remove_the_pass()
-    expect crew.load_at(clock(12), name: "L702").status() == 200 and figure() == "100.000"
-    crew.remove_the_pass()
-    expect crew.reject((clock(12), clock(12, 10)), survey: 7).status() == 201
-    expect crew.load_at(clock(13), name: "L702").status() == 200 and figure() == "100.000"
-  })
-}
-
-test "a shot is held on channels that it didn't have, but only in its own survey" {
-  with_server(() => {
-    crew = set_up_survey_seven()
-    _ = crew.load_at(clock(10), [(1, 1)])
-    id = crew.reject_channel_two(clock(10))
-    crew.remove_the_pass()
-    expect was_rejected(crew.load_at(clock(11))) == held_message(1, 2, id)
-
-    _ = crew.reject((clock(10), clock(10)), survey: 2)
-    expect crew.send("L701", [shot(1, "11:00:00Z", 10, channel: 2)]).int_at("added") == 1
-
-    // The same stretch, rejected anew, is another rejection.
-    _ = crew.withdraw(id, survey: 7)
-    _ = crew.reject_channel_two(clock(10))
-    expect crew.load_at(clock(11)).status() == 200
-  })
-}
-
-test "a held reading that's loaded counts by its time alone, and may be sent again" {
-  with_server(() => {
-    crew = set_up_survey_seven()
-    _ = crew.load_at(clock(10))
-    _ = crew.reject_channel_two(clock(10))
-    crew.remove_the_pass()
-    corrected = crew.reject_channel_two(clock(11))
-    _ = crew.load_at(clock(11))
-    expect crew.withdraw(corrected, survey: 7).status() == 204 and figure() == "100.000"
-    expect added_and_repeated(crew.load_at(clock(11))) == (0, 4)
-  })
-}
-
-test "a rejection that races with a clock correction holds the reading just if it found it" {
-  set_time_limit(5m)
-  with_server(() => {
-    crew = set_up_survey_seven()
-    _ = crew.load_at(clock(10))
-    replies = simulate(only: [], () => tasks.map_index(3, i => match i {
-      0 => crew.reject((clock(10), clock(10)), (2, 2), survey: 7)
-      1 => crew.navigator.delete("/surveys/7/passes/1")
-      else => crew.load_at(clock(11))
-    }))
-
-    again = crew.load_at(clock(11))
-    if replies[0].int_at("readings") == 1 {
-      expect was_rejected(again) == held_message(1, 2, 1) and figure() == "0.000"
-    } else {
-      expect again.status() == 200 and figure() == "100.000"
-    }
-  })
-}
-
-test "a removal that's cut off either leaves the pass, or holds its shots" {
-  set_time_limit(5m)
-  with_server(() => {
-    crew = set_up_two_cells()
-    _ = crew.send("L1", [shot(1, "10:00:00Z", 10)])
-    _ = crew.reject((clock(10), clock(10)), survey: 2)
-    _ = simulate(() => crew.navigator.delete("/surveys/2/passes/1"))
-    wait(6m)  // A write goes on after its client has gone.
-    is_left = crew.quality.get("/surveys/2/passes").contains("L1")
-    expect conflict_code(crew.send("L1", [shot(1, "10:00:18Z", 10)]))
-      == if is_left { "shots_differ" } else { "was_rejected" }
-  })
 }
 
 // ## A model of the counts

@@ -57,6 +57,17 @@ pub fn conflict_code(reply: Reply) -> Text {
   reply.text_at("code")
 }
 
+// The message of an upload that was refused for a held shot.
+pub fn was_rejected(reply: Reply) -> Text {
+  expect conflict_code(reply) == "was_rejected"
+  reply.text_at("error")
+}
+
+pub fn held_message(number: Int, channel: Int, rejection: Int) -> Text {
+  "Shot {number} had channel {channel} rejected, by rejection {rejection}. "
+    + "Quality staff must reject the corrected stretch, or withdraw the old one."
+}
+
 // ## Reports
 
 pub data SeenCell is Json { column: Int, row: Int, accepted: Counts }
@@ -73,3 +84,24 @@ pub const line_one_covers: List<SeenCell> = [
   SeenCell { column: 0, row: 0, accepted: Counts { near: 1, middle: 1, far: 1 } },
   SeenCell { column: 1, row: 0, accepted: Counts { near: 1 } },
 ]
+
+const usual_vessel: Str = "knots=5&turn_minutes=90&swath=200&near=1&middle=1&far=1"
+
+// `query` adds to the usual vessel's values. Of two with the same name, only the later is sent.
+pub fn Crew.plan_path(self, query: Str) -> Text {
+  values = "{usual_vessel}&{query}".split('&').map(value => Text(value))
+  by_name = Map.of(values, value => (Text(value.cut('=').0), copy value))
+  @path("proposals?{by_name.values().join("&")}")
+}
+
+pub fn Crew.plan(self, query: Str) -> Reply { @navigator.get(@plan_path(query)) }
+
+// The survey's figure, on which the patches, a later page of them and the proposals have to agree.
+pub fn Crew.percent_complete(self) -> Text {
+  percent = @plan("").json_at("percent_complete")
+  for page in ["patches", "patches?skip=5", "patches?limit=1"] {
+    expect @get(page).json_at("percent_complete") == percent
+  }
+
+  percent
+}
