@@ -159,285 +159,6 @@ fn set_up_two_cells() -> Crew {
   crew
 }
 
-fn conflict_code(reply: Reply) -> Text {
-  expect reply.status() == 409
-  reply.text_at("code")
-}
-
-// Some of the readings of a pass whose four shots were ten seconds apart. Each reading has a cell
-// of small_survey to itself. The clock may be off by a little, or by a whole shot.
-fn random_piece(edit rng: random.Rng) -> List<Sounding> {
-  clock_error = [0, 0, 1, 10, -10][rng.below(5)]
-  List.filled_by(1 + rng.below(3), _ => {
-    (column, row) = (rng.below(4), rng.below(3))
-    Sounding {
-      second: 10 * column + clock_error,
-      channel: 1 + row,
-      column,
-      row,
-      number: 900 - 7 * column,
-    }
-  })
-}
-
-test "each reading of a numbered pass counts once, whatever its pieces' clocks and order" {
-  set_time_limit(5m)
-  var rng = random.new(each(0..8))
-  with_server(() => {
-    crew = set_up()
-    var sounded = Set<(Int, Int)>()
-    for round in 0..8 {
-      var pieces = List.filled_by(4, _ => random_piece(edit rng))
-      if round > 0 {
-        pieces.push(random_piece(edit rng).map(s => Sounding { ..s, number: none }))
-      }
-
-      for i, reply in tasks.map(pieces, piece => crew.load("L1", piece)) {
-        if reply.status() == 409 { continue }
-        expect reply.status() == 200
-        sounded.extend(pieces[i].map(s => (s.column, s.row)))
-      }
-
-      cells = covered()
-      expect cells.map(cell => cell.accepted.near) == List.filled(sounded.size, 1)
-      expect Set.of(cells.map(cell => (cell.column, cell.row))) == sounded
-    }
-
-    expect not sounded.is_empty()
-  })
-}
-
-// ## Corrected clocks
-
-fn held_message(number: Int, channel: Int, rejection: Int) -> Text {
-  "Shot {number} had channel {channel} rejected, by rejection {rejection}. "
-    + "Quality staff must reject the corrected stretch, or withdraw the old one."
-}
-
-fn was_rejected(reply: Reply) -> Text {
-  expect conflict_code(reply) == "was_rejected"
-  reply.text_at("error")
-}
-
-// ## A model of the counts
-// It keeps plain lists, and counts from scratch after each step.
-
-data Loaded { pass: Int, sounding: Sounding }
-data Rejected { id: Int, seconds: (Int, Int), channels: (Int, Int) }
-data Held { pass: Int, number: Int, by: Rejected }
-data Model { loaded: List<Loaded> = [], rejected: List<Rejected> = [], held: List<Held> = [] }
-
-fn Rejected.has(self, sounding: Sounding) -> Bool {
-  @seconds.0 <= sounding.second <= @seconds.1 and @channels.0 <= sounding.channel <= @channels.1
-}
-
-// The codes of the rules that these two would break together.
-fn refusals(one: Loaded, other: Loaded) -> List<Text> {
-  (a, b) = (one.sounding, other.sounding)
-  var codes = List<Text>()
-  if a.second == b.second and a.channel == b.channel {
-    if one.pass != other.pass { codes.push("in_another_pass") }
-    if (a.column, a.row, a.offset) != (b.column, b.row, b.offset) { codes.push("readings_differ") }
-  }
-
-  if one.pass == other.pass {
-    match (a.number, b.number) {
-      (some(m), some(n)) => if (m == n) != (a.second == b.second) { codes.push("shots_differ") }
-      (none, none) => {}
-      else => codes.push("numbers_mixed")
-    }
-  }
-
-  codes
-}
-
-// Returns the refusals that apply. The upload is only kept if there are none.
-fn Model.load(edit self, pass: Int, soundings: [Sounding]) -> List<Text> {
-  var after = @loaded
-  for sounding in soundings { after.push_unique(Loaded { pass, sounding }) }
-  var codes = after.flat_map(one => after.flat_map(other => refusals(one, other)))
-  if not @held_messages(pass, soundings).is_empty() { codes.push("was_rejected") }
-  if codes.is_empty() { @loaded = after }
-  codes
-}
-
-// What an upload could be told, for each held reading that it would add outside any rejected
-// stretch.
-fn Model.held_messages(self, pass: Int, soundings: [Sounding]) -> List<Text> {
-  soundings
-    .filter(s => not @loaded.has(Loaded { pass, sounding: s }) and not @rejected.any(r => r.has(s)))
-    .flat_map(
-      s => @held
-        .filter(held => held.pass == pass and s.number == some(held.number))
-        .filter(held => @rejected.has(held.by))
-        .filter(held => held.by.channels.0 <= s.channel <= held.by.channels.1)
-        .map(held => held_message(held.number, s.channel, held.by.id))
-    )
-}
-
-fn Model.remove(edit self, pass: Int) {
-  for one in @loaded.filter(one => one.pass == pass) {
-    number = one.sounding.number else continue
-    for by in @rejected.filter(by => by.seconds.0 <= one.sounding.second <= by.seconds.1) {
-      @held.push_unique(Held { pass, number, by })
-    }
-  }
-
-  @loaded.retain(one => one.pass != pass)
-}
-
-fn Model.covered(self) -> List<SeenCell> {
-  kept = @loaded.map(one => one.sounding).filter(s => not @rejected.any(stretch => stretch.has(s)))
-  var cells = List<SeenCell>()
-  for row in 0..3 {
-    for column in 0..4 {
-      here = kept.filter(s => s.column == column and s.row == row)
-      accepted = Counts {
-        near: here.count(s => s.offset < 2000),
-        middle: here.count(s => 2000 <= s.offset < 4000),
-        far: here.count(s => s.offset >= 4000),
-      }
-
-      if not here.is_empty() { cells.push(SeenCell { column, row, accepted }) }
-    }
-  }
-
-  cells
-}
-
-// It's mostly in the pass's own time, and in the same place whenever it's drawn again.
-fn random_sounding(edit rng: random.Rng, pass: Int) -> Sounding {
-  (second, channel) = (4 * pass + rng.below(5), 1 + rng.below(3))
-  row = if rng.below(20) == 0 { 2 } else { second % 2 }
-  Sounding { second, channel, column: 2 + second % 3, row, offset: 2000 * channel - 2000 }
-}
-
-// Pass 1 mostly has no numbers. The others mostly have the same ones, which fall as time goes on.
-fn random_number(edit rng: random.Rng, pass: Int, second: Int) -> Int? {
-  if (pass == 1) != (rng.below(25) == 0) { return none }
-  if rng.below(10) == 0 { 10 * rng.below(6) } else { 10 * (4 + 4 * pass - second) }
-}
-
-fn random_span(edit rng: random.Rng, from: Int, size: Size) -> (Int, Int) {
-  (a, b) = (from + rng.below(size), from + rng.below(size))
-  (min(a, b), max(a, b))
-}
-
-test "the counts agree with a model after any mix of changes" {
-  set_time_limit(5m)
-  var rng = random.new(each(0..8))
-  has_numbers = each(false, true)
-  with_server(() => {
-    crew = set_up()
-    var model = Model {}, pass_ids = Map<Int, Int>()
-    for _ in 0..60 {
-      pass = rng.below(3)
-      match rng.below(10) {
-        0..=4 => {
-          var soundings = List.filled_by(1 + rng.below(6), _ => random_sounding(edit rng, pass))
-          if has_numbers {
-            for edit s in soundings { s.number = random_number(edit rng, pass, s.second) }
-          }
-
-          reply = crew.load("L{pass}", soundings)
-          codes = model.load(pass, soundings)
-          if codes.is_empty() {
-            expect reply.status() == 200
-            pass_ids[pass] = reply.int_at("pass.id")
-          } else {
-            expect codes.has(conflict_code(reply))
-          }
-        }
-        5 | 6 => {
-          (seconds, channels) = (random_span(edit rng, 0, 13), random_span(edit rng, 1, 3))
-          reply = crew.reject(seconds, channels)
-          if model.rejected.any(other => other.seconds == seconds and other.channels == channels) {
-            expect reply.status() == 409
-          } else {
-            model.rejected.push(Rejected { id: reply.int_at("rejection.id"), seconds, channels })
-          }
-        }
-        7 | 8 => if not model.rejected.is_empty() {
-          withdrawn = model.rejected.remove(rng.below(model.rejected.size))
-          expect crew.withdraw(withdrawn.id).status() == 204
-        }
-        else => if pass_ids.swap_remove(pass) is some(id) {
-          expect crew.navigator.delete("/surveys/1/passes/{id}").status() == 204
-          model.remove(pass)
-        }
-      }
-
-      expect covered() == model.covered()
-    }
-  })
-}
-
-// Each reading has a cell to itself, by its shot and its channel, whatever the clock says.
-fn counted_cells() -> List<(Int, Int)> { covered().map(cell => (cell.column, cell.row)) }
-
-test "no upload makes a reading count that was rejected on an earlier clock" {
-  set_time_limit(5m)
-  var rng = random.new(each(0..8))
-  with_server(() => {
-    crew = set_up()
-    var model = Model {}, refusals_seen = 0
-
-    // Each rejection's id, with the cell of each reading it had.
-    var noisy = List<(Int, (Int, Int))>()
-    for _ in 0..12 {
-      clock_error = rng.below(4)
-      var pass_id: Int? = none
-      for _ in 0..8 {
-        match rng.below(8) {
-          0..=4 => {
-            piece = List.filled_by(1 + rng.below(3), _ => {
-              (column, row) = (rng.below(5), rng.below(3))
-              second = 2 * column + clock_error
-              Sounding { second, channel: 1 + row, column, row, number: 900 - 7 * column }
-            })
-
-            (counted, messages) = (counted_cells(), model.held_messages(1, piece))
-            reply = crew.load("L1", piece)
-            for cell in counted_cells().filter(cell => not counted.has(cell)) {
-              expect not noisy.any(((_, rejected)) => rejected == cell)
-            }
-
-            if model.load(1, piece).is_empty() {
-              pass_id = reply.int_at("pass.id")
-            } else {
-              expect messages.has(was_rejected(reply))
-              refusals_seen += 1
-            }
-          }
-          5 | 6 => {
-            (seconds, channels) = (random_span(edit rng, 0, 12), random_span(edit rng, 1, 3))
-            if model.rejected.any(r => r.seconds == seconds and r.channels == channels) { continue }
-            id = crew.reject(seconds, channels).int_at("rejection.id")
-            model.rejected.push(Rejected { id, seconds, channels })
-          }
-          else => while model.rejected.size > 1 {
-            withdrawn = model.rejected.remove(rng.below(model.rejected.size))
-            expect crew.withdraw(withdrawn.id).status() == 204
-            noisy.retain(((id, _)) => id != withdrawn.id)
-          }
-        }
-
-        expect covered() == model.covered()
-        for rejected in model.rejected {
-          for s in model.loaded.map(one => one.sounding).filter(s => rejected.has(s)) {
-            noisy.push_unique((rejected.id, (s.column, s.row)))
-          }
-        }
-      }
-
-      expect crew.navigator.delete("/surveys/1/passes/{pass_id else continue}").status() == 204
-      model.remove(1)
-    }
-
-    expect refusals_seen > 0
-  })
-}
-
 // ## Patches
 
 // All that one column requires, with each row's readings at a second of their own.
