@@ -110,20 +110,6 @@ const line_one_covers: List<SeenCell> = [
   SeenCell { column: 1, row: 0, accepted: Counts { near: 1 } },
 ]
 
-test "cells are shown for a window of the grid, with what each lacks" {
-  with_server(() => {
-    crew = set_up()
-    _ = crew.load("L1", line_one + [Sounding { second: 40, channel: 1, column: 3, row: 2 }])
-    corner = crew.quality.get("/surveys/1/cells?column=3&row=1")
-    expect corner.int_at("items.size") == 2 and corner.int_at("items.1.accepted.near") == 1
-    first = crew.quality.get("/surveys/1/cells?columns=1&rows=1")
-    expect first.int_at("items.size") == 1
-    expect first.json_at("items.0.shortfall") == `{"near":1,"middle":0,"far":0}`
-    expect crew.quality.get("/surveys/1/cells?column=4").status() == 400
-    expect crew.quality.get("/surveys/2/cells").status() == 404
-  })
-}
-
 // ## Rejections
 
 fn rejection_body(seconds: (Int, Int), channels: (Int, Int)? = none) -> Text {
@@ -159,145 +145,10 @@ fn set_up_two_cells() -> Crew {
   crew
 }
 
-// ## Patches
-
-// All that one column requires, with each row's readings at a second of their own.
-fn full_column(column: Int) -> List<Sounding> {
-  var soundings = List<Sounding>()
-  for row in 0..3 {
-    for i, offset in [100, 200, 3000, 5000] {
-      soundings.push(Sounding { second: 100 * column + row, channel: i + 1, column, row, offset })
-    }
-  }
-
-  soundings
-}
-
-test "a full column splits a patch, and rejecting its far readings joins it again" {
-  with_server(() => {
-    crew = set_up()
-    expect crew.quality.get("/surveys/1/patches").int_at("items.0.cells") == 12
-
-    surplus = List.filled_by(9, i => Sounding { second: 101, channel: 10 + i, column: 1, row: 1 })
-    _ = crew.load("L1", full_column(1) + surplus)
-    split = crew.quality.get("/surveys/1/patches")
-    expect split.int_at("total_patches") == 2 and split.int_at("deficient_cells") == 9
-    expect split.json_at("items.0.shortfall") == `{"near":12,"middle":6,"far":6}`
-    expect crew.quality.get("/surveys/1/patches?skip=1").int_at("items.0.cells") == 3
-    expect crew.quality.get("/surveys/1/patches?skip=9").int_at("items.size") == 0
-    expect crew.quality.get("/surveys/1/patches/1/1").text_at("code") == "not_deficient"
-    expect crew.quality.get("/surveys/1/patches/4/0").status() == 404
-
-    _ = crew.reject((101, 101), (4, 4))
-    joined = crew.quality.get("/surveys/1/patches/3/2?skip=2&limit=1")
-    expect joined.json_at("patch.shortfall") == `{"near":18,"middle":9,"far":10}`
-    expect joined.int_at("total_runs") == 5
-    expect joined.json_at("runs") == `[{"first":{"column":0,"row":1},"last":{"column":3,"row":1}}]`
-  })
-}
-
 // ## Proposals
 
 const ask_for_plan: Str =
   "/surveys/1/proposals?knots=5&turn_minutes=10&swath=50&near=2&middle=1&far=1"
-
-test "proposals are ranked, and sailing one takes it off the list" {
-  with_server(() => {
-    crew = set_up()
-    _ = crew.load("L1", full_column(1))
-    plan = crew.navigator.get(ask_for_plan)
-    expect plan.json_at("shortfall") == `{"near":18,"middle":9,"far":9}`
-    expect plan.json_at("remaining") == `{"near":0,"middle":0,"far":0}`
-    expect plan.int_at("items.size") == 2 and plan.int_at("items.1.rank") == 2
-    expect plan.text_at("items.0.direction") == "along_columns"
-    expect plan.json_at("items.0.start") == `{"x":1075.000,"y":-50.000}`
-    expect plan.json_at("items.0.end") == `{"x":1075.000,"y":100.000}`
-    expect plan.json_at("items.0.removes") == `{"near":12,"middle":6,"far":6}`
-
-    // 150 m at five knots, and the turn.
-    expect plan.json_at("items.0.minutes") == "10.972"
-    expect plan.json_at("items.0.removed_per_minute") == "2.187"
-
-    _ = crew.load("infill", full_column(2) + full_column(3))
-    after = crew.navigator.get(ask_for_plan)
-    expect after.int_at("items.size") == 1
-    expect after.json_at("items.0.covers") == plan.json_at("items.1.covers")
-  })
-}
-
-test "each range keeps its own numbers from the survey to the plan, and each survey its own" {
-  with_server(() => {
-    crew = set_up()
-    required = `{"near":3,"middle":5,"far":9}`
-    for name in ["Oseberg", "Snorre"] {
-      body =
-        small_survey.replace("Troll", name).replace(`{"near": 2, "middle": 1, "far": 1}`, required)
-      expect admin().post("/surveys", body).json_at("required") == required
-    }
-
-    for survey in [1, 3] { _ = crew.load("other", full_column(2), survey) }
-
-    // The first cell gets 40 near readings, two middle ones and a far one.
-    surplus = List.filled_by(40, i => Sounding { second: 0, channel: i + 1 })
-    others = [(1, 2000), (2, 3999), (3, 4000)].map(((channel, offset)) => Sounding {
-      second: 1,
-      channel,
-      offset,
-    })
-
-    _ = crew.load("L1", surplus + others, survey: 2)
-    expect crew.quality.get("/surveys/2/passes").json_at("items") == `[{"id":3,"name":"L1"}]`
-    expect crew.quality.get("/surveys/2/cells").json_at("items.0.shortfall")
-      == `{"near":0,"middle":3,"far":8}`
-
-    lacks = `{"near":33,"middle":58,"far":107}`
-    expect crew.quality.get("/surveys/2/patches").json_at("items.0.shortfall") == lacks
-    expect crew.quality.get("/surveys/2/patches/2/0").json_at("patch.shortfall") == lacks
-
-    // This swath covers the whole grid.
-    plan = crew.quality.get(
-      "/surveys/2/proposals?knots=5&turn_minutes=10&swath=150&near=1&middle=4&far=2"
-    )
-    expect plan.json_at("shortfall") == lacks
-    expect plan.json_at("items.0.removes") == `{"near":11,"middle":47,"far":24}`
-    expect plan.json_at("items.1.removes") == `{"near":11,"middle":11,"far":24}`
-  })
-}
-
-test "a plan can be limited in its direction and its length" {
-  with_server(() => {
-    crew = set_up()
-    plan = crew.quality.get("{ask_for_plan}&direction=along_rows&limit=2")
-    expect plan.int_at("items.size") == 2 and not plan.contains("along_columns")
-    expect plan.json_at("remaining") == `{"near":8,"middle":4,"far":4}`
-  })
-}
-
-test "a plan needs a vessel that could sail it" {
-  with_server(() => {
-    crew = set_up()
-    narrow = ask_for_plan.replace("swath=50", "swath=49")
-    expect crew.quality.get(narrow).text_at("items.0.direction") == "along_columns"
-    expect crew.quality.get("{narrow}&direction=along_rows").text_at("code") == "swath_too_narrow"
-    expect crew.quality.get(ask_for_plan.replace("knots=5", "knots=0")).status() == 400
-    expect crew.quality.get(ask_for_plan.replace("&far=1", "")).status() == 400
-    expect anonymous().get(ask_for_plan).status() == 401
-  })
-}
-
-test "the longest, slowest pass that the limits allow has a time" {
-  with_server(() => {
-    vast = small_survey
-      .replace(`"cell_width": 25`, `"cell_width": 10000`)
-      .replace(`"columns": 4, "rows": 3`, `"columns": 4000000, "rows": 1`)
-      .replace(`"near": 2`, `"near": 65535`)
-    expect admin().post("/surveys", vast).status() == 201
-    vessel = "knots=0.01&turn_minutes=10000&swath=50&near=65535&middle=0&far=0"
-    plan = admin().get("/surveys/1/proposals?{vessel}")
-    expect plan.int_at("items.0.removes.near") == 65535 * 4_000_000
-    expect plan.json_at("items.0.minutes") == "129589642829.374"
-  })
-}
 
 // ## Proposals with a cable
 
@@ -357,19 +208,6 @@ fn covers_of(plan: Reply, item: Int) -> List<Text> {
 }
 
 const nothing_lacking: Str = `{"near":0,"middle":0,"far":0}`
-
-test "without a cable, a proposal has no heading and no covers by range" {
-  with_server(() => {
-    expect set_up_long_cells().plan("limit=1").json_at("items")
-      == [
-        `[{"rank":1,"direction":"along_rows",`,
-        `"start":{"x":0.000,"y":100.000},"end":{"x":4000.000,"y":100.000},`,
-        `"covers":{"first":{"column":0,"row":0},"last":{"column":3,"row":1}},`,
-        `"removes":{"near":8,"middle":8,"far":8},"minutes":115.918,"removed_per_minute":0.207,`,
-        `"percent_after":66.666}]`,
-      ].join("")
-  })
-}
 
 test "a line runs on until the cable's tail has passed the last cell, on either heading" {
   with_server(() => {

@@ -10,7 +10,7 @@ pub data Crew { navigator: TestClient, quality: TestClient, survey: Int }
 // Returns the new survey's id.
 pub fn add_survey(layout: Layout) -> Int {
   added = admin().post("/surveys", layout.body())
-  expect added.status() == 201
+  expect added.status() == 201 and added.json_at("required") == json.encode(layout.required)
   added.int_at("id")
 }
 
@@ -86,6 +86,9 @@ pub const line_one_covers: List<SeenCell> = [
 ]
 
 const usual_vessel: Str = "knots=5&turn_minutes=90&swath=200&near=1&middle=1&far=1"
+
+// A vessel that fills a row of Troll, or two of its columns, in one pass.
+pub const small_vessel: Str = "turn_minutes=10&swath=50&near=2"
 
 // `query` adds to the usual vessel's values. Of two with the same name, only the later is sent.
 pub fn Crew.plan_path(self, query: Str) -> Text {

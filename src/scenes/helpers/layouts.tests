@@ -56,3 +56,13 @@ pub const two_cells = Layout {
   rows: 1,
   required: Counts { near: 2 },
 }
+
+// Its cells are so long that a cable's ranges fall in different ones.
+pub const long_cells = Layout {
+  name: "Long cells",
+  cell_width: 1000,
+  cell_height: 100,
+  columns: 4,
+  rows: 3,
+  required: Counts { near: 1, middle: 1, far: 1 },
+}

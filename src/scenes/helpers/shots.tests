@@ -47,3 +47,15 @@ pub const line_one: List<Shot> = [
   shot(at(20s), column: 1),
   shot(at(30s), column: 4),
 ]
+
+// All that one of Troll's columns requires, with each row's readings at a second of their own.
+pub fn full_column(column: Int) -> List<Shot> {
+  var shots = List<Shot>()
+  for row in 0..3 {
+    for i, offset in [100, 200, 3000, 5000] {
+      shots.push(shot(at(100s * column + 1s * row), none, i + 1, column, row, offset))
+    }
+  }
+
+  shots
+}
