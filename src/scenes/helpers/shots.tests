@@ -59,3 +59,19 @@ pub fn full_column(column: Int) -> List<Shot> {
 
   shots
 }
+
+// One shot along row 0 of `long_cells`. Each reading is an x and an offset, from channel 1 on.
+pub fn along_row(points: [(Int, Int)]) -> Shot {
+  readings = List.filled_by(points.size, i => {
+    (x, offset) = points[i]
+    Echo { channel: i + 1, x: F64(x), y: 50, offset: F64(offset) }
+  })
+
+  Shot { fired_at: at(14h), readings }
+}
+
+// All that the row requires, with the far readings on channels 9 to 12, and one outside the grid.
+pub fn full_row() -> List<(Int, Int)> {
+  [150, 3000, 5000].flat_map(offset => [500, 1500, 2500, 3500].map(x => (x, offset)))
+    + [(9000, 150)]
+}
