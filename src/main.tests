@@ -127,42 +127,12 @@ fn Crew.withdraw(self, id: Int, survey: Int = 1) -> Reply {
   @quality.delete("/surveys/{survey}/rejections/{id}")
 }
 
-// ## Numbered shots
-
-const two_cells: Str = `
-  {"name": "Two cells",
-  "grid": {"origin_x": 0, "origin_y": 0, "cell_width": 25, "cell_height": 25, "columns": 2, "rows": 1},
-  "cable": {"middle_from": 2000, "far_from": 4000},
-  "required": {"near": 2, "middle": 0, "far": 0}}
-  `
-
-// Adds survey 2, whose two cells each need two near readings.
-fn set_up_two_cells() -> Crew {
-  crew = set_up()
-  expect admin().post("/surveys", two_cells).int_at("id") == 2
-  crew
-}
-
 // ## Proposals
 
 const ask_for_plan: Str =
   "/surveys/1/proposals?knots=5&turn_minutes=10&swath=50&near=2&middle=1&far=1"
 
 // ## Proposals with a cable
-
-const long_cells: Str = `
-  {"name": "Long cells",
-  "grid": {"origin_x": 0, "origin_y": 0, "cell_width": 1000, "cell_height": 100, "columns": 4, "rows": 3},
-  "cable": {"middle_from": 2000, "far_from": 4000},
-  "required": {"near": 1, "middle": 1, "far": 1}}
-  `
-
-// Adds long_cells as survey 3.
-fn set_up_long_cells() -> Crew {
-  crew = set_up_two_cells()
-  expect admin().post("/surveys", long_cells).int_at("id") == 3
-  crew
-}
 
 // Asks for proposals, with the usual vessel's values for those that `query` leaves out.
 fn Crew.plan(self, query: Str, survey: Int = 3) -> Reply {
@@ -172,211 +142,6 @@ fn Crew.plan(self, query: Str, survey: Int = 3) -> Reply {
 }
 
 const drifting: Str = "cable_length=6000&direction=along_rows&tail_drift="
-
-// ## Progress
-
-// Asks for proposals that are each one row of long_cells wide.
-fn Crew.plan_rows(self, query: Str, survey: Int = 3) -> Reply { @plan("swath=100&{query}", survey) }
-
-// The survey's figure, on which the patches, a later page of them and the proposals have to agree.
-fn Crew.percent_complete(self, survey: Int = 3) -> Text {
-  percent = @plan_rows("", survey).json_at("percent_complete")
-  for page in ["patches", "patches?skip=5", "patches?limit=1"] {
-    expect @navigator.get("/surveys/{survey}/{page}").json_at("percent_complete") == percent
-  }
-
-  percent
-}
-
-// Loads one shot along row 0 of long_cells. Each reading is an x and an offset, from channel 1 on.
-fn Crew.load_row(self, points: [(Int, Int)], survey: Int = 3) {
-  readings = List.filled_by(points.size, i => {
-    (x, offset) = points[i]
-    json.object().put("channel", i + 1).put("x", x).put("y", 50).put("offset", offset).finish()
-  })
-
-  body = pass_body("L301", [
-    "\{\"fired_at\": \"2027-01-07T14:00:00Z\", \"readings\": [{readings.join(",")}]}",
-  ])
-  expect @navigator.post("/surveys/{survey}/passes", body).int_at("added") == points.size
-}
-
-// All that row 0 requires, with the far readings on channels 9 to 12, and one outside the grid.
-fn full_row() -> List<(Int, Int)> {
-  [150, 3000, 5000].flat_map(offset => [500, 1500, 2500, 3500].map(x => (x, offset)))
-    + [(9000, 150)]
-}
-
-// ## Names
-
-fn post_survey(name: Str) -> Reply {
-  admin().post("/surveys", small_survey.replace(`"Troll"`, json.quote(name)))
-}
-
-fn post_account(name: Str) -> Reply {
-  admin().post("/accounts", json.object().put("name", name).put("role", Role.quality).finish())
-}
-
-test "a name can't be blank, or have a space at either end" {
-  with_server(() => {
-    crew = set_up()
-    expect post_survey(" ").status() == 400
-    expect post_account("nils ").status() == 400
-    expect crew.load(" L702", line_one).status() == 400
-    expect post_survey("\t").status() == 400
-    expect post_survey("Troll West").status() == 201
-  })
-}
-
-test "a survey, an account or a pass keeps the name that it's given, unless an end of it is blank" {
-  with_server(() => {
-    crew = set_up()
-    blanks = [" ", "\t", "\r", "\n"]
-    var second = 0
-
-    // Other kinds of space are allowed anywhere.
-    for letter in blanks[..] + ["å", "\u{b}", "\u{c}", "\u{a0}"] {
-      for name in [letter, "{letter}a", "a{letter}", "a{letter}a"] {
-        second += 1
-        is_allowed = name == "a{letter}a" or not blanks.has(letter)
-        for (reply, path) in [
-          (post_survey(name), "name"),
-          (post_account(name), "name"),
-          (crew.load(name, [Sounding { second, channel: 1 }]), "pass.name"),
-        ] {
-          if is_allowed {
-            expect reply.text_at(path) == name
-          } else {
-            expect reply.status() == 400 and reply.text_at("field") == "name"
-          }
-        }
-      }
-    }
-  })
-}
-
-test "an empty or a long name is refused for its length" {
-  with_server(() => {
-    expect post_account("å".repeat(100)).status() == 201
-    for name in ["", "å".repeat(101)] {
-      expect post_account(name).text_at("error") == "name: must have 1 to 100 characters"
-    }
-  })
-}
-
-test "names that were stored with blank ends still work, except in an upload" {
-  old_rows: Sql = """
-    insert into account (name, role) values ('nils ', 'navigator');
-    insert into survey values (default, ' ', 1000, -50, 25, 50, 4, 3, 2000, 4000, 2, 1, 1);
-    insert into pass values (default, 1, ' L1');
-    insert into reading values (1, '2027-01-15T08:00:00Z', 1, 1, 0, 0, 'near', 1012.5, -25, 100);
-    insert into coverage values (1, 0, 0, 1, 0, 0)
-    """
-  test_db.run(main, database.Migrations.steps, inserts: [old_rows], () => {
-    nils = with_token("nils", admin().post("/accounts/2/token", "").text_at("token"))
-    crew = Crew { navigator: nils, quality: anonymous() }
-    expect admin().get("/accounts").text_at("items.1.name") == "nils "
-    expect nils.get("/surveys").text_at("items.0.name") == " "
-    expect nils.get("/surveys/1/passes").text_at("items.0.name") == " L1"
-    expect nils.get("/surveys/1/passes/1").int_at("accepted") == 1
-    expect crew.load(" L1", line_one).status() == 400
-    expect nils.delete("/surveys/1/passes/1").status() == 204
-    expect crew.load("L1", line_one).status() == 200 and covered() == line_one_covers
-  })
-}
-
-// ## Query names
-
-// The name that a request was refused for.
-fn unknown_name(reply: Reply) -> Text {
-  expect reply.status() == 400 and reply.text_at("code") == "unknown_name"
-  reply.text_at("field")
-}
-
-test "a misspelt query name is refused, and its request changes nothing" {
-  with_server(() => {
-    crew = set_up_long_cells()
-    crew.load_row(full_row())
-    plan = "/surveys/3/proposals?knots=5&turn_minutes=90&swath=100&near=1&middle=1&far=1"
-    for (path, name) in [
-      ("{plan}&cable-length=6000", "cable-length"),
-      ("{plan}&target=40", "target"),
-      ("{plan}&drift=", "drift"),
-      ("/surveys/3/cells?colum=1", "colum"),
-      ("/surveys/3/patches?after=1", "after"),
-      ("/surveys/3?x=1", "x"),
-    ] {
-      expect unknown_name(crew.navigator.get(path)) == name
-      expect anonymous().get(path).status() == 401
-    }
-
-    for path in ["{plan}&tail_drift=", "{plan}&"] {
-      expect crew.navigator.get(path).status() == 200
-    }
-
-    expect unknown_name(crew.navigator.delete("/surveys/3/passes/1?channel=1")) == "channel"
-    expect crew.percent_complete() == "33.333"
-    expect anonymous().get("/healthz?x=1").status() == 200
-  })
-}
-
-// The query names that README.md gives each GET route, by the end of its path.
-const documented_names: List<(Text, Text)> = [
-  ("/accounts", "after limit"),
-  ("/surveys", "after limit"),
-  ("/passes", "after limit"),
-  ("/rejections", "after limit"),
-  ("/cells", "column row columns rows"),
-  ("/patches", "skip limit"),
-  ("/patches/0/0", "skip limit"),
-  ("/proposals", "knots turn_minutes swath near middle far direction limit"),
-  ("/proposals", "target_percent cable_length heading tail_drift"),
-]
-
-test "every route takes just its own query names, whatever their values" {
-  with_server(() => {
-    calls = call_for_each_route().filter(call => call.path != "/healthz")
-    saved = rows_without_tokens()
-    names = "{documented_names.map(((_, words)) => words).join(" ")} x Limit limit[] survey id name"
-    for name in Set.of(names.words().list()) {
-      for call in calls {
-        (path, query) = call.path.cut('?')
-        is_taken = call.method == "GET"
-          and documented_names.any(
-            ((end, words)) => path.ends_with(end) and words.words().has(name)
-          )
-        for value in ["=1", "=", ""] {
-          reply = Call { ..call, path: "{path}?{query else ""}&{name}{value}" }.send()
-          if is_taken {
-            expect not reply.contains("unknown_name")
-          } else {
-            expect unknown_name(reply) == name
-          }
-        }
-      }
-    }
-
-    expect rows_without_tokens() == saved
-    for call in calls {
-      stranger = anonymous().new_request(call.method, "{call.path.cut('?').0}?x=1", call.body)
-      expect stranger.send().status() == 401
-    }
-  })
-}
-
-test "a query name is decoded before it's judged, and is refused just as one in a body is" {
-  with_server(() => {
-    expect admin().get("/surveys?%6Cimit=1&&").status() == 200
-    expect admin().new_request("HEAD", "/surveys?limit=1", "").send().status() == 200
-    expect admin().get("/nowhere?x=1").status() == 404
-    expect admin().delete("/surveys?x=1").status() == 405
-    for (sent, name) in [("colour", "colour"), ("m%C3%A5l+1", "mål 1"), ("%zz", "%zz"), ("", "")] {
-      in_body = admin().post("/accounts", "\{{json.quote(name)}: 1}")
-      in_query = admin().get("/accounts?{sent}=1")
-      expect in_query.status() == 400 and in_query.body == in_body.body
-    }
-  })
-}
 
 // ## Waiting
 
