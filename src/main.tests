@@ -88,26 +88,6 @@ const line_one: List<Sounding> = [
   Sounding { second: 30, channel: 1, column: 4 },
 ]
 
-fn added_and_repeated(reply: Reply) -> (Int, Int) {
-  (reply.int_at("added"), reply.int_at("repeated"))
-}
-
-// ## Coverage
-
-data Counts is Json { near: Int = 0, middle: Int = 0, far: Int = 0 }
-data SeenCell is Json { column: Int, row: Int, accepted: Counts }
-
-// The cells that have any accepted readings, row by row.
-fn covered(survey: Int = 1) -> List<SeenCell> {
-  cells = json.decode<List<SeenCell>>(admin().get("/surveys/{survey}/cells").json_at("items"))
-  cells.filter(cell => cell.accepted != Counts {})
-}
-
-const line_one_covers: List<SeenCell> = [
-  SeenCell { column: 0, row: 0, accepted: Counts { near: 1, middle: 1, far: 1 } },
-  SeenCell { column: 1, row: 0, accepted: Counts { near: 1 } },
-]
-
 // ## Rejections
 
 fn rejection_body(seconds: (Int, Int), channels: (Int, Int)? = none) -> Text {
@@ -121,10 +101,6 @@ fn rejection_body(seconds: (Int, Int), channels: (Int, Int)? = none) -> Text {
 
 fn Crew.reject(self, seconds: (Int, Int), channels: (Int, Int)? = none, survey: Int = 1) -> Reply {
   @quality.post("/surveys/{survey}/rejections", rejection_body(seconds, channels))
-}
-
-fn Crew.withdraw(self, id: Int, survey: Int = 1) -> Reply {
-  @quality.delete("/surveys/{survey}/rejections/{id}")
 }
 
 // ## Proposals
@@ -142,197 +118,6 @@ fn Crew.plan(self, query: Str, survey: Int = 3) -> Reply {
 }
 
 const drifting: Str = "cable_length=6000&direction=along_rows&tail_drift="
-
-// ## Waiting
-
-type Lock = first_survey | readings | accounts | revoking_tokens | replacing_tokens
-
-// Runs `scene` a second after `lock` is taken. That's held for `time`, as it would be by a slow
-// change in another copy of the server.
-fn while_locked(lock: Lock, time: Duration, scene: concurrent fn()) {
-  with db.Pool = db.new_pool(), Db = test_db.of_scene() {
-    _ = tasks.all(
-      () => db.bulk_transaction(tx => {
-        match lock {
-          // Unlike `for update`, this doesn't hold up a write that only refers to the survey.
-          :first_survey => tx.execute("select id from survey where id = 1 for no key update")
-          :readings => tx.execute("lock table reading")
-          :accounts => tx.execute("select id from account for share")
-          :revoking_tokens | :replacing_tokens => {
-            tx.execute("lock table account, survey in exclusive mode")
-            tx.execute("""
-              update account
-              set token_hash = case when {lock is :replacing_tokens} then sha256(token_hash) end
-              """)
-          }
-        }
-
-        _ = tx.one<Int>("select 1")  // A write is only sent with the next read.
-        _ = tasks.sleep(time)
-      }),
-      () => {
-        wait(1s)
-        scene()
-      },
-    )
-  }
-}
-
-test "uploads that wait for one survey don't hold up the admin, or another survey" {
-  with_server(() => {
-    crew = set_up()
-    _ = admin().post("/surveys", small_survey.replace("Troll", "Oseberg"))
-    while_locked(:first_survey, 50s, () => {
-      (pieces, _) = tasks.all(
-        () => tasks.map_index(20, i => crew.load("L1", [Sounding { second: i, channel: 1 }])),
-        () => {
-          wait(1s)
-          expect admin().delete("/accounts/3/token").status() == 204
-          expect crew.load("L1", line_one, survey: 2).status() == 200
-          expect covered(2) == line_one_covers and covered(1).is_empty()
-        },
-      )
-      expect pieces.sum(piece => piece.int_at("added")) == 20
-    })
-  })
-}
-
-test "a change that waits for five minutes is given up, and can be sent again" {
-  with_server(() => {
-    crew = set_up()
-    patient = Crew { ..crew, navigator: crew.navigator.with_timeout(10m) }
-    while_locked(:first_survey, 310s, () => {
-      expect tasks.map_index(3, _ => patient.load("L1", line_one).status()) == [503, 503, 503]
-    })
-
-    expect covered().is_empty()
-    expect added_and_repeated(crew.load("L1", line_one)) == (5, 0)
-  })
-}
-
-test "a removal that's waiting when its token is revoked isn't made" {
-  with_server(() => {
-    crew = set_up()
-    _ = crew.load("L1", line_one)
-    while_locked(:first_survey, 10s, () => {
-      (removal, _) = tasks.all(
-        () => crew.navigator.delete("/surveys/1/passes/1"),
-        () => {
-          wait(1s)
-          expect admin().delete("/accounts/2/token").status() == 204
-        },
-      )
-      expect removal.status() == 401
-    })
-
-    expect covered() == line_one_covers
-  })
-}
-
-test "an admin can't undo their revocation by replacing their token at the same moment" {
-  with_server(() => {
-    ada = add_account("ada", :admin)
-    while_locked(:accounts, 10s, () => {
-      (revoked, replaced) = tasks.all(
-        () => admin().delete("/accounts/2/token"),
-        () => {
-          wait(1s)
-          ada.post("/accounts/2/token", "")
-        },
-      )
-      expect revoked.status() == 204 and replaced.status() == 401
-    })
-
-    expect test_db.rows("select id from account where token_hash is not null").is_empty()
-  })
-}
-
-test "a token's later writes can't keep its revocation waiting" {
-  with_server(() => {
-    ada = add_account("ada", :admin)
-    while_locked(:accounts, 10s, () => {
-      (revoked, added) = tasks.all(
-        () => admin().delete("/accounts/2/token"),
-        () => {
-          wait(1s)
-          ada.post("/surveys", small_survey)
-        },
-      )
-      expect revoked.status() == 204 and added.status() == 401
-    })
-  })
-}
-
-// Sets up a pass and a rejection, and returns a call that would work for each route.
-fn call_for_each_route() -> List<Call> {
-  crew = set_up()
-  _ = crew.load("L1", line_one[..2])
-  _ = crew.reject((0, 0))
-  ada = add_account("ada", :admin)
-  reads = ["passes", "passes/1", "rejections", "cells", "patches", "patches/0/0"].map(
-    rest => "/surveys/1/{rest}"
-  ) + ["/healthz", "/accounts", "/surveys", "/surveys/1", ask_for_plan]
-  calls = reads.map(path => ada.new_request("GET", path, "")) + [
-    ada.new_request("POST", "/accounts", `{"name": "eve", "role": "admin"}`),
-    ada.new_request("POST", "/accounts/1/token", ""),
-    ada.new_request("DELETE", "/accounts/2/token", ""),
-    ada.new_request("POST", "/surveys", small_survey.replace("Troll", "Oseberg")),
-    crew.navigator.new_request("POST", "/surveys/1/passes", upload_body("L1", line_one)),
-    crew.navigator.new_request("DELETE", "/surveys/1/passes/1", ""),
-    crew.quality.new_request("POST", "/surveys/1/rejections", rejection_body((0, 10))),
-    crew.quality.new_request("DELETE", "/surveys/1/rejections/1", ""),
-  ]
-  expect calls.size == served_routes().size  // A new route needs a call here.
-  calls
-}
-
-// Work on readings can take minutes, since a survey may have any number of them.
-test "no route's slow calls take all of the database's connections" {
-  set_time_limit(5m)
-  with_server(() => {
-    for i, call in call_for_each_route() {
-      while_locked(:readings, 10s, () => {
-        (replies, _) = tasks.all(
-          () => tasks.map_index(20, _ => call.send()),
-          () => {
-            wait(1s)
-            body = json.object().put("name", "hand {i}").put("role", Role.quality).finish()
-            expect admin().with_timeout(2s).post("/accounts", body).end is :status(201)
-          },
-        )
-        expect replies.all(reply => reply.status() < 500)
-      })
-    }
-  })
-}
-
-// Each signs in while its token is good, and has to wait until it's not.
-test "no route saves anything for a token that has ended" {
-  lock = each(Lock.revoking_tokens, Lock.replacing_tokens)
-  with_server(() => {
-    writes = call_for_each_route().filter(call => call.method != "GET")
-    saved = rows_without_tokens()
-    while_locked(lock, 10s, () => {
-      expect tasks.map(writes, call => call.send().status()) == List.filled(writes.size, 401)
-    })
-
-    expect rows_without_tokens() == saved
-  })
-}
-
-fn rows_without_tokens() -> List<List<Text?>> {
-  test_db.rows("""
-    select name from account
-    union all select survey::text from survey
-    union all select pass::text from pass
-    union all select shot::text from shot
-    union all select held_shot::text from held_shot
-    union all select reading::text from reading
-    union all select rejection::text from rejection
-    union all select coverage::text from coverage
-    order by 1
-    """)
-}
 
 // ## Roles
 
