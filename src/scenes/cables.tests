@@ -1,10 +1,9 @@
 // Proposals that allow for a cable.
-import json
 import server/scenarios { Reply }
 import /src/main { with_server }
 import ./helpers/crews { set_up }
 import ./helpers/layouts { Counts, Layout, long_cells }
-import ./helpers/plans { drifting, ends_of }
+import ./helpers/plans { drifting, ends_of, rectangle }
 import ./helpers/shots { Echo, Shot, at }
 
 with main
@@ -17,14 +16,6 @@ fn lines_of(plan: Reply) -> List<Text> {
     (heading, minutes) = (plan.text_at("items.{i}.heading"), plan.json_at("items.{i}.minutes"))
     "{heading} {ends_of(plan, i)} removes {removes.join(",")} in {minutes}"
   })
-}
-
-fn rectangle(columns: (Int, Int), rows: (Int, Int)) -> Text {
-  json
-    .object()
-    .object("first", json.object().put("column", columns.0).put("row", rows.0))
-    .object("last", json.object().put("column", columns.1).put("row", rows.1))
-    .finish()
 }
 
 fn whole_rows(first: Int, last: Int) -> Text { rectangle((0, 3), (first, last)) }

@@ -1,4 +1,4 @@
-// Each route takes its own query names, and refuses the others.
+// Each route takes its own query names, and refuses the others. Each list has a greatest page.
 import json
 import server/scenarios { Call, Reply, anonymous }
 import /src/main { with_server }
@@ -98,6 +98,22 @@ test "a query name is decoded before it's judged, and is refused just as one in 
       in_body = admin().post("/accounts", "\{{json.quote(name)}: 1}")
       in_query = admin().get("/accounts?{sent}=1")
       expect in_query.status() == 400 and in_query.body == in_body.body
+    }
+  })
+}
+
+test "each list takes a limit from 1 to its greatest" {
+  with_server(() => {
+    crew = set_up(long_cells)
+    for (path, most) in [
+      ("/accounts", 100),
+      ("/surveys", 100),
+      (crew.path("rejections"), 100),
+      (crew.path("passes"), 1000),
+      (crew.path("patches"), 10_000),
+    ] {
+      expect [0, 1, most, most + 1].map(limit => admin().get("{path}?limit={limit}").status())
+        == [400, 200, 200, 400]
     }
   })
 }

@@ -1,4 +1,5 @@
-// What the scenes of cables and of progress both need of a plan.
+// Pieces of the requests for plans, and of the reports that come back.
+import json
 import server/scenarios { Reply }
 
 // Part of a query, which the drift has to follow.
@@ -11,4 +12,13 @@ pub fn ends_of(plan: Reply, item: Int) -> Text {
   })
 
   ends.join(" to ")
+}
+
+// The JSON of the cells from the first of these columns and rows to the last.
+pub fn rectangle(columns: (Int, Int), rows: (Int, Int)) -> Text {
+  json
+    .object()
+    .object("first", json.object().put("column", columns.0).put("row", rows.0))
+    .object("last", json.object().put("column", columns.1).put("row", rows.1))
+    .finish()
 }
