@@ -4,25 +4,16 @@
 It counts the rows that Postgres reads, since times would vary with the machine. Which rows those are
 can depend on Postgres's statistics, so it tries with none, with old ones and with fresh ones.
 """
-import contextlib
-import io
 import itertools
-import os
-import subprocess
 import time
 
-from largest import add_account, add_empty_survey, call, fired_at, with_server
+from harness import fired_at, servers, sql
 
 SHOTS = 2000
 OWN_REJECTIONS = 200
 
 # How many other surveys there are, the rejections of each, and the shot at which those begin.
 OTHERS = {"none": (0, 0, 0), "a few": (1, 100, 0), "earlier": (12, 3000, -SHOTS - 9), "at the same times": (12, 3000, 0)}
-
-
-def sql(statement):
-    command = ["psql", "-XqAt", "-v", "ON_ERROR_STOP=1", "-c", statement, os.environ["DATABASE_URL"]]
-    return subprocess.run(command, check=True, stdout=subprocess.PIPE, text=True).stdout
 
 
 def add_rejections(first_survey, last_survey, each, start):
@@ -44,35 +35,30 @@ def rows_read():
         from pg_index where indrelid = 'rejection'::regclass group by indrelid"""))
 
 
-def use_each_route(survey, navigator, quality):
-    at = f"/surveys/{survey}"
+def use_each_route(server, survey, navigator, quality):
     readings = [{"channel": channel, "x": 0, "y": 0, "offset": 100} for channel in (1, 2)]
     upload = {"name": "L1", "shots": [{"number": n, "fired_at": fired_at(n), "readings": readings} for n in range(SHOTS)]}
-    line = call("POST", f"{at}/passes", navigator, upload)["pass"]["id"]
-    stretch = {"first_shot": fired_at(0), "last_shot": fired_at(SHOTS), "first_channel": 2}
-    rejection = call("POST", f"{at}/rejections", quality, {"stretch": stretch, "reason": "bad sensor"}, 201)["rejection"]
-    assert call("GET", f"{at}/passes/{line}", quality)["accepted"] == SHOTS - 3 * OWN_REJECTIONS
-    page = call("GET", f"{at}/rejections", quality)
+    line = server.call("POST", f"{survey}/passes", navigator, upload)["pass"]["id"]
+    rejection = server.reject(survey, quality, 0, SHOTS, first_channel=2)["rejection"]
+    assert server.call("GET", f"{survey}/passes/{line}", quality)["accepted"] == SHOTS - 3 * OWN_REJECTIONS
+    page = server.call("GET", f"{survey}/rejections", quality)
     plan = "proposals?knots=5&turn_minutes=90&swath=100&near=1&middle=1&far=1"
     for report in [f"rejections?after={page['next']}", "passes", "cells", "patches", "patches/0/0", plan]:
-        call("GET", f"{at}/{report}", quality)
-    call("DELETE", f"{at}/passes/{line}", navigator, status=204)
+        server.call("GET", f"{survey}/{report}", quality)
+    server.call("DELETE", f"{survey}/passes/{line}", navigator, status=204)
     later = [{**shot, "fired_at": fired_at(shot["number"] + 1)} for shot in upload["shots"]]
-    assert call("POST", f"{at}/passes", navigator, {**upload, "shots": later}, 409)["code"] == "was_rejected"
-    call("POST", f"{at}/passes", navigator, upload)
-    call("DELETE", f"{at}/rejections/{rejection['id']}", quality, status=204)
+    assert server.call("POST", f"{survey}/passes", navigator, {**upload, "shots": later}, 409)["code"] == "was_rejected"
+    server.call("POST", f"{survey}/passes", navigator, upload)
+    server.call("DELETE", f"{survey}/rejections/{rejection['id']}", quality, status=204)
 
 
 def check():
     rounds = list(itertools.product(["no", "old", "fresh"], OTHERS))
-    tokens = []
+    with servers(1) as [server]:
+        tokens = server.add_account("navigator"), server.add_account("quality")
+        for _ in range(12 + len(rounds)):
+            server.add_survey(2, 2)
 
-    def set_up():
-        tokens.extend([add_account("navigator"), add_account("quality")])
-        for number in range(12 + len(rounds)):
-            add_empty_survey(2, 2, required=1 + number)
-
-    with_server(set_up)
     sql("alter table rejection set (autovacuum_enabled = false)")
     counts = {}
     for survey, (statistics, others) in enumerate(rounds, start=13):
@@ -85,8 +71,8 @@ def check():
             sql("analyze rejection")
 
         before = rows_read()
-        with contextlib.redirect_stdout(io.StringIO()):
-            with_server(lambda: use_each_route(survey, *tokens))
+        with servers(1) as [server]:
+            use_each_route(server, f"/surveys/{survey}", *tokens)
         counts[statistics, others] = rows_read() - before
         print(f"{counts[statistics, others]:9} rows with {statistics} statistics, and others' rejections: {others}")
 

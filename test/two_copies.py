@@ -3,110 +3,62 @@
 
 One copy queues a survey's changes itself, so only this makes them race for the database's lock.
 """
-import json
-import os
-import subprocess
-import time
-import urllib.error
-import urllib.request
 from concurrent.futures import ThreadPoolExecutor
 
-ADMIN = "the-admins-token-for-this-script"
-PORTS = [int(os.environ["PORT"]) + copy for copy in range(2)]
+from harness import ADMIN, fired_at, servers
+
 CELLS = 30
 CHANNELS = 200
 
 
-def call(copy, method, path, token=ADMIN, body=None):
-    data = None if body is None else json.dumps(body).encode()
-    headers = {"authorization": f"Bearer {token}", "content-type": "application/json"}
-    request = urllib.request.Request(f"http://127.0.0.1:{PORTS[copy]}{path}", data, headers, method=method)
-    return urllib.request.urlopen(request).read()
+def one_shot(name, shot, column, offset, number=None):
+    """An upload of a shot whose channels all fall in one cell."""
+    readings = [{"channel": 1 + i, "x": column, "y": 0, "offset": offset} for i in range(CHANNELS)]
+    numbered = {} if number is None else {"number": number}
+    return {"name": name, "shots": [{**numbered, "fired_at": fired_at(shot), "readings": readings}]}
 
 
-def post(copy, path, token=ADMIN, body=None):
-    return json.loads(call(copy, "POST", path, token, body))
+def counts(cable_range):
+    return [cell["accepted"][cable_range] for cell in copies[1].call("GET", f"{survey}/cells", ADMIN)["items"]]
 
 
-def wait_until_up(copy):
-    for _ in range(600):
-        try:
-            return call(copy, "GET", "/healthz")
-        except OSError:
-            time.sleep(0.1)
-    raise SystemExit("the server didn't start")
-
-
-def add_account(role):
-    account = post(0, "/accounts", body={"name": role, "role": role})
-    return post(0, f"/accounts/{account['id']}/token")["token"]
-
-
-def one_shot(number, hour, column):
-    readings = [{"channel": 1 + i, "x": column, "y": 0, "offset": 5000} for i in range(CHANNELS)]
-    shot = {"fired_at": f"2027-01-01T{hour:02}:00:{column:02}Z", "readings": readings}
-    return shot if number is None else {"number": number, **shot}
-
-
-def try_load(copy, navigator, name, shot):
-    try:
-        post(copy, "/surveys/1/passes", navigator, {"name": name, "shots": [shot]})
-        return "loaded"
-    except urllib.error.HTTPError as refusal:
-        return json.load(refusal)["code"]
-
-
-def check(pool):
-    navigator, quality = add_account("navigator"), add_account("quality")
-    post(0, "/surveys", body={
-        "name": "shared",
-        "grid": {"origin_x": 0, "origin_y": 0, "cell_width": 1, "cell_height": 1, "columns": CELLS, "rows": 1},
-        "cable": {"middle_from": 2000, "far_from": 4000},
-        "required": {"near": 1, "middle": 0, "far": 0},
-    })
-
-    # Each copy gets the same shot, and a rejection of some of its channels. Those two overlap.
+def race_uploads_and_rejections():
+    """Each copy gets the same shot, and a rejection of some of its channels. Those two overlap."""
     for column in range(CELLS):
-        fired_at = f"2027-01-01T00:00:{column:02}Z"
-        readings = [{"channel": 1 + i, "x": column, "y": 0, "offset": 100} for i in range(CHANNELS)]
-        upload = {"name": "L1", "shots": [{"fired_at": fired_at, "readings": readings}]}
+        upload = one_shot("L1", column, column, offset=100)
         loads, rejections = [], []
-        for copy in range(2):
-            stretch = {"first_shot": fired_at, "last_shot": fired_at, "last_channel": 50 + 50 * copy}
-            loads.append(pool.submit(post, copy, "/surveys/1/passes", navigator, upload))
-            rejections.append(
-                pool.submit(post, copy, "/surveys/1/rejections", quality, {"stretch": stretch, "reason": "swell"})
-            )
+        for copy, last_channel in zip(copies, [50, 100]):
+            loads.append(pool.submit(copy.call, "POST", f"{survey}/passes", navigator, upload))
+            rejections.append(pool.submit(copy.reject, survey, quality, column, column, last_channel=last_channel))
         assert sorted(load.result()["added"] for load in loads) == [0, CHANNELS]
         assert all(rejection.result()["rejection"] for rejection in rejections)
 
-    cells = json.loads(call(1, "GET", "/surveys/1/cells"))["items"]
-    assert [cell["accepted"]["near"] for cell in cells] == [CHANNELS - 100] * CELLS
+    assert counts("near") == [CHANNELS - 100] * CELLS
 
-    # The copies get pieces that can't both be in the pass, whether or not it exists yet.
+
+def try_load(copy, upload):
+    status, reply = copy.send("POST", f"{survey}/passes", navigator, upload)
+    return "loaded" if status == 200 else reply["code"]
+
+
+def race_shot_numbers():
+    """The copies get pieces that can't both be in the pass, whether or not it exists yet."""
     for column in range(CELLS):
         if column % 3 == 0:
             name, rival, code = f"mixed {column}", None, "numbers_mixed"
         else:
             name, rival, code = f"numbered {column // 3}", column, "shots_differ"
-        pieces = [one_shot(column, 1, column), one_shot(rival, 2, column)]
-        outcomes = pool.map(lambda copy: try_load(copy, navigator, name, pieces[copy]), range(2))
-        assert sorted(outcomes) == ["loaded", code]
+        pieces = [
+            one_shot(name, CELLS + column, column, offset=5000, number=column),
+            one_shot(name, 2 * CELLS + column, column, offset=5000, number=rival),
+        ]
+        assert sorted(pool.map(try_load, copies, pieces)) == ["loaded", code]
 
-    cells = json.loads(call(1, "GET", "/surveys/1/cells"))["items"]
-    assert [cell["accepted"]["far"] for cell in cells] == [CHANNELS] * CELLS
+    assert counts("far") == [CHANNELS] * CELLS
 
 
-servers = [
-    subprocess.Popen([os.environ["PROGRAM"]], env={**os.environ, "ADMIN_TOKEN": ADMIN, "PORT": str(port)})
-    for port in PORTS
-]
-try:
-    for copy in range(2):
-        wait_until_up(copy)
-    with ThreadPoolExecutor(4) as pool:
-        check(pool)
-finally:
-    for server in servers:
-        server.terminate()
-        server.wait()
+with servers(2) as copies, ThreadPoolExecutor(4) as pool:
+    navigator, quality = copies[0].add_account("navigator"), copies[0].add_account("quality")
+    survey = copies[0].add_survey(CELLS, 1, required=(1, 0, 0), cell=1)
+    race_uploads_and_rejections()
+    race_shot_numbers()
