@@ -6,13 +6,15 @@ import server/verbs { Verbs }
 import ./access { Bearer }
 import ./cable { Mix, Offset, Tally }
 import ./coverage
-import ./footprints { Covers }
 import ./grid { Area, Cell, Grid }
 import ./patches { Patch }
-import ./planner { Proposal }
+import ./planning/planner { Proposal }
+import ./planning/vessel {
+  Direction, Drift, Heading, Knots, Point, Swath, Tow, TurnMinutes, Vessel,
+}
+import ./planning/with_cable/footprints { Covers }
 import ./progress { Percent, Progress, Target }
 import ./surveys { Survey }
-import ./vessel { Direction, Drift, Heading, Knots, Point, Swath, Tow, TurnMinutes, Vessel }
 
 pub fn add_routes(edit router: http.Router<Bearer>) {
   router.read("GET /surveys/:survey/cells", list_cells)

@@ -4,8 +4,8 @@ import tasks
 import /src/main { with_server }
 import ./helpers/crews { Crew, conflict_code, set_up, was_rejected }
 import ./helpers/layouts { troll }
-import ./helpers/slow_model { Model, Rejected, Sounding, shots_of }
 import ./helpers/shots { at }
+import ./helpers/slow_model { Model, Rejected, Sounding, shots_of }
 
 with main
 

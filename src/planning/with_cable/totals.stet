@@ -1,10 +1,10 @@
 // Running totals of what some extra readings would gain, over lanes as well as steps, so that any
 // block of lanes can be looked up at once.
-import ./cable { Mix }
-import ./courses { gain_of }
-import ./gaps { Gaps }
-import ./ranking { Extent }
-import ./vessel { Direction }
+import ../../cable { Mix }
+import ../../gaps { Gaps }
+import ../courses { gain_of }
+import ../specs/no_cable_spec { Extent }
+import ../vessel { Direction }
 
 // `sums` goes lane by lane, and has the gain of all the cells before each corner of a cell.
 pub type Totals { pub readonly lanes: Size, pub readonly steps: Size, sums: List<Int> }

@@ -1,10 +1,10 @@
 // Which cells each range of a towed cable covers.
 import json { Json }
-import ./cable { Offset, Range }
-import ./courses { Course }
-import ./grid { Area, Grid }
-import ./lines { Line }
-import ./vessel { Direction, Heading, Tow, Vessel }
+import ../../cable { Offset, Range }
+import ../../grid { Area, Grid }
+import ../courses { Course }
+import ../specs/cable_spec { Line }
+import ../vessel { Direction, Heading, Tow, Vessel }
 
 // Half of the longest cable is this many of the shortest steps.
 pub type Lag = Int where -50_000_000 <= it <= 50_000_000

@@ -1,14 +1,14 @@
 // What a line covers when a cable is towed, and what it means for one to be the best. Only claims
 // use this. It goes by the lengths themselves, and shares nothing with the search.
-part proofs/lines
+part proofs/cable_spec
 
-import ./cable { Mix, Range }
-import ./courses { Course }
-import ./gaps { Gaps, less }
-import ./grid { Area, Grid }
-import ./ranking { Extent }
-import ./spans { Rate }
-import ./vessel { Direction, Heading, Point, Tow, Vessel, parts_per_tick }
+import ../../cable { Mix, Range }
+import ../../gaps { Gaps, less }
+import ../../grid { Area, Grid }
+import ../courses { Course }
+import ../spans { Rate }
+import ../vessel { Direction, Heading, Point, Tow, Vessel, parts_per_tick }
+import ./no_cable_spec { Extent }
 
 // The vessel sails the length of `steps`, down the middle of `lanes`. Both may be off the grid.
 pub spec data Line { direction: Direction, heading: Heading, lanes: Extent, steps: Extent }

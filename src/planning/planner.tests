@@ -1,9 +1,9 @@
 import random
-import ./cable { Mix }
-import ./drawings { Side, drawn, scattered }
-import ./grid { Area, Cell, Grid }
-import ./strips { Sailed, random_towing }
+import ../cable { Mix }
+import ../drawings { Side, drawn, scattered }
+import ../grid { Area, Cell, Grid }
 import ./vessel { Heading, Swath }
+import ./with_cable/strips { Sailed, random_towing }
 
 // On a drawn grid its swath is one row or two columns wide.
 const slow_vessel = Vessel {

@@ -1,9 +1,9 @@
 // What it means for a pass to be the best. Only claims use this, and it shares nothing with the
 // search. A pass here is any rectangle of cells, sailed in a direction.
-import ./gaps { Gaps }
-import ./grid { Area, Grid }
-import ./spans { Rate }
-import ./vessel { Direction, Vessel, parts_per_tick }
+import ../../gaps { Gaps }
+import ../../grid { Area, Grid }
+import ../spans { Rate }
+import ../vessel { Direction, Vessel, parts_per_tick }
 
 // Some rows or columns, from `first` up to `end`, which isn't included.
 pub spec data Extent { first: Int, end: Int }

@@ -88,8 +88,22 @@ proof fn best_is_unique(
     prove one.line().wins_tie(two.line()) and two.line().wins_tie(one.line())
     prove one.line() == two.line()
   } else {
-    prove ranking.comes_first(one.direction, one.area(), two.direction, two.area(), gaps, vessel)
-    prove ranking.comes_first(two.direction, two.area(), one.direction, one.area(), gaps, vessel)
+    prove no_cable_spec.comes_first(
+      one.direction,
+      one.area(),
+      two.direction,
+      two.area(),
+      gaps,
+      vessel,
+    )
+    prove no_cable_spec.comes_first(
+      two.direction,
+      two.area(),
+      one.direction,
+      one.area(),
+      gaps,
+      vessel,
+    )
     prove one.direction == two.direction
     prove one.area() == two.area()
   }

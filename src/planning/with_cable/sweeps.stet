@@ -2,10 +2,10 @@
 // is the first of the block that it runs down.
 part proofs/sweeps
 
-import ./courses
+import ../courses
+import ../spans { Pace, Rate, Span, beats, is_below, is_within }
 import ./footprints { Footprint, clipped, on_grid }
 import ./marks { Mark, yields }
-import ./spans { Pace, Rate, Span, beats, is_below, is_within }
 import ./totals { Totals }
 
 // Where one range's readings fall, and what they'd gain there.

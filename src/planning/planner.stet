@@ -1,16 +1,16 @@
 // Ranks extra passes, each on the gaps that the ones before it would leave.
 part proofs/planner
 
-import ./cable { Mix, Range, Tally }
+import ../cable { Mix, Range, Tally }
+import ../gaps { Gaps }
+import ../progress { Percent, Progress, Target }
 import ./courses { Course }
-import ./footprints
-import ./gaps { Gaps }
-import ./lines
-import ./progress { Percent, Progress, Target }
-import ./ranking
 import ./spans { Rate, beats }
-import ./towing
+import ./specs/cable_spec
+import ./specs/no_cable_spec
 import ./vessel { Direction, Tow, Vessel, parts_per_tick }
+import ./with_cable/footprints
+import ./with_cable/search as with_cable
 
 // `percent_after` is how complete the survey would be after this and the proposals before it.
 pub data Proposal { course: Course, removes: Tally, percent_after: Percent }
@@ -95,7 +95,7 @@ fn sail_best(edit gaps: Gaps, vessel: Vessel, directions: [Direction]) -> (Cours
   claim gaps.grid == (old gaps).grid
 
   if vessel.tow is some(tow) {
-    course = try towing.best_course(gaps, vessel, tow, directions)
+    course = try with_cable.best_course(gaps, vessel, tow, directions)
     return (course, fill_behind(edit gaps, course, vessel, tow))
   }
 
@@ -133,7 +133,7 @@ fn fill_range(edit gaps: Gaps, course: Course, range: Range, vessel: Vessel, tow
 }
 
 // ## What the claims mean
-// ranking.stet has the rules for a vessel with no cable, and lines.stet those for one that tows.
+// The folder specs has the rules for a vessel with no cable, and those for one that tows.
 
 spec fn left_after(course: Course, gaps: Gaps, vessel: Vessel) -> Gaps {
   opaque
@@ -150,16 +150,16 @@ spec fn is_best(course: Course, gaps: Gaps, vessel: Vessel, directions: [Directi
       and course.line().has_rate(course.span.rate, gaps, vessel, tow)
     none => course.stays_on(gaps.grid)
       and course.heading is :forward
-      and ranking.is_best(course.direction, course.area(), gaps, vessel, directions)
-      and ranking.is_rate_of(course.span.rate, course.direction, course.area(), gaps, vessel)
+      and no_cable_spec.is_best(course.direction, course.area(), gaps, vessel, directions)
+      and no_cable_spec.is_rate_of(course.span.rate, course.direction, course.area(), gaps, vessel)
   }
 }
 
 spec fn nothing_helps(gaps: Gaps, vessel: Vessel, directions: [Direction]) -> Bool {
   opaque
   match vessel.tow {
-    some(tow) => lines.nothing_helps(gaps, vessel, tow, directions)
-    none => ranking.nothing_helps(gaps, vessel, directions)
+    some(tow) => cable_spec.nothing_helps(gaps, vessel, tow, directions)
+    none => no_cable_spec.nothing_helps(gaps, vessel, directions)
   }
 }
 
@@ -215,8 +215,15 @@ proof fn is_no_better(
     less_is_no_better(one.span.rate, two.span.rate, two.line().gain(gaps, vessel, tow))
   } else {
     gaps.gains_less_after(one.area(), vessel.adds, two.area())
-    prove ranking.comes_first(one.direction, one.area(), two.direction, two.area(), gaps, vessel)
-    less_is_no_better(one.span.rate, two.span.rate, ranking.gain(two.area(), gaps, vessel))
+    prove no_cable_spec.comes_first(
+      one.direction,
+      one.area(),
+      two.direction,
+      two.area(),
+      gaps,
+      vessel,
+    )
+    less_is_no_better(one.span.rate, two.span.rate, no_cable_spec.gain(two.area(), gaps, vessel))
   }
 }
 

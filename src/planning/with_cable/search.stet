@@ -1,24 +1,24 @@
 // The search for the line that removes the most shortfall per minute, when a cable is towed.
-part proofs/towing
+part proofs/search
 
-import ./cable { Range }
-import ./courses { Course, rate_of }
+import ../../cable { Range }
+import ../../gaps { Gaps }
+import ../../grid { Area }
+import ../courses { Course, rate_of }
+import ../spans { Rate, beats, is_below, is_within }
+import ../specs/cable_spec { Line }
+import ../specs/no_cable_spec { Extent }
+import ../vessel { Direction, Heading, Tow, Vessel }
 import ./footprints { Footprint, clipped }
-import ./gaps { Gaps }
-import ./grid { Area }
-import ./lines { Line }
-import ./ranking { Extent }
-import ./spans { Rate, beats, is_below, is_within }
 import ./sweeps { Sweep, Sweeps }
 import ./totals { Totals }
-import ./vessel { Direction, Heading, Tow, Vessel }
 
 // Returns the best course in any of these directions, or none if no course would remove anything.
 pub fn best_course(gaps: Gaps, vessel: Vessel, tow: Tow, directions: [Direction]) -> Course? {
   claim match result {
     some(course) => course.line().is_best(gaps, vessel, tow, directions)
       and course.line().has_rate(course.span.rate, gaps, vessel, tow)
-    none => lines.nothing_helps(gaps, vessel, tow, directions)
+    none => cable_spec.nothing_helps(gaps, vessel, tow, directions)
   }
 
   spec problem = Problem { gaps, vessel, tow, directions }

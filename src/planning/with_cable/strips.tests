@@ -1,8 +1,8 @@
 // A slow model of what a cable covers, which lays each strip over each cell.
 import random
-import ./cable { Cable, Mix, Offset, Range }
-import ./grid { CellCount, Grid }
-import ./vessel { Direction, Drift, Heading, Swath, Tow, Vessel }
+import ../../cable { Cable, Mix, Offset, Range }
+import ../../grid { CellCount, Grid }
+import ../vessel { Direction, Drift, Heading, Swath, Tow, Vessel }
 
 // A line down the block of lanes that begins at `lane`, between the cell edges `low` and `high`.
 pub data Sailed { direction: Direction, heading: Heading, lane: Int, low: Int, high: Int }

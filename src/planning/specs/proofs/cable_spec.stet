@@ -1,5 +1,5 @@
 // The lemmas about what a line removes.
-part of lines
+part of cable_spec
 
 pub proof fn Line.gains_its_cover(
   self,

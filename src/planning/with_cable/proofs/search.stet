@@ -1,5 +1,5 @@
-// The lemmas that tie the search with a cable to lines.stet.
-part of towing
+// The lemmas that tie the search with a cable to specs/cable_spec.stet.
+part of search
 
 // ## The totals give a line's gain
 
@@ -161,7 +161,7 @@ proof fn Problem.finish(self, best: Course?) {
   require @is_best_before(4, best)
   claim match best {
     some(course) => course.line().is_best(@gaps, @vessel, @tow, @directions)
-    none => lines.nothing_helps(@gaps, @vessel, @tow, @directions)
+    none => cable_spec.nothing_helps(@gaps, @vessel, @tow, @directions)
   }
 
   prove every other: Course {

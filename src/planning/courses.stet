@@ -1,13 +1,13 @@
 // The search for the one straight pass that removes the most shortfall per minute, if its readings
-// fall under the vessel. towing.stet has the search with a cable.
+// fall under the vessel. with_cable/search.stet has the search with a cable.
 part proofs/courses
 
-import ./cable { Mix }
-import ./gaps { Gaps }
-import ./grid { Area, Grid }
-import ./lines { Line }
-import ./ranking { Extent }
+import ../cable { Mix }
+import ../gaps { Gaps }
+import ../grid { Area, Grid }
 import ./spans { Pace, Rate, Span, beats, is_below, is_within }
+import ./specs/cable_spec { Line }
+import ./specs/no_cable_spec { Extent }
 import ./vessel { Direction, Heading, Point, Vessel, parts_per_tick }
 
 // A pass over the lanes from `first_lane` up to `end_lane`, which isn't included. With a cable, its
@@ -41,9 +41,9 @@ pub fn Course.ends(self, grid: Grid) -> (Point, Point) {
 // Returns the best course in any of these directions, or none if no course would remove anything.
 pub fn best_course(gaps: Gaps, vessel: Vessel, directions: [Direction]) -> Course? {
   claim match result {
-    some(course) => ranking.is_best(course.direction, course.area(), gaps, vessel, directions)
-      and ranking.is_rate_of(course.span.rate, course.direction, course.area(), gaps, vessel)
-    none => ranking.nothing_helps(gaps, vessel, directions)
+    some(course) => no_cable_spec.is_best(course.direction, course.area(), gaps, vessel, directions)
+      and no_cable_spec.is_rate_of(course.span.rate, course.direction, course.area(), gaps, vessel)
+    none => no_cable_spec.nothing_helps(gaps, vessel, directions)
   }
 
   claim if result is some(course) { course.stays_on(gaps.grid) and course.heading is :forward }
@@ -53,8 +53,8 @@ pub fn best_course(gaps: Gaps, vessel: Vessel, directions: [Direction]) -> Cours
     has_true_rate(course, gaps, vessel)
     prove every direction in directions {
       every area: Area {
-        if ranking.can_sail(direction, area, gaps.grid, vessel) {
-          ranking.comes_first(course.direction, course.area(), direction, area, gaps, vessel)
+        if no_cable_spec.can_sail(direction, area, gaps.grid, vessel) {
+          no_cable_spec.comes_first(course.direction, course.area(), direction, area, gaps, vessel)
         }
       }
     } by {

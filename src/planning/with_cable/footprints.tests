@@ -1,9 +1,9 @@
 import random
-import ./cable { Cable, Mix }
-import ./drawings { Side, grid_of }
-import ./spans { Rate, Span }
+import ../../cable { Cable, Mix }
+import ../../drawings { Side, grid_of }
+import ../spans { Rate, Span }
+import ../vessel { Drift }
 import ./strips { Sailed, random_towing }
-import ./vessel { Drift }
 
 fn has_cell(area: Area?, column: Int, row: Int) -> Bool {
   Area { first, last } = area else return false

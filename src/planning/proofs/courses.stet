@@ -81,8 +81,8 @@ proof fn raise_along(gaps: Gaps, vessel: Vessel, direction: Direction, low: Rate
 
 // An area gains the same whichever way its cells are added up.
 pub proof fn gain_of_area(direction: Direction, area: Area, gaps: Gaps, adds: Mix) {
-  spec lanes = ranking.lanes_of(direction, area)
-  spec steps = ranking.steps_of(direction, area)
+  spec lanes = no_cable_spec.lanes_of(direction, area)
+  spec steps = no_cable_spec.steps_of(direction, area)
   claim gain_of(gaps, adds, direction, lanes.first, lanes.end, steps.first, steps.end)
     == gaps.gain_in(adds, area, area.last.row + 1)
 
@@ -119,34 +119,34 @@ pub proof fn widen(
 // The lanes of a pass that the search tries, and that covers all of this area.
 spec fn lanes_over(area: Area, direction: Direction, grid: Grid, vessel: Vessel) -> Extent {
   width = vessel.lanes(grid, direction)
-  first = min(ranking.lanes_of(direction, area).first, direction.lanes(grid) - width)
+  first = min(no_cable_spec.lanes_of(direction, area).first, direction.lanes(grid) - width)
   Extent { first, end: first + width }
 }
 
 proof fn is_searched(area: Area, direction: Direction, gaps: Gaps, vessel: Vessel) {
-  require ranking.can_sail(direction, area, gaps.grid, vessel)
+  require no_cable_spec.can_sail(direction, area, gaps.grid, vessel)
 
   spec lanes = lanes_over(area, direction, gaps.grid, vessel)
-  spec steps = ranking.steps_of(direction, area)
+  spec steps = no_cable_spec.steps_of(direction, area)
   claim 0 <= lanes.first < lanes.end <= direction.lanes(gaps.grid)
   claim 0 <= steps.first < steps.end <= direction.steps(gaps.grid)
   claim 0
-    <= ranking.gain(area, gaps, vessel)
+    <= no_cable_spec.gain(area, gaps, vessel)
     <= gain_of(gaps, vessel.adds, direction, lanes.first, lanes.end, steps.first, steps.end)
 
   gain_of_area(direction, area, gaps, vessel.adds)
-  widen(gaps, vessel.adds, direction, ranking.lanes_of(direction, area), lanes, steps)
+  widen(gaps, vessel.adds, direction, no_cable_spec.lanes_of(direction, area), lanes, steps)
 }
 
 // If the search finds nothing, no pass at all would help.
 proof fn none_helps(gaps: Gaps, vessel: Vessel, directions: [Direction]) {
   require every direction in directions { none_along_beats(gaps, vessel, direction, rate_of(none)) }
-  claim ranking.nothing_helps(gaps, vessel, directions)
+  claim no_cable_spec.nothing_helps(gaps, vessel, directions)
 
   prove every direction in directions {
     every area: Area {
-      if ranking.can_sail(direction, area, gaps.grid, vessel) {
-        ranking.gain(area, gaps, vessel) == 0
+      if no_cable_spec.can_sail(direction, area, gaps.grid, vessel) {
+        no_cable_spec.gain(area, gaps, vessel) == 0
       }
     }
   } by {
@@ -157,9 +157,9 @@ proof fn none_helps(gaps: Gaps, vessel: Vessel, directions: [Direction]) {
 // A course's rate is its area's gain and time.
 proof fn has_true_rate(course: Course, gaps: Gaps, vessel: Vessel) {
   require is_sailable(course, gaps, vessel)
-  claim ranking.can_sail(course.direction, course.area(), gaps.grid, vessel)
-  claim ranking.uses_whole_swath(course.direction, course.area(), gaps.grid, vessel)
-  claim ranking.is_rate_of(course.span.rate, course.direction, course.area(), gaps, vessel)
+  claim no_cable_spec.can_sail(course.direction, course.area(), gaps.grid, vessel)
+  claim no_cable_spec.uses_whole_swath(course.direction, course.area(), gaps.grid, vessel)
+  claim no_cable_spec.is_rate_of(course.span.rate, course.direction, course.area(), gaps, vessel)
 
   gain_of_area(course.direction, course.area(), gaps, vessel.adds)
 }
@@ -173,32 +173,32 @@ proof fn comes_before(
   vessel: Vessel,
 ) {
   require is_sailable(course, gaps, vessel) and wins_ties(course, gaps, vessel)
-  require ranking.can_sail(direction, area, gaps.grid, vessel)
+  require no_cable_spec.can_sail(direction, area, gaps.grid, vessel)
   require none_along_beats(gaps, vessel, direction, course.span.rate)
   require if Int(direction) < Int(course.direction) {
     all_along_are_below(gaps, vessel, direction, course.span.rate)
   }
 
-  claim ranking.comes_first(course.direction, course.area(), direction, area, gaps, vessel)
+  claim no_cable_spec.comes_first(course.direction, course.area(), direction, area, gaps, vessel)
 
   has_true_rate(course, gaps, vessel)
   is_searched(area, direction, gaps, vessel)
   (lanes, steps) =
-    (lanes_over(area, direction, gaps.grid, vessel), ranking.steps_of(direction, area))
+    (lanes_over(area, direction, gaps.grid, vessel), no_cable_spec.steps_of(direction, area))
   (pace, rate) = (vessel.pace(gaps.grid, direction), course.span.rate)
   most = gain_of(gaps, vessel.adds, direction, lanes.first, lanes.end, steps.first, steps.end)
-  if not ranking.wins_tie(course.direction, course.area(), direction, area) {
+  if not no_cable_spec.wins_tie(course.direction, course.area(), direction, area) {
     prove is_below(most, steps.size(), pace, rate)
   }
 
   in_parts(
-    ranking.gain(area, gaps, vessel),
+    no_cable_spec.gain(area, gaps, vessel),
     most,
     steps.size(),
     pace,
     rate,
-    ranking.time(course.direction, course.area(), gaps.grid, vessel),
-    ranking.time(direction, area, gaps.grid, vessel),
+    no_cable_spec.time(course.direction, course.area(), gaps.grid, vessel),
+    no_cable_spec.time(direction, area, gaps.grid, vessel),
   )
 }
 
