@@ -1,14 +1,9 @@
-// The search for the one straight pass that removes the most shortfall per minute, if its readings
-// fall under the vessel. with_cable/search.stet has the search with a cable.
-part proofs/courses
-
-import ../cable { Mix }
-import ../gaps { Gaps }
+// An extra pass, as either search returns it.
 import ../grid { Area, Grid }
-import ./spans { Pace, Rate, Span, beats, is_below, is_within }
+import ./rates { Rate, Span }
 import ./specs/cable_spec { Line }
-import ./specs/no_cable_spec { Extent }
-import ./vessel { Direction, Heading, Point, Vessel, parts_per_tick }
+import ./specs/extents { Extent }
+import ./vessel { Direction, Heading, Point }
 
 // A pass over the lanes from `first_lane` up to `end_lane`, which isn't included. With a cable, its
 // lanes and its span may lie outside the grid.
@@ -38,167 +33,8 @@ pub fn Course.ends(self, grid: Grid) -> (Point, Point) {
   if @heading is :forward { (lower, upper) } else { (upper, lower) }
 }
 
-// Returns the best course in any of these directions, or none if no course would remove anything.
-pub fn best_course(gaps: Gaps, vessel: Vessel, directions: [Direction]) -> Course? {
-  claim match result {
-    some(course) => no_cable_spec.is_best(course.direction, course.area(), gaps, vessel, directions)
-      and no_cable_spec.is_rate_of(course.span.rate, course.direction, course.area(), gaps, vessel)
-    none => no_cable_spec.nothing_helps(gaps, vessel, directions)
-  }
-
-  claim if result is some(course) { course.stays_on(gaps.grid) and course.heading is :forward }
-
-  best = search(gaps, vessel, directions)
-  proof if best is some(course) {
-    has_true_rate(course, gaps, vessel)
-    prove every direction in directions {
-      every area: Area {
-        if no_cable_spec.can_sail(direction, area, gaps.grid, vessel) {
-          no_cable_spec.comes_first(course.direction, course.area(), direction, area, gaps, vessel)
-        }
-      }
-    } by {
-      comes_before(course, direction, area, gaps, vessel)
-    }
-  } else {
-    none_helps(gaps, vessel, directions)
-  }
-
-  best
-}
-
-// Tries each pass that's as wide as the swath, since a narrower one is no better.
-fn search(gaps: Gaps, vessel: Vessel, directions: [Direction]) -> Course? {
-  claim if result is some(course) {
-    directions.has(course.direction)
-      and is_sailable(course, gaps, vessel)
-      and course.span.rate.gain > 0
-  }
-
-  claim every direction in directions { none_along_beats(gaps, vessel, direction, rate_of(result)) }
-
-  // Of several that are as good, one along rows comes first.
-  claim if result is some(course) { wins_ties(course, gaps, vessel) }
-  claim if result is some(course)
-      and course.direction is :along_columns
-      and directions.has(:along_rows) {
-    all_along_are_below(gaps, vessel, :along_rows, course.span.rate)
-  }
-
-  var best: Course? = none
-  if directions.has(:along_rows) { best = best_along(gaps, vessel, :along_rows, rate_of(none)) }
-  if not directions.has(:along_columns) { return best }
-  better = best_along(gaps, vessel, :along_columns, rate_of(best)) else return best
-  proof if directions.has(:along_rows) {
-    raise_along(gaps, vessel, :along_rows, rate_of(best), better.span.rate)
-  }
-
-  better
-}
-
+// With no course, it's a rate that any pass which removes something beats.
 pub fn rate_of(course: Course?) -> Rate { course?.span.rate else Rate { gain: 0, ticks: 1 } }
-
-// Slides the swath across the grid a lane at a time, so its width doesn't add to the work.
-fn best_along(gaps: Gaps, vessel: Vessel, direction: Direction, floor: Rate) -> Course? {
-  claim if result is some(course) {
-    course.direction == direction
-      and is_sailable(course, gaps, vessel)
-      and beats(course.span.rate, floor)
-      and wins_ties(course, gaps, vessel)
-  }
-
-  claim none_along_beats(
-    gaps,
-    vessel,
-    direction,
-    if result is some(course) { course.span.rate } else { floor },
-  )
-
-  (width, pace) = (vessel.lanes(gaps.grid, direction), vessel.pace(gaps.grid, direction))
-  if width == 0 { return none }
-
-  var totals = List.filled(direction.steps(gaps.grid) + 1, 0)
-  var best: Course? = none, rate = floor
-  for lane in 0..direction.lanes(gaps.grid) {
-    invariant totals.size == direction.steps(gaps.grid) + 1
-    invariant every n in 0..totals.size {
-      totals[n] == gain_of(gaps, vessel.adds, direction, max(lane + 1 - width, 0), lane, 0, n)
-    }
-
-    invariant if best is some(course) {
-      course.direction == direction
-        and is_sailable(course, gaps, vessel)
-        and rate == course.span.rate
-        and beats(rate, floor)
-        and wins_ties(course, gaps, vessel)
-    } else {
-      rate == floor
-    }
-
-    invariant every first in 0..lane + 1 - width {
-      none_from_beats(gaps, vessel, direction, first, rate)
-    }
-
-    add_lane(edit totals, gaps, vessel.adds, direction, lane, sign: 1)
-    first_lane = lane + 1 - width
-    if first_lane < 0 { continue }
-
-    prove every end in 0..totals.size {
-      every start in 0..end {
-        gain_of(gaps, vessel.adds, direction, first_lane, lane + 1, start, end)
-          == totals[end] - totals[start]
-      }
-    } by {
-      split_gain(gaps, vessel.adds, direction, first_lane, lane + 1, start, end)
-    }
-
-    if spans.best_span(totals, pace, rate) is some(span) {
-      prove every first in 0..first_lane {
-        none_from_beats(gaps, vessel, direction, first, span.rate)
-          and all_from_are_below(gaps, vessel, direction, first, span.rate)
-      } by {
-        raise_from(gaps, vessel, direction, first, rate, span.rate)
-      }
-
-      best = Course { direction, first_lane, end_lane: lane + 1, span }
-      prove best is some(course) and wins_ties(course, gaps, vessel)
-      rate = span.rate
-    }
-
-    prove none_from_beats(gaps, vessel, direction, first_lane, rate)
-    add_lane(edit totals, gaps, vessel.adds, direction, first_lane, sign: -1)
-  }
-
-  best
-}
-
-// Adds a lane's gains to a line's running totals, or with a sign of -1 takes them out.
-pub fn add_lane(
-  edit totals: [Int],
-  gaps: Gaps,
-  adds: Mix,
-  direction: Direction,
-  lane: Size,
-  sign: Int,
-) {
-  require totals.size == direction.steps(gaps.grid) + 1 and (sign == 1 or sign == -1)
-  claim every n in 0..totals.size {
-    totals[n] == (old totals)[n] + sign * lane_gain(gaps, adds, direction, lane, 0, n)
-  }
-
-  var gain = 0
-  for step in 0..direction.steps(gaps.grid) {
-    invariant gain == lane_gain(gaps, adds, direction, lane, 0, step)
-    invariant every n in 0..totals.size {
-      totals[n]
-        == (old totals)[n]
-          + if n <= step { sign * lane_gain(gaps, adds, direction, lane, 0, n) } else { 0 }
-    }
-
-    gain += gaps.at(direction.cell(lane, step)).filled_by(adds).total()
-    totals[step + 1] += sign * gain
-  }
-}
 
 // ## What the claims mean
 
@@ -214,119 +50,4 @@ pub spec fn Course.line(self) -> Line {
 pub spec fn Course.stays_on(self, grid: Grid) -> Bool {
   0 <= @first_lane < @end_lane <= @direction.lanes(grid)
     and 0 <= @span.start < @span.end <= @direction.steps(grid)
-}
-
-pub spec fn lane_gain(
-  gaps: Gaps,
-  adds: Mix,
-  direction: Direction,
-  lane: Int,
-  start: Int,
-  end: Int,
-) -> Int {
-  range_list(start, end).sum(step => match direction {
-    :along_rows => gaps.gain_at(adds, column: step, row: lane)
-    :along_columns => gaps.gain_at(adds, column: lane, row: step)
-  })
-}
-
-// The shortfall that a pass over these lanes and steps would remove.
-pub spec fn gain_of(
-  gaps: Gaps,
-  adds: Mix,
-  direction: Direction,
-  first_lane: Int,
-  end_lane: Int,
-  start: Int,
-  end: Int,
-) -> Int {
-  range_list(first_lane, end_lane).sum(lane => lane_gain(gaps, adds, direction, lane, start, end))
-}
-
-// The course is on the grid, is as wide as the swath, and has its true gain and time.
-spec fn is_sailable(course: Course, gaps: Gaps, vessel: Vessel) -> Bool {
-  Course { direction, heading, first_lane, end_lane, span } = course
-  pace = vessel.pace(gaps.grid, direction)
-  end_lane == first_lane + vessel.lanes(gaps.grid, direction)
-    and heading is :forward
-    and course.stays_on(gaps.grid)
-    and span.rate.gain
-      == gain_of(gaps, vessel.adds, direction, first_lane, end_lane, span.start, span.end)
-    and span.rate.ticks == pace.turn + (span.end - span.start) * pace.per_cell
-}
-
-// No pass whose swath begins at this lane is better than `rate`, wherever it starts and ends.
-spec fn none_from_beats(
-  gaps: Gaps,
-  vessel: Vessel,
-  direction: Direction,
-  first_lane: Int,
-  rate: Rate,
-) -> Bool {
-  end_lane = first_lane + vessel.lanes(gaps.grid, direction)
-  every end in 0..direction.steps(gaps.grid) + 1 {
-    every start in 0..end {
-      is_within(
-        gain_of(gaps, vessel.adds, direction, first_lane, end_lane, start, end),
-        end - start,
-        vessel.pace(gaps.grid, direction),
-        rate,
-      )
-    }
-  }
-}
-
-spec fn none_along_beats(gaps: Gaps, vessel: Vessel, direction: Direction, rate: Rate) -> Bool {
-  width = vessel.lanes(gaps.grid, direction)
-  width == 0 or every first_lane in 0..direction.lanes(gaps.grid) + 1 - width {
-    none_from_beats(gaps, vessel, direction, first_lane, rate)
-  }
-}
-
-// Each pass whose swath begins at this lane is worse than `rate`.
-spec fn all_from_are_below(
-  gaps: Gaps,
-  vessel: Vessel,
-  direction: Direction,
-  first_lane: Int,
-  rate: Rate,
-) -> Bool {
-  end_lane = first_lane + vessel.lanes(gaps.grid, direction)
-  every end in 0..direction.steps(gaps.grid) + 1 {
-    every start in 0..end {
-      is_below(
-        gain_of(gaps, vessel.adds, direction, first_lane, end_lane, start, end),
-        end - start,
-        vessel.pace(gaps.grid, direction),
-        rate,
-      )
-    }
-  }
-}
-
-spec fn all_along_are_below(gaps: Gaps, vessel: Vessel, direction: Direction, rate: Rate) -> Bool {
-  width = vessel.lanes(gaps.grid, direction)
-  width == 0 or every first_lane in 0..direction.lanes(gaps.grid) + 1 - width {
-    all_from_are_below(gaps, vessel, direction, first_lane, rate)
-  }
-}
-
-// Of the passes in its direction that are as good, it's on the lowest lanes, and wins the tie
-// there.
-spec fn wins_ties(course: Course, gaps: Gaps, vessel: Vessel) -> Bool {
-  Course { direction, heading: _, first_lane, end_lane, span } = course
-  (every first in 0..first_lane {
-    all_from_are_below(gaps, vessel, direction, first, span.rate)
-  })
-    and every end in 0..direction.steps(gaps.grid) + 1 {
-      every start in 0..end {
-        span.wins_tie(start, end)
-          or is_below(
-            gain_of(gaps, vessel.adds, direction, first_lane, end_lane, start, end),
-            end - start,
-            vessel.pace(gaps.grid, direction),
-            span.rate,
-          )
-      }
-    }
 }

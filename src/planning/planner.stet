@@ -5,7 +5,8 @@ import ../cable { Mix, Range, Tally }
 import ../gaps { Gaps }
 import ../progress { Percent, Progress, Target }
 import ./courses { Course }
-import ./spans { Rate, beats }
+import ./no_cable/search as no_cable
+import ./rates { Rate, beats }
 import ./specs/cable_spec
 import ./specs/no_cable_spec
 import ./vessel { Direction, Tow, Vessel, parts_per_tick }
@@ -99,7 +100,7 @@ fn sail_best(edit gaps: Gaps, vessel: Vessel, directions: [Direction]) -> (Cours
     return (course, fill_behind(edit gaps, course, vessel, tow))
   }
 
-  course = try courses.best_course(gaps, vessel, directions)
+  course = try no_cable.best_course(gaps, vessel, directions)
   (course, gaps.fill(course.area(), vessel.adds))
 }
 

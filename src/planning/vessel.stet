@@ -2,7 +2,7 @@
 import json { Json }
 import ../cable { Cable, Mix, Offset, Range }
 import ../grid { Area, Cell, CellSize, Grid, Metres }
-import ./spans { Pace, Rate, Ticks }
+import ./rates { Pace, Rate, Ticks, is_below, is_within }
 
 // A pass follows lanes, which are rows or columns, and each cell of a lane is a step.
 pub type Direction = along_rows | along_columns
@@ -154,4 +154,22 @@ pub spec fn Vessel.time_for(self, grid: Grid, direction: Direction, cells: Int) 
   }
 
   @turn_minutes * @parts_per_minute() + millimetres * 100 * 60
+}
+
+// ## Lemmas
+
+// Rates compare alike in ticks and in parts of a minute.
+pub proof fn in_parts(
+  gain: Int,
+  most: Int,
+  cells: Int,
+  pace: Pace,
+  rate: Rate,
+  rate_time: Int,
+  time: Int,
+) {
+  require gain <= most and rate_time == rate.ticks * parts_per_tick
+  require time == (pace.turn + cells * pace.per_cell) * parts_per_tick
+  claim if is_within(most, cells, pace, rate) { gain * rate_time <= rate.gain * time }
+  claim if is_below(most, cells, pace, rate) { gain * rate_time < rate.gain * time }
 }

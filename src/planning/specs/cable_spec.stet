@@ -6,9 +6,9 @@ import ../../cable { Mix, Range }
 import ../../gaps { Gaps, less }
 import ../../grid { Area, Grid }
 import ../courses { Course }
-import ../spans { Rate }
+import ../rates { Rate }
 import ../vessel { Direction, Heading, Point, Tow, Vessel, parts_per_tick }
-import ./no_cable_spec { Extent }
+import ./extents { Extent }
 
 // The vessel sails the length of `steps`, down the middle of `lanes`. Both may be off the grid.
 pub spec data Line { direction: Direction, heading: Heading, lanes: Extent, steps: Extent }

@@ -1,28 +1,10 @@
-// What it means for a pass to be the best. Only claims use this, and it shares nothing with the
-// search. A pass here is any rectangle of cells, sailed in a direction.
+// What it means for a pass with no cable to be the best. Only claims use this, and it shares
+// nothing with the search. A pass here is any rectangle of cells, sailed in a direction.
 import ../../gaps { Gaps }
 import ../../grid { Area, Grid }
-import ../spans { Rate }
+import ../rates { Rate }
 import ../vessel { Direction, Vessel, parts_per_tick }
-
-// Some rows or columns, from `first` up to `end`, which isn't included.
-pub spec data Extent { first: Int, end: Int }
-
-pub spec fn Extent.size(self) -> Int { @end - @first }
-
-spec fn rows_of(area: Area) -> Extent { Extent { first: area.first.row, end: area.last.row + 1 } }
-
-spec fn columns_of(area: Area) -> Extent {
-  Extent { first: area.first.column, end: area.last.column + 1 }
-}
-
-pub spec fn lanes_of(direction: Direction, area: Area) -> Extent {
-  if direction is :along_rows { rows_of(area) } else { columns_of(area) }
-}
-
-pub spec fn steps_of(direction: Direction, area: Area) -> Extent {
-  if direction is :along_rows { columns_of(area) } else { rows_of(area) }
-}
+import ./extents { lanes_of, steps_of }
 
 // The area is on the grid, and fits under the swath.
 pub spec fn can_sail(direction: Direction, area: Area, grid: Grid, vessel: Vessel) -> Bool {

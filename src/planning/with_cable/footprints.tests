@@ -1,7 +1,7 @@
 import random
 import ../../cable { Cable, Mix }
 import ../../drawings { Side, grid_of }
-import ../spans { Rate, Span }
+import ../rates { Rate, Span }
 import ../vessel { Drift }
 import ./strips { Sailed, random_towing }
 

@@ -1,6 +1,6 @@
 // Where to begin and end a pass along one line, when there's a cable. Its ranges begin and end at
-// different distances from the vessel, so unlike in spans.stet, each end has a total of its own.
-import ../spans { Pace, Rate, Span, beats, is_below, is_within }
+// different distances from the vessel, so unlike with no cable, each end has a total of its own.
+import ../rates { Pace, Rate, Span, beats, is_below, is_within }
 
 // A span starts at one mark, and ends `shortest` cells after that mark or a later one. It gains the
 // second's `end_total` less the first's `start_total`. A list of marks goes from the lowest `at`.
@@ -78,7 +78,7 @@ fn furthest_ahead(marks: [Mark], shortest: Size, pace: Pace, rate: Rate) -> Span
     }
   } by {
     if not span.wins_tie(marks[a].at, marks[b].at + shortest) {
-      spans.less_ahead_is_worse(
+      rates.less_ahead_is_worse(
         gain_of(marks, a, b),
         marks[b].at + shortest - marks[a].at,
         span,

@@ -1,7 +1,7 @@
 const nothing = Rate { gain: 0, ticks: 1 }
 
 // Takes each mark's place and its two totals, and returns the start and the end of the best span.
-fn best(marks: [(Int, Int, Int)], turn: spans.Ticks, floor: Rate = nothing) -> (Int, Int)? {
+fn best(marks: [(Int, Int, Int)], turn: rates.Ticks, floor: Rate = nothing) -> (Int, Int)? {
   list = marks.map(((at, start_total, end_total)) => Mark { at, start_total, end_total })
   best_span(list, 2, Pace { turn, per_cell: 1 }, floor).map(span => (span.start, span.end))
 }

@@ -5,10 +5,11 @@ import ../../cable { Range }
 import ../../gaps { Gaps }
 import ../../grid { Area }
 import ../courses { Course, rate_of }
-import ../spans { Rate, beats, is_below, is_within }
+import ../lane_gains
+import ../rates { Rate, beats, is_below, is_within }
 import ../specs/cable_spec { Line }
-import ../specs/no_cable_spec { Extent }
-import ../vessel { Direction, Heading, Tow, Vessel }
+import ../specs/extents { Extent }
+import ../vessel { Direction, Heading, Tow, Vessel, in_parts }
 import ./footprints { Footprint, clipped }
 import ./sweeps { Sweep, Sweeps }
 import ./totals { Totals }

@@ -2,8 +2,7 @@
 // is the first of the block that it runs down.
 part proofs/sweeps
 
-import ../courses
-import ../spans { Pace, Rate, Span, beats, is_below, is_within }
+import ../rates { Pace, Rate, Span, beats, is_below, is_within }
 import ./footprints { Footprint, clipped, on_grid }
 import ./marks { Mark, yields }
 import ./totals { Totals }

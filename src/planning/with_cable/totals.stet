@@ -2,8 +2,8 @@
 // block of lanes can be looked up at once.
 import ../../cable { Mix }
 import ../../gaps { Gaps }
-import ../courses { gain_of }
-import ../specs/no_cable_spec { Extent }
+import ../lane_gains { gain_of }
+import ../specs/extents { Extent }
 import ../vessel { Direction }
 
 // `sums` goes lane by lane, and has the gain of all the cells before each corner of a cell.
@@ -26,7 +26,7 @@ pub fn Totals.new(gaps: Gaps, adds: Mix, direction: Direction) -> Totals {
       sums[i] == gain_of(gaps, adds, direction, 0, i / (steps + 1), 0, i % (steps + 1))
     }
 
-    courses.add_lane(edit running, gaps, adds, direction, lane, sign: 1)
+    lane_gains.add_lane(edit running, gaps, adds, direction, lane, sign: 1)
     sums.extend(running)
   }
 
@@ -108,9 +108,9 @@ pub proof fn Totals.give_gain(
   @total_is_gain(lanes, 0, gaps, adds, direction)
   @total_is_gain(lanes, steps.first, gaps, adds, direction)
   @total_is_gain(lanes, steps.end, gaps, adds, direction)
-  courses.split_gain(gaps, adds, direction, lanes.first, lanes.end, 0, 0)
-  courses.split_gain(gaps, adds, direction, lanes.first, lanes.end, steps.first, steps.end)
-  courses.widen(gaps, adds, direction, lanes, lanes, steps)
+  lane_gains.split_gain(gaps, adds, direction, lanes.first, lanes.end, 0, 0)
+  lane_gains.split_gain(gaps, adds, direction, lanes.first, lanes.end, steps.first, steps.end)
+  lane_gains.widen(gaps, adds, direction, lanes, lanes, steps)
 }
 
 proof fn Totals.total_is_gain(

@@ -49,7 +49,7 @@ proof fn sweep_gives_gain(
     }
 
     course.line().gains_its_cover(range, area, gaps, vessel, tow)
-    courses.gain_of_area(direction, area, gaps, adds)
+    lane_gains.gain_of_area(direction, area, gaps, adds)
     sweep.totals.give_gain(lanes, steps, gaps, adds, direction)
   }
 }
@@ -152,7 +152,7 @@ proof fn Problem.advance(
     line = other.line()
     if turn_of(other.direction, other.heading) < turn and better is some(course) {
       (gain, pace) = (line.gain(@gaps, @vessel, @tow), @vessel.pace(@gaps.grid, line.direction))
-      courses.raise(gain, line.steps.size(), pace, rate_of(best), course.span.rate)
+      rates.raise(gain, line.steps.size(), pace, rate_of(best), course.span.rate)
     }
   }
 }
@@ -176,7 +176,7 @@ proof fn Problem.finish(self, best: Course?) {
     if best is some(course) {
       (gain, pace) = (line.gain(@gaps, @vessel, @tow), @vessel.pace(@gaps.grid, line.direction))
       (best_time, time) = (course.line().time(@gaps.grid, @vessel), line.time(@gaps.grid, @vessel))
-      courses.in_parts(gain, gain, line.steps.size(), pace, course.span.rate, best_time, time)
+      in_parts(gain, gain, line.steps.size(), pace, course.span.rate, best_time, time)
     }
   }
 }

@@ -181,7 +181,7 @@ proof fn Sweeps.next_tier(
     @credits_fairly(tiers, i, lane, start, end)
     gain = @gain(lane, start, end)
     if i > 0 and end - start >= tiers[i - 1].shortest and better is some(span) {
-      courses.raise(gain, end - start, pace, rate, span.rate)
+      rates.raise(gain, end - start, pace, rate, span.rate)
     }
   }
 }

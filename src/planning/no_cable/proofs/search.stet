@@ -1,33 +1,5 @@
-// The lemmas for the search.
-part of courses
-
-// A span's gain is the difference of two running totals.
-pub proof fn split_gain(
-  gaps: Gaps,
-  adds: Mix,
-  direction: Direction,
-  first_lane: Int,
-  end_lane: Int,
-  start: Int,
-  end: Int,
-) {
-  require 0 <= start <= end
-  decreases end_lane - first_lane
-  claim gain_of(gaps, adds, direction, first_lane, end_lane, start, end)
-    == gain_of(gaps, adds, direction, first_lane, end_lane, 0, end)
-      - gain_of(gaps, adds, direction, first_lane, end_lane, 0, start)
-
-  if first_lane < end_lane {
-    split_gain(gaps, adds, direction, first_lane, end_lane - 1, start, end)
-    prove range_list(0, end) == range_list(0, start) + range_list(start, end)
-  }
-}
-
-// What doesn't beat one rate is worse than a higher one.
-pub proof fn raise(gain: Int, cells: Int, pace: Pace, low: Rate, high: Rate) {
-  require cells > 0 and beats(high, low) and is_within(gain, cells, pace, low)
-  claim is_below(gain, cells, pace, high)
-}
+// The lemmas for the search with no cable.
+part of search
 
 proof fn raise_from(
   gaps: Gaps,
@@ -79,47 +51,10 @@ proof fn raise_along(gaps: Gaps, vessel: Vessel, direction: Direction, low: Rate
   }
 }
 
-// An area gains the same whichever way its cells are added up.
-pub proof fn gain_of_area(direction: Direction, area: Area, gaps: Gaps, adds: Mix) {
-  spec lanes = no_cable_spec.lanes_of(direction, area)
-  spec steps = no_cable_spec.steps_of(direction, area)
-  claim gain_of(gaps, adds, direction, lanes.first, lanes.end, steps.first, steps.end)
-    == gaps.gain_in(adds, area, area.last.row + 1)
-
-  if direction is :along_columns {
-    sum_by_rows_or_columns(
-      range_list(steps.first, steps.end),
-      range_list(lanes.first, lanes.end),
-      (row, column) => gaps.gain_at(adds, column, row),
-      row => gaps.gain_in_row(adds, row, lanes.first, lanes.end),
-      column => lane_gain(gaps, adds, direction, column, steps.first, steps.end),
-    )
-  }
-}
-
-// A pass gains nothing by leaving some of its lanes out.
-pub proof fn widen(
-  gaps: Gaps,
-  adds: Mix,
-  direction: Direction,
-  narrow: Extent,
-  wide: Extent,
-  steps: Extent,
-) {
-  require wide.first <= narrow.first <= narrow.end <= wide.end
-  claim 0
-    <= gain_of(gaps, adds, direction, narrow.first, narrow.end, steps.first, steps.end)
-    <= gain_of(gaps, adds, direction, wide.first, wide.end, steps.first, steps.end)
-
-  prove every lane in wide.first..wide.end {
-    lane_gain(gaps, adds, direction, lane, steps.first, steps.end) >= 0
-  }
-}
-
 // The lanes of a pass that the search tries, and that covers all of this area.
 spec fn lanes_over(area: Area, direction: Direction, grid: Grid, vessel: Vessel) -> Extent {
   width = vessel.lanes(grid, direction)
-  first = min(no_cable_spec.lanes_of(direction, area).first, direction.lanes(grid) - width)
+  first = min(lanes_of(direction, area).first, direction.lanes(grid) - width)
   Extent { first, end: first + width }
 }
 
@@ -127,7 +62,7 @@ proof fn is_searched(area: Area, direction: Direction, gaps: Gaps, vessel: Vesse
   require no_cable_spec.can_sail(direction, area, gaps.grid, vessel)
 
   spec lanes = lanes_over(area, direction, gaps.grid, vessel)
-  spec steps = no_cable_spec.steps_of(direction, area)
+  spec steps = steps_of(direction, area)
   claim 0 <= lanes.first < lanes.end <= direction.lanes(gaps.grid)
   claim 0 <= steps.first < steps.end <= direction.steps(gaps.grid)
   claim 0
@@ -135,7 +70,7 @@ proof fn is_searched(area: Area, direction: Direction, gaps: Gaps, vessel: Vesse
     <= gain_of(gaps, vessel.adds, direction, lanes.first, lanes.end, steps.first, steps.end)
 
   gain_of_area(direction, area, gaps, vessel.adds)
-  widen(gaps, vessel.adds, direction, no_cable_spec.lanes_of(direction, area), lanes, steps)
+  widen(gaps, vessel.adds, direction, lanes_of(direction, area), lanes, steps)
 }
 
 // If the search finds nothing, no pass at all would help.
@@ -183,8 +118,7 @@ proof fn comes_before(
 
   has_true_rate(course, gaps, vessel)
   is_searched(area, direction, gaps, vessel)
-  (lanes, steps) =
-    (lanes_over(area, direction, gaps.grid, vessel), no_cable_spec.steps_of(direction, area))
+  (lanes, steps) = (lanes_over(area, direction, gaps.grid, vessel), steps_of(direction, area))
   (pace, rate) = (vessel.pace(gaps.grid, direction), course.span.rate)
   most = gain_of(gaps, vessel.adds, direction, lanes.first, lanes.end, steps.first, steps.end)
   if not no_cable_spec.wins_tie(course.direction, course.area(), direction, area) {
@@ -200,20 +134,4 @@ proof fn comes_before(
     no_cable_spec.time(course.direction, course.area(), gaps.grid, vessel),
     no_cable_spec.time(direction, area, gaps.grid, vessel),
   )
-}
-
-// Rates compare alike in ticks and in parts of a minute.
-pub proof fn in_parts(
-  gain: Int,
-  most: Int,
-  cells: Int,
-  pace: Pace,
-  rate: Rate,
-  rate_time: Int,
-  time: Int,
-) {
-  require gain <= most and rate_time == rate.ticks * parts_per_tick
-  require time == (pace.turn + cells * pace.per_cell) * parts_per_tick
-  claim if is_within(most, cells, pace, rate) { gain * rate_time <= rate.gain * time }
-  claim if is_below(most, cells, pace, rate) { gain * rate_time < rate.gain * time }
 }

@@ -1,3 +1,5 @@
+import ../rates { Ticks }
+
 const nothing = Rate { gain: 0, ticks: 1 }
 
 // Returns the start and the end of the best span over cells with these gains.
