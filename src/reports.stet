@@ -220,7 +220,7 @@ fn list_proposals(
   }
 
   directions = Direction.all.filter(direction => (asked.direction else direction) == direction)
-  if not directions.any(direction => footprints.can_cover_a_cell(found.grid, ship, direction)) {
+  if not directions.any(direction => planner.can_cover_a_cell(found.grid, ship, direction)) {
     fail error.bad_request(
       if ship.tow is none {
         "The swath is narrower than a cell."

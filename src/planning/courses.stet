@@ -1,8 +1,6 @@
 // An extra pass, as either search returns it.
 import ../grid { Area, Grid }
 import ./rates { Rate, Span }
-import ./specs/cable_spec { Line }
-import ./specs/extents { Extent }
 import ./vessel { Direction, Heading, Point }
 
 // A pass over the lanes from `first_lane` up to `end_lane`, which isn't included. With a cable, its
@@ -25,8 +23,8 @@ pub fn Course.area(self) -> Area {
 
 // Where the vessel starts and ends, in the order sailed.
 pub fn Course.ends(self, grid: Grid) -> (Point, Point) {
-  claim @line().passes(result.0, if @heading is :forward { @span.start } else { @span.end }, grid)
-  claim @line().passes(result.1, if @heading is :forward { @span.end } else { @span.start }, grid)
+  claim @passes(result.0, if @heading is :forward { @span.start } else { @span.end }, grid)
+  claim @passes(result.1, if @heading is :forward { @span.end } else { @span.start }, grid)
 
   lower = @direction.point(grid, @first_lane, @end_lane, @span.start)
   upper = @direction.point(grid, @first_lane, @end_lane, @span.end)
@@ -38,16 +36,16 @@ pub fn rate_of(course: Course?) -> Rate { course?.span.rate else Rate { gain: 0,
 
 // ## What the claims mean
 
-pub spec fn Course.line(self) -> Line {
-  Line {
-    direction: @direction,
-    heading: @heading,
-    lanes: Extent { first: @first_lane, end: @end_lane },
-    steps: Extent { first: @span.start, end: @span.end },
-  }
-}
-
 pub spec fn Course.stays_on(self, grid: Grid) -> Bool {
   0 <= @first_lane < @end_lane <= @direction.lanes(grid)
     and 0 <= @span.start < @span.end <= @direction.steps(grid)
+}
+
+// The point is on the course at the edge before this step, or is half a millimetre below it.
+spec fn Course.passes(self, point: Point, step: Int, grid: Grid) -> Bool {
+  (x, y) = (point.x.units - grid.origin_x.units, point.y.units - grid.origin_y.units)
+  (width, height) = (grid.cell_width.units, grid.cell_height.units)
+  (along, across) = if @direction is :along_rows { (x, y) } else { (y, x) }
+  (length, breadth) = if @direction is :along_rows { (width, height) } else { (height, width) }
+  along == step * length and 0 <= (@first_lane + @end_lane) * breadth - 2 * across <= 1
 }

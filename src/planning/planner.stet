@@ -1,13 +1,17 @@
 // Ranks extra passes, each on the gaps that the ones before it would leave.
+//
+// There are two searches for the best pass, in the folders no_cable and with_cable. What they share
+// is in this folder. The folder specs says what "best" means for each, and only claims use it.
 part proofs/planner
 
 import ../cable { Mix, Range, Tally }
 import ../gaps { Gaps }
+import ../grid { Grid }
 import ../progress { Percent, Progress, Target }
 import ./courses { Course }
 import ./no_cable/search as no_cable
 import ./rates { Rate, beats }
-import ./specs/cable_spec
+import ./specs/cable_spec { line_of }
 import ./specs/no_cable_spec
 import ./vessel { Direction, Tow, Vessel, parts_per_tick }
 import ./with_cable/footprints
@@ -83,6 +87,14 @@ pub fn propose(
   proposals
 }
 
+// Whether some course in this direction would cover a whole cell.
+pub fn can_cover_a_cell(grid: Grid, vessel: Vessel, direction: Direction) -> Bool {
+  match vessel.tow {
+    some(tow) => footprints.can_cover_a_cell(grid, vessel, tow, direction)
+    none => vessel.lanes(grid, direction) > 0
+  }
+}
+
 // Takes the best pass on these gaps, fills what it covers, and returns it with the shortfall
 // removed.
 fn sail_best(edit gaps: Gaps, vessel: Vessel, directions: [Direction]) -> (Course, Tally)? {
@@ -106,13 +118,13 @@ fn sail_best(edit gaps: Gaps, vessel: Vessel, directions: [Direction]) -> (Cours
 
 // Gives each range's readings to the cells that it covers, and returns the shortfall removed.
 fn fill_behind(edit gaps: Gaps, course: Course, vessel: Vessel, tow: Tow) -> Tally {
-  claim gaps == course.line().leaves(old gaps, vessel, tow)
+  claim gaps == line_of(course).leaves(old gaps, vessel, tow)
   claim result.near == (old gaps).near() - gaps.near()
   claim result.middle == (old gaps).middle() - gaps.middle()
   claim result.far == (old gaps).far() - gaps.far()
-  claim result.near + result.middle + result.far == course.line().gain(old gaps, vessel, tow)
+  claim result.near + result.middle + result.far == line_of(course).gain(old gaps, vessel, tow)
 
-  proof course.line().gains_range_by_range(gaps, vessel, tow)
+  proof line_of(course).gains_range_by_range(gaps, vessel, tow)
   near = fill_range(edit gaps, course, :near, vessel, tow)
   middle = fill_range(edit gaps, course, :middle, vessel, tow)
   far = fill_range(edit gaps, course, :far, vessel, tow)
@@ -120,15 +132,15 @@ fn fill_behind(edit gaps: Gaps, course: Course, vessel: Vessel, tow: Tow) -> Tal
 }
 
 fn fill_range(edit gaps: Gaps, course: Course, range: Range, vessel: Vessel, tow: Tow) -> Size {
-  claim gaps == course.line().range_leaves(range, old gaps, vessel, tow)
-  claim result == course.line().range_gain(range, old gaps, vessel, tow)
+  claim gaps == line_of(course).range_leaves(range, old gaps, vessel, tow)
+  claim result == line_of(course).range_gain(range, old gaps, vessel, tow)
   claim (old gaps).near() - gaps.near() == if range is :near { result } else { 0 }
   claim (old gaps).middle() - gaps.middle() == if range is :middle { result } else { 0 }
   claim (old gaps).far() - gaps.far() == if range is :far { result } else { 0 }
 
   cover = footprints.cover(course, range, gaps.grid, vessel, tow)
-  proof course.line().gains_its_cover(range, cover, gaps, vessel, tow)
-  proof course.line().fills_its_cover(range, cover, gaps, vessel, tow)
+  proof line_of(course).gains_its_cover(range, cover, gaps, vessel, tow)
+  proof line_of(course).fills_its_cover(range, cover, gaps, vessel, tow)
   area = cover else return 0
   gaps.fill(area, vessel.adds.only(range)).total()
 }
@@ -138,7 +150,7 @@ fn fill_range(edit gaps: Gaps, course: Course, range: Range, vessel: Vessel, tow
 
 spec fn left_after(course: Course, gaps: Gaps, vessel: Vessel) -> Gaps {
   opaque
-  if vessel.tow is some(tow) { return course.line().leaves(gaps, vessel, tow) }
+  if vessel.tow is some(tow) { return line_of(course).leaves(gaps, vessel, tow) }
   if not course.stays_on(gaps.grid) { return gaps }
   gaps.after(course.area(), vessel.adds)
 }
@@ -147,8 +159,8 @@ spec fn left_after(course: Course, gaps: Gaps, vessel: Vessel) -> Gaps {
 spec fn is_best(course: Course, gaps: Gaps, vessel: Vessel, directions: [Direction]) -> Bool {
   opaque
   match vessel.tow {
-    some(tow) => course.line().is_best(gaps, vessel, tow, directions)
-      and course.line().has_rate(course.span.rate, gaps, vessel, tow)
+    some(tow) => line_of(course).is_best(gaps, vessel, tow, directions)
+      and line_of(course).has_rate(course.span.rate, gaps, vessel, tow)
     none => course.stays_on(gaps.grid)
       and course.heading is :forward
       and no_cable_spec.is_best(course.direction, course.area(), gaps, vessel, directions)
@@ -211,9 +223,9 @@ proof fn is_no_better(
 
   (one, two) = (first.course, second.course)
   if vessel.tow is some(tow) {
-    two.line().gains_less_after(one.line(), gaps, vessel, tow)
-    prove one.line().comes_first(two.line(), gaps, vessel, tow)
-    less_is_no_better(one.span.rate, two.span.rate, two.line().gain(gaps, vessel, tow))
+    line_of(two).gains_less_after(line_of(one), gaps, vessel, tow)
+    prove line_of(one).comes_first(line_of(two), gaps, vessel, tow)
+    less_is_no_better(one.span.rate, two.span.rate, line_of(two).gain(gaps, vessel, tow))
   } else {
     gaps.gains_less_after(one.area(), vessel.adds, two.area())
     prove no_cable_spec.comes_first(

@@ -302,7 +302,7 @@ test "with a cable, each proposal is the first of the best of all lines on the g
   var planned = scattered(columns, rows, seed), left = copy planned
   lines = every_line(left.grid, vessel, tow, directions)
   expect lines.is_empty()
-    == directions.all(direction => not footprints.can_cover_a_cell(left.grid, vessel, direction))
+    == directions.all(direction => not can_cover_a_cell(left.grid, vessel, direction))
 
   proposals = propose(edit planned, required, vessel, directions, 12)
   for proposal in proposals {

@@ -85,8 +85,8 @@ proof fn best_is_unique(
   claim one == two
 
   if vessel.tow is some(tow) {
-    prove one.line().wins_tie(two.line()) and two.line().wins_tie(one.line())
-    prove one.line() == two.line()
+    prove line_of(one).wins_tie(line_of(two)) and line_of(two).wins_tie(line_of(one))
+    prove line_of(one) == line_of(two)
   } else {
     prove no_cable_spec.comes_first(
       one.direction,

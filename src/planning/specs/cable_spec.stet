@@ -7,11 +7,20 @@ import ../../gaps { Gaps, less }
 import ../../grid { Area, Grid }
 import ../courses { Course }
 import ../rates { Rate }
-import ../vessel { Direction, Heading, Point, Tow, Vessel, parts_per_tick }
+import ../vessel { Direction, Heading, Tow, Vessel, parts_per_tick }
 import ./extents { Extent }
 
 // The vessel sails the length of `steps`, down the middle of `lanes`. Both may be off the grid.
 pub spec data Line { direction: Direction, heading: Heading, lanes: Extent, steps: Extent }
+
+pub spec fn line_of(course: Course) -> Line {
+  Line {
+    direction: course.direction,
+    heading: course.heading,
+    lanes: Extent { first: course.first_lane, end: course.end_lane },
+    steps: Extent { first: course.span.start, end: course.span.end },
+  }
+}
 
 // A cell's size along the line and across it, in millimetres.
 spec fn Line.cell_length(self, grid: Grid) -> Int {
@@ -148,14 +157,6 @@ pub proof fn Line.whole_range_passes_over(
   claim @strip_holds(offset, lane, step, grid, vessel, tow)
 }
 
-// The point is on the line at the edge before this step, or is half a millimetre below it.
-pub spec fn Line.passes(self, point: Point, step: Int, grid: Grid) -> Bool {
-  (x, y) = (point.x.units - grid.origin_x.units, point.y.units - grid.origin_y.units)
-  (along, across) = if @direction is :along_rows { (x, y) } else { (y, x) }
-  along == step * @cell_length(grid)
-    and 0 <= (@lanes.first + @lanes.end) * @cell_breadth(grid) - 2 * across <= 1
-}
-
 // ## What a line removes
 
 spec fn Line.gain_at(
@@ -261,16 +262,16 @@ pub spec fn Line.is_best(
   @is_allowed(gaps.grid, vessel, tow, directions)
     and @gain(gaps, vessel, tow) > 0
     and every other: Course {
-      if other.line().is_allowed(gaps.grid, vessel, tow, directions) {
-        @comes_first(other.line(), gaps, vessel, tow)
+      if line_of(other).is_allowed(gaps.grid, vessel, tow, directions) {
+        @comes_first(line_of(other), gaps, vessel, tow)
       }
     }
 }
 
 pub spec fn nothing_helps(gaps: Gaps, vessel: Vessel, tow: Tow, directions: [Direction]) -> Bool {
   every course: Course {
-    if course.line().is_allowed(gaps.grid, vessel, tow, directions) {
-      course.line().gain(gaps, vessel, tow) <= 0
+    if line_of(course).is_allowed(gaps.grid, vessel, tow, directions) {
+      line_of(course).gain(gaps, vessel, tow) <= 0
     }
   }
 }

@@ -3,7 +3,7 @@ import json { Json }
 import ../../cable { Offset, Range }
 import ../../grid { Area, Grid }
 import ../courses { Course }
-import ../specs/cable_spec { Line }
+import ../specs/cable_spec { Line, line_of }
 import ../vessel { Direction, Heading, Tow, Vessel }
 
 // Half of the longest cable is this many of the shortest steps.
@@ -75,8 +75,7 @@ fn lanes_at(
 }
 
 // Whether some course in this direction covers a cell, in any range.
-pub fn can_cover_a_cell(grid: Grid, vessel: Vessel, direction: Direction) -> Bool {
-  tow = vessel.tow else return vessel.lanes(grid, direction) > 0
+pub fn can_cover_a_cell(grid: Grid, vessel: Vessel, tow: Tow, direction: Direction) -> Bool {
   Range.all.any(range => {
     footprint = Footprint(grid, vessel, tow, direction, :forward, range)
     footprint.first_lane < footprint.end_lane
@@ -90,7 +89,7 @@ pub inline fn on_grid(edge: Int, count: Size) -> Size { edge.clamp(0, count) }
 // The grid's cells that a range covers, or none if it covers none.
 pub fn cover(course: Course, range: Range, grid: Grid, vessel: Vessel, tow: Tow) -> Area? {
   require course.end_lane - course.first_lane == vessel.block(grid, course.direction)
-  claim course.line().has_cover(range, result, grid, vessel, tow)
+  claim line_of(course).has_cover(range, result, grid, vessel, tow)
 
   direction = course.direction
   footprint = Footprint(grid, vessel, tow, direction, course.heading, range)

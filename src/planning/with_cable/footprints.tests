@@ -22,7 +22,7 @@ test "a range covers the cells that both of its ends hold, and each channel betw
   grid = grid_of(columns, rows)
   block = vessel.block(grid, direction)
   if block == 0 {
-    expect not can_cover_a_cell(grid, vessel, direction)
+    expect not can_cover_a_cell(grid, vessel, tow, direction)
     return
   }
 
@@ -34,7 +34,7 @@ test "a range covers the cells that both of its ends hold, and each channel betw
     offset = rng.below(tow.length.units + 1)
     for range in Range.all {
       area = cover(course, range, grid, vessel, tow)
-      expect area is none or can_cover_a_cell(grid, vessel, direction)
+      expect area is none or can_cover_a_cell(grid, vessel, tow, direction)
       for row in 0..=rows {
         for column in 0..=columns {
           is_covered = has_cell(area, column, row)
@@ -61,5 +61,5 @@ test "a millimetre more of drift can leave no range a whole lane" {
     tow,
   }
 
-  expect can_cover_a_cell(grid, vessel, :along_rows) == (-600 <= tail_drift <= 600)
+  expect can_cover_a_cell(grid, vessel, tow, :along_rows) == (-600 <= tail_drift <= 600)
 }

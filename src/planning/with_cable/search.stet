@@ -7,7 +7,7 @@ import ../../grid { Area }
 import ../courses { Course, rate_of }
 import ../lane_gains
 import ../rates { Rate, beats, is_below, is_within }
-import ../specs/cable_spec { Line }
+import ../specs/cable_spec { Line, line_of }
 import ../specs/extents { Extent }
 import ../vessel { Direction, Heading, Tow, Vessel, in_parts }
 import ./footprints { Footprint, clipped }
@@ -17,8 +17,8 @@ import ./totals { Totals }
 // Returns the best course in any of these directions, or none if no course would remove anything.
 pub fn best_course(gaps: Gaps, vessel: Vessel, tow: Tow, directions: [Direction]) -> Course? {
   claim match result {
-    some(course) => course.line().is_best(gaps, vessel, tow, directions)
-      and course.line().has_rate(course.span.rate, gaps, vessel, tow)
+    some(course) => line_of(course).is_best(gaps, vessel, tow, directions)
+      and line_of(course).has_rate(course.span.rate, gaps, vessel, tow)
     none => cable_spec.nothing_helps(gaps, vessel, tow, directions)
   }
 
@@ -137,7 +137,7 @@ spec fn gives_way(
     (line.gain(gaps, vessel, tow), line.steps.size(), vessel.pace(gaps.grid, line.direction))
   course = best else return is_within(gain, cells, pace, floor)
   is_within(gain, cells, pace, course.span.rate)
-    and (course.line().wins_tie(line) or is_below(gain, cells, pace, course.span.rate))
+    and (line_of(course).wins_tie(line) or is_below(gain, cells, pace, course.span.rate))
 }
 
 spec fn is_best_on(
@@ -151,12 +151,12 @@ spec fn is_best_on(
 ) -> Bool {
   (if best is some(course) {
     is_on(course, direction, heading, gaps, vessel)
-      and course.line().has_rate(course.span.rate, gaps, vessel, tow)
+      and line_of(course).has_rate(course.span.rate, gaps, vessel, tow)
       and beats(course.span.rate, floor)
   })
     and every other: Course {
       if is_on(other, direction, heading, gaps, vessel) {
-        gives_way(other.line(), best, floor, gaps, vessel, tow)
+        gives_way(line_of(other), best, floor, gaps, vessel, tow)
       }
     }
 }

@@ -26,7 +26,7 @@ proof fn sweep_gives_gain(
 ) {
   require is_sweep_of(sweep, range, course.direction, course.heading, gaps, vessel, tow)
   require is_on(course, course.direction, course.heading, gaps, vessel)
-  claim course.line().range_gain(range, gaps, vessel, tow)
+  claim line_of(course).range_gain(range, gaps, vessel, tow)
     == sweep.gain(course.first_lane, course.span.start, course.span.end)
 
   (direction, footprint, adds) = (course.direction, sweep.footprint, vessel.adds.only(range))
@@ -41,14 +41,14 @@ proof fn sweep_gives_gain(
   }
 
   if lanes.size() <= 0 or steps.size() <= 0 {
-    course.line().gains_its_cover(range, none, gaps, vessel, tow)
+    line_of(course).gains_its_cover(range, none, gaps, vessel, tow)
   } else {
     area = Area {
       first: direction.cell(lanes.first, steps.first),
       last: direction.cell(lanes.end - 1, steps.end - 1),
     }
 
-    course.line().gains_its_cover(range, area, gaps, vessel, tow)
+    line_of(course).gains_its_cover(range, area, gaps, vessel, tow)
     lane_gains.gain_of_area(direction, area, gaps, adds)
     sweep.totals.give_gain(lanes, steps, gaps, adds, direction)
   }
@@ -68,7 +68,7 @@ proof fn sweeps_give_gains(
   claim ranges.are_sound()
   claim every course: Course {
     if is_on(course, direction, heading, gaps, vessel) {
-      course.line().gain(gaps, vessel, tow)
+      line_of(course).gain(gaps, vessel, tow)
         == ranges.gain(course.first_lane, course.span.start, course.span.end)
     }
   } by {
@@ -91,14 +91,14 @@ spec data Problem { gaps: Gaps, vessel: Vessel, tow: Tow, directions: [Direction
 spec fn turn_of(direction: Direction, heading: Heading) -> Int { 2 * Int(direction) + Int(heading) }
 
 spec fn Problem.allows(self, course: Course) -> Bool {
-  course.line().is_allowed(@gaps.grid, @vessel, @tow, @directions)
+  line_of(course).is_allowed(@gaps.grid, @vessel, @tow, @directions)
 }
 
 spec fn Problem.all_give_way(self, turn: Int, best: Course?) -> Bool {
   opaque
   every other: Course {
     if @allows(other) and turn_of(other.direction, other.heading) < turn {
-      gives_way(other.line(), best, rate_of(none), @gaps, @vessel, @tow)
+      gives_way(line_of(other), best, rate_of(none), @gaps, @vessel, @tow)
     }
   }
 }
@@ -108,13 +108,13 @@ spec fn Problem.is_best_before(self, turn: Int, best: Course?) -> Bool {
     and if best is some(course) {
       @allows(course)
         and turn_of(course.direction, course.heading) < turn
-        and course.line().has_rate(course.span.rate, @gaps, @vessel, @tow)
+        and line_of(course).has_rate(course.span.rate, @gaps, @vessel, @tow)
         and course.span.rate.gain > 0
     }
 }
 
 proof fn Problem.has_one_block(self, course: Course) {
-  claim course.line().fills_swath(@gaps.grid, @vessel)
+  claim line_of(course).fills_swath(@gaps.grid, @vessel)
     == is_on(course, course.direction, course.heading, @gaps, @vessel)
 }
 
@@ -146,10 +146,10 @@ proof fn Problem.advance(
   if better is some(course) { @has_one_block(course) }
   prove every other: Course {
     if @allows(other) and turn_of(other.direction, other.heading) <= turn {
-      gives_way(other.line(), better else best, rate_of(none), @gaps, @vessel, @tow)
+      gives_way(line_of(other), better else best, rate_of(none), @gaps, @vessel, @tow)
     }
   } by {
-    line = other.line()
+    line = line_of(other)
     if turn_of(other.direction, other.heading) < turn and better is some(course) {
       (gain, pace) = (line.gain(@gaps, @vessel, @tow), @vessel.pace(@gaps.grid, line.direction))
       rates.raise(gain, line.steps.size(), pace, rate_of(best), course.span.rate)
@@ -160,22 +160,23 @@ proof fn Problem.advance(
 proof fn Problem.finish(self, best: Course?) {
   require @is_best_before(4, best)
   claim match best {
-    some(course) => course.line().is_best(@gaps, @vessel, @tow, @directions)
+    some(course) => line_of(course).is_best(@gaps, @vessel, @tow, @directions)
     none => cable_spec.nothing_helps(@gaps, @vessel, @tow, @directions)
   }
 
   prove every other: Course {
     if @allows(other) {
       match best {
-        some(course) => course.line().comes_first(other.line(), @gaps, @vessel, @tow)
-        none => other.line().gain(@gaps, @vessel, @tow) <= 0
+        some(course) => line_of(course).comes_first(line_of(other), @gaps, @vessel, @tow)
+        none => line_of(other).gain(@gaps, @vessel, @tow) <= 0
       }
     }
   } by {
-    line = other.line()
+    line = line_of(other)
     if best is some(course) {
       (gain, pace) = (line.gain(@gaps, @vessel, @tow), @vessel.pace(@gaps.grid, line.direction))
-      (best_time, time) = (course.line().time(@gaps.grid, @vessel), line.time(@gaps.grid, @vessel))
+      (best_time, time) =
+        (line_of(course).time(@gaps.grid, @vessel), line.time(@gaps.grid, @vessel))
       in_parts(gain, gain, line.steps.size(), pace, course.span.rate, best_time, time)
     }
   }
