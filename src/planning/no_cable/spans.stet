@@ -2,6 +2,10 @@
 // time.
 //
 // A line is given by its running totals: `totals[n]` is what a pass over its first n cells gains.
+//
+// with_cable/marks.stet has the same method in a more general form. They stay two for speed: a mark
+// has three numbers where a total has one, and a line of 4,000,000 cells took twice as long with
+// marks. A change to the method, or to how it settles ties, belongs in both.
 import ../rates { Pace, Rate, Span, beats, is_below, is_within }
 
 // Returns the span with the highest rate, or none if no span beats `floor`. This is Dinkelbach's
@@ -77,7 +81,7 @@ fn furthest_ahead(totals: [Int], pace: Pace, rate: Rate) -> Span? {
 
 // ## What the claims mean
 
-pub spec fn none_beats(totals: [Int], pace: Pace, rate: Rate) -> Bool {
+spec fn none_beats(totals: [Int], pace: Pace, rate: Rate) -> Bool {
   every end in 0..totals.size {
     every start in 0..end {
       is_within(totals[end] - totals[start], end - start, pace, rate)
@@ -85,7 +89,7 @@ pub spec fn none_beats(totals: [Int], pace: Pace, rate: Rate) -> Bool {
   }
 }
 
-pub spec fn wins_ties(span: Span, totals: [Int], pace: Pace) -> Bool {
+spec fn wins_ties(span: Span, totals: [Int], pace: Pace) -> Bool {
   every end in 0..totals.size {
     every start in 0..end {
       span.wins_tie(start, end)
@@ -95,7 +99,7 @@ pub spec fn wins_ties(span: Span, totals: [Int], pace: Pace) -> Bool {
 }
 
 // The span is on the line, and has its true rate.
-pub spec fn is_on_line(span: Span, totals: [Int], pace: Pace) -> Bool {
+spec fn is_on_line(span: Span, totals: [Int], pace: Pace) -> Bool {
   0 <= span.start
     and span.end < totals.size
     and span.rate.gain == totals[span.end] - totals[span.start]

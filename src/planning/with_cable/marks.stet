@@ -1,5 +1,6 @@
 // Where to begin and end a pass along one line, when there's a cable. Its ranges begin and end at
 // different distances from the vessel, so unlike with no cable, each end has a total of its own.
+// no_cable/spans.stet has the same method for plain totals, and says why they stay two.
 import ../rates { Pace, Rate, Span, beats, is_below, is_within }
 
 // A span starts at one mark, and ends `shortest` cells after that mark or a later one. It gains the
