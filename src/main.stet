@@ -19,6 +19,7 @@ import ./queries
 import ./rejections
 import ./reports
 import ./surveys
+import ./uploads
 
 // Only these functions write to the database. Those of coverage keep the counts in step with the
 // readings and the rejections, and the others mustn't write to any of those three tables.
@@ -28,8 +29,8 @@ claim never uses Db.write except [
   coverage.reject,
   coverage.withdraw,
   holds.hold_shots,
-  passes.find_or_add,
-  passes.save_numbers,
+  uploads.find_or_add,
+  uploads.save_numbers,
   passes.delete_pass,
   surveys.add_survey,
   accounts.add_account,
@@ -52,6 +53,7 @@ fn add_routes(edit router: http.Router<Bearer>) {
   router.ignore_idempotency_keys()
   accounts.add_routes(edit router)
   surveys.add_routes(edit router)
+  uploads.add_routes(edit router)
   passes.add_routes(edit router)
   rejections.add_routes(edit router)
   reports.add_routes(edit router)
