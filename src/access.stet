@@ -185,6 +185,11 @@ pub fn rejections(survey: Int) -> sql.Rows<Rejections> {
   Rejections.rows().where("survey_key(survey_id) @> {survey}::bigint").read_only()
 }
 
+// A rejection's times, to test as `{rejected_times} @> time`. This has to be just what the index
+// rejection_by_survey_and_time has. With another form, such as `between`, Postgres would again go
+// through all of the survey's rejections for each shot.
+pub const rejected_times: Sql = "tstzrange(rejection.first_shot, rejection.last_shot, '[]')"
+
 pub fn rejections_to_change(_: Quality, turn: Turn) -> sql.Writable<Rejections, sql.Everyone> {
   Rejections.rows().where("survey_id = {turn.survey}")
 }

@@ -6,7 +6,7 @@ import error
 import json { Json }
 import sql { Row }
 import server/db { Db, Tx }
-import ./access { Navigator, Quality, Turn }
+import ./access { Navigator, Quality, Turn, rejected_times }
 import ./cable { Range, Tally }
 import ./gaps { Gaps }
 import ./grid { Cell }
@@ -52,25 +52,49 @@ pub fn stored(survey: Int, which: Selection) -> sql.Rows<Placed> {
   }
 }
 
+// Adds a column to some shots, by their `fired_at`. `rejected_channels` has the channels that are
+// rejected at that time, as an int4multirange, and is null if there are none.
+pub fn with_rejected_channels<Shot: sql.Named, Judged: Row + record of Row>(
+  survey: Int,
+  shots: sql.Rows<Shot>,
+) -> sql.Rows<Judged> {
+  """
+    select shot.*, rejected.channels as rejected_channels
+    from (select * from {shots}) shot,
+    lateral (
+      select range_agg(int4range(first_channel, last_channel, '[]')) as channels
+      from {access.rejections(survey)} where {rejected_times} @> shot.fired_at) rejected
+    """
+}
+
+data ShotOnGrid is Row {
+  fired_at: Moment,
+  channels: List<Int>?,
+  cell_columns: List<Int>?,
+  cell_rows: List<Int>?,
+  cable_ranges: List<Text>?,
+}
+
+data JudgedShot is Row { shot: ShotOnGrid, rejected_channels: Text? }
+
 pub data Accepted is Row { cell_column: Int?, cell_row: Int?, cable_range: Range? }
 
 // Those of these readings that count: they're on the grid, and no rejected stretch has them.
 // They're grouped by shot so that the rejections are searched once for each shot, and not for each
 // reading.
 pub fn accepted_among(survey: Int, which: sql.Rows<Placed>) -> sql.Rows<Accepted> {
+  shots: sql.Rows<ShotOnGrid> = """
+    select fired_at, array_agg(channel) as channels, array_agg(cell_column) as cell_columns,
+      array_agg(cell_row) as cell_rows, array_agg(cable_range) as cable_ranges
+    from {which} where cell_row is not null group by fired_at
+    """
+  judged: sql.Rows<JudgedShot> = with_rejected_channels(survey, shots)
   """
     select echo.cell_column, echo.cell_row, echo.cable_range
-    from (
-      select fired_at, array_agg(channel) as channels, array_agg(cell_column) as cell_columns,
-        array_agg(cell_row) as cell_rows, array_agg(cable_range) as cable_ranges
-      from {which} where cell_row is not null group by fired_at) shot,
-    lateral (
-      select range_agg(int4range(first_channel, last_channel, '[]')) as channels
-      from {access.rejections(survey)}
-      where tstzrange(first_shot, last_shot, '[]') @> shot.fired_at) rejected,
+    from (select * from {judged}) shot,
     unnest(shot.channels, shot.cell_columns, shot.cell_rows, shot.cable_ranges)
       as echo (channel, cell_column, cell_row, cable_range)
-    where (rejected.channels @> echo.channel) is not true
+    where (shot.rejected_channels @> echo.channel) is not true
     """
 }
 
