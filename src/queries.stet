@@ -6,7 +6,9 @@ import url
 import server/http
 import server/owned
 import ./access { Bearer }
-import ./reports
+import ./reports/cell_report { Window }
+import ./reports/patch_report { Paging }
+import ./reports/plan_request { PlanRequest }
 
 const names_in<Query: http.Query>: List<Str> = format.names_of<Query, http.InQuery>()
 
@@ -17,9 +19,9 @@ fn names_taken(pattern: Str, writes: Bool) -> [Str] {
   match pattern {
     "/accounts" | "/surveys" | "/surveys/:survey/rejections" => names_in<owned.Wanted<100>>
     "/surveys/:survey/passes" => names_in<owned.Wanted<1000>>
-    "/surveys/:survey/cells" => names_in<reports.Window>
-    "/surveys/:survey/patches" | "/surveys/:survey/patches/:column/:row" => names_in<reports.Paging>
-    "/surveys/:survey/proposals" => names_in<reports.PlanRequest>
+    "/surveys/:survey/cells" => names_in<Window>
+    "/surveys/:survey/patches" | "/surveys/:survey/patches/:column/:row" => names_in<Paging>
+    "/surveys/:survey/proposals" => names_in<PlanRequest>
     else => []
   }
 }
