@@ -9,6 +9,7 @@ import server/owned
 import server/verbs { Verbs }
 import ./access { Admin, Bearer, Role }
 import ./names { Name }
+import ./queries
 
 pub fn add_routes(edit router: http.Router<Bearer>) {
   router.read("GET /accounts", list_accounts)
@@ -17,10 +18,14 @@ pub fn add_routes(edit router: http.Router<Bearer>) {
   router.change("DELETE /accounts/:id/token", revoke_token)
 }
 
+pub const query_names: List<queries.Taken> = [queries.taken_by<Paging>("GET /accounts")]
+
+type Paging = owned.Wanted<100>
+
 data NewAccount is Json { name: Name, role: Role }
 data Account is Json, Row { id: Int, name: Text, role: Role }
 
-fn list_accounts(admin: Staff<Bearer>, paging: owned.Wanted<100>) -> Page<Account> {
+fn list_accounts(admin: Staff<Bearer>, paging: Paging) -> Page<Account> {
   db.page<Account>(access.accounts(admin), "id", paging.page())
 }
 

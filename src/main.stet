@@ -60,6 +60,12 @@ fn add_routes(edit router: http.Router<Bearer>) {
   router.health("/healthz", () => true)
 }
 
+const query_names = accounts.query_names
+  + surveys.query_names
+  + passes.query_names
+  + rejections.query_names
+  + reports.query_names
+
 // HOSTS lists the names that the server answers to, and DATABASE_URL names the database.
 fn main() {
   system.private_file_modes()  // so that this machine's other users can't read what it saves
@@ -93,7 +99,7 @@ fn main() {
           request => access.sign_in(request, admin_token),
           http.json_errors,
           add_routes,
-          order: queries.KnownNamesOnly {},
+          order: queries.KnownNamesOnly { listed: query_names },
         )
       }
     })

@@ -11,6 +11,7 @@ import server/verbs { Verbs }
 import ./access { Bearer, Navigator, Turn }
 import ./coverage
 import ./holds
+import ./queries
 import ./surveys
 
 pub fn add_routes(edit router: http.Router<Bearer>) {
@@ -22,9 +23,15 @@ pub fn add_routes(edit router: http.Router<Bearer>) {
   router.read("GET /surveys/:survey/passes", list_passes)
 }
 
+pub const query_names: List<queries.Taken> = [
+  queries.taken_by<Paging>("GET /surveys/:survey/passes"),
+]
+
+type Paging = owned.Wanted<1000>
+
 pub data Pass is Json, Row { id: Int, name: Text }
 
-fn list_passes(_: SignedIn<Bearer>, survey: Int, paging: owned.Wanted<1000>) -> Page<Pass> {
+fn list_passes(_: SignedIn<Bearer>, survey: Int, paging: Paging) -> Page<Pass> {
   db.page<Pass>(access.passes(surveys.find(survey).id), "id", paging.page())
 }
 

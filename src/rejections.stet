@@ -9,6 +9,7 @@ import server/row
 import server/verbs { Verbs }
 import ./access { Bearer, Quality }
 import ./coverage { Rejection }
+import ./queries
 import ./readings { Stretch }
 import ./surveys
 
@@ -20,6 +21,12 @@ pub fn add_routes(edit router: http.Router<Bearer>) {
 
   router.read("GET /surveys/:survey/rejections", list_rejections)
 }
+
+pub const query_names: List<queries.Taken> = [
+  queries.taken_by<Paging>("GET /surveys/:survey/rejections"),
+]
+
+type Paging = owned.Wanted<100>
 
 type Reason = Text where 1 <= it.char_count() <= 1000
 data NewRejection is Json { stretch: Stretch, reason: Reason }
@@ -43,7 +50,7 @@ fn withdraw(staff: Quality, survey: Int, id: Int) {
   access.in_turn(survey, staff.bearer, (tx, turn) => coverage.withdraw(edit tx, staff, turn, id))
 }
 
-fn list_rejections(_: SignedIn<Bearer>, survey: Int, paging: owned.Wanted<100>) -> Page<Rejection> {
+fn list_rejections(_: SignedIn<Bearer>, survey: Int, paging: Paging) -> Page<Rejection> {
   // The `offset` makes Postgres find this survey's first, and not go through every survey's by id.
   own: sql.Rows<Rejection> = "select * from {access.rejections(surveys.find(survey).id)} offset 0"
   db.page<Rejection>(own, "id", paging.page())

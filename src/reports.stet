@@ -14,3 +14,5 @@ pub fn add_routes(edit router: http.Router<Bearer>) {
     plan_report.add_routes(edit group)
   })
 }
+
+pub const query_names = cell_report.query_names + patch_report.query_names + plan_report.query_names

@@ -10,12 +10,17 @@ import ./access { Admin, Bearer }
 import ./cable { Cable, Mix }
 import ./grid { Grid }
 import ./names { Name }
+import ./queries
 
 pub fn add_routes(edit router: http.Router<Bearer>) {
   router.change("POST /surveys", add_survey)
   router.read("GET /surveys", list_surveys)
   router.read("GET /surveys/:survey", show_survey)
 }
+
+pub const query_names: List<queries.Taken> = [queries.taken_by<Paging>("GET /surveys")]
+
+type Paging = owned.Wanted<100>
 
 data NewSurvey is Json { name: Name, grid: Grid, cable: Cable, required: Mix }
 
@@ -37,7 +42,7 @@ fn add_survey(admin: Admin, edit tx: Tx, new: NewSurvey) -> Created<Survey> {
   Created(added else fail error.conflict("A survey has that name already.", code: "name_taken"))
 }
 
-fn list_surveys(_: SignedIn<Bearer>, paging: owned.Wanted<100>) -> Page<Survey> {
+fn list_surveys(_: SignedIn<Bearer>, paging: Paging) -> Page<Survey> {
   db.page<Survey>(access.surveys(), "id", paging.page())
 }
 

@@ -7,16 +7,21 @@ import ../access { Bearer }
 import ../cable { Mix, Tally }
 import ../coverage
 import ../grid { Cell }
+import ../queries
 import ../surveys
 
 pub fn add_routes(edit router: http.Router<Bearer>) {
   router.read("GET /surveys/:survey/cells", list_cells)
 }
 
+pub const query_names: List<queries.Taken> = [
+  queries.taken_by<Window>("GET /surveys/:survey/cells"),
+]
+
 // A rectangle of cells, which may reach past the grid's far edges.
 type WindowSize = Int where 1 <= it <= 200
 
-pub data Window is http.Query {
+data Window is http.Query {
   column: Size = 0,
   row: Size = 0,
   columns: WindowSize = 50,

@@ -8,6 +8,7 @@ import ../coverage
 import ../grid { Area }
 import ../patches { Patch }
 import ../progress { Percent, Progress }
+import ../queries
 import ../surveys
 
 pub fn add_routes(edit router: http.Router<Bearer>) {
@@ -15,9 +16,14 @@ pub fn add_routes(edit router: http.Router<Bearer>) {
   router.read("GET /surveys/:survey/patches/:column/:row", show_patch)
 }
 
+pub const query_names: List<queries.Taken> = [
+  queries.taken_by<Paging>("GET /surveys/:survey/patches"),
+  queries.taken_by<Paging>("GET /surveys/:survey/patches/:column/:row"),
+]
+
 // Patches aren't stored, so a page of them goes by position.
 type PageSize = Int where 1 <= it <= 10_000
-pub data Paging is http.Query { skip: Size = 0, limit: PageSize = 100 }
+data Paging is http.Query { skip: Size = 0, limit: PageSize = 100 }
 
 fn Paging.of<T: Copy>(self, all: [T]) -> List<T> {
   copy all[min(@skip, all.size)..].first_items(@limit)

@@ -10,12 +10,17 @@ import ../planning/planner { Proposal }
 import ../planning/vessel { Direction, Heading, Point, Vessel }
 import ../planning/with_cable/footprints { Covers }
 import ../progress { Percent, Progress }
+import ../queries
 import ../surveys
 import ./plan_request { PlanRequest }
 
 pub fn add_routes(edit router: http.Router<Bearer>) {
   router.read("GET /surveys/:survey/proposals", list_proposals)
 }
+
+pub const query_names: List<queries.Taken> = [
+  queries.taken_by<PlanRequest>("GET /surveys/:survey/proposals"),
+]
 
 type Rounded = Decimal(3)
 
