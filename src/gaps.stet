@@ -50,10 +50,6 @@ pub fn Gaps.fill(edit self, area: Area, adds: Mix) -> Tally {
   claim result.far == (old self).far() - @far()
   claim result.near + result.middle + result.far
     == (old self).gain_in(adds, area, area.last.row + 1)
-  claim @grid == old @grid and every index in 0..@cells.size {
-    is_after(@cells[index], (old @cells)[index], adds, is_in(area, @grid, index))
-  }
-
   claim self == (old self).after(area, adds)
 
   var removed = Tally {}
@@ -71,14 +67,11 @@ pub fn Gaps.fill(edit self, area: Area, adds: Mix) -> Tally {
         == (old self).gain_in(adds, area, row)
           + (old self).gain_in_row(adds, row, area.first.column, column)
       invariant @grid == old @grid and every index in 0..@cells.size {
-        is_after(
-          @cells[index],
-          (old @cells)[index],
-          adds,
-          is_in(area, @grid, index)
-            and (index / @grid.columns < row
-              or index / @grid.columns == row and index % @grid.columns < column),
-        )
+        is_filled = is_in(area, @grid, index)
+          and (index / @grid.columns < row
+            or index / @grid.columns == row and index % @grid.columns < column)
+        @cells[index]
+          == if is_filled { less((old @cells)[index], adds) } else { (old @cells)[index] }
       }
 
       edit shortfall = @cells[@grid.index_of(Cell { column, row })]
@@ -106,22 +99,12 @@ pub spec fn Gaps.after(self, area: Area, adds: Mix) -> Gaps {
   Gaps { grid: @grid, cells }
 }
 
+// A cell that's covered lacks less in each range, by that range's extra readings alone.
 pub spec fn less(lacks: Mix, adds: Mix) -> Mix {
   Mix {
     near: u16(max(lacks.near - adds.near, 0)),
     middle: u16(max(lacks.middle - adds.middle, 0)),
     far: u16(max(lacks.far - adds.far, 0)),
-  }
-}
-
-// A cell that's covered lacks less in each range, by that range's extra readings alone.
-spec fn is_after(after: Mix, before: Mix, adds: Mix, is_covered: Bool) -> Bool {
-  if is_covered {
-    after.near == max(before.near - adds.near, 0)
-      and after.middle == max(before.middle - adds.middle, 0)
-      and after.far == max(before.far - adds.far, 0)
-  } else {
-    after == before
   }
 }
 

@@ -42,7 +42,7 @@ spec fn all_required(gaps: Gaps, required: Mix) -> Int {
 }
 
 // The required readings that the survey has.
-spec fn held(gaps: Gaps, required: Mix) -> Int {
+spec fn obtained(gaps: Gaps, required: Mix) -> Int {
   all_required(gaps, required) - gaps.near() - gaps.middle() - gaps.far()
 }
 
@@ -57,16 +57,16 @@ spec fn is_rounded_down(percent: Percent, part: Int, whole: Int) -> Bool {
 }
 
 pub spec fn Progress.is_of(self, gaps: Gaps, required: Mix) -> Bool {
-  @required == all_required(gaps, required) and @required - @lacking == held(gaps, required)
+  @required == all_required(gaps, required) and @required - @lacking == obtained(gaps, required)
 }
 
 // A survey with these gaps has this share of its required readings.
 pub spec fn is_share(percent: Percent, gaps: Gaps, required: Mix) -> Bool {
-  is_rounded_down(percent, held(gaps, required), all_required(gaps, required))
+  is_rounded_down(percent, obtained(gaps, required), all_required(gaps, required))
 }
 
 // It has at least the target's share, with no rounding.
 pub spec fn meets(target: Target?, gaps: Gaps, required: Mix) -> Bool {
   target is some(percent)
-    and is_at_least(held(gaps, required), all_required(gaps, required), percent.units)
+    and is_at_least(obtained(gaps, required), all_required(gaps, required), percent.units)
 }
