@@ -1,7 +1,8 @@
 // Runs the real server beside a database, on a simulated network and clock. A file of scenes gets
 // this by saying `with main`.
 import keys { FakeKeys }
-import server/db { Schema }
+import sql
+import server/db
 import server/scenarios
 import server/test_db
 

@@ -1,8 +1,7 @@
 // Tests that find every route by themselves, including any that are added later. The server's other
 // tests are in scenes/, by subject.
-import sql
 import server/access_test { Customer }
-import server/db { Schema }
+import server/db
 import server/db_rules
 import server/request_search
 import server/test_db

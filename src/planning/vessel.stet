@@ -1,7 +1,7 @@
 // How the vessel sails an extra pass, and how long that takes.
 import json { Json }
 import ../cable { Cable, Mix, Offset, Range }
-import ../grid { Area, Cell, CellSize, Grid, Metres }
+import ../grid { Cell, CellSize, Grid, Metres }
 import ./rates { Pace, Rate, Ticks, is_below, is_within }
 
 // A pass follows lanes, which are rows or columns, and each cell of a lane is a step.

@@ -1,6 +1,5 @@
 // What a survey, an account or a pass may be called.
 import sql
-import server/db { Schema }
 import server/scenarios { Reply, anonymous }
 import /src/database
 import /src/main { with_old_database, with_server }

@@ -1,6 +1,5 @@
 // A pass's shot numbers, which keep it from counting twice when its clock is corrected.
 import sql
-import server/db { Schema }
 import server/scenarios { anonymous, start, wait }
 import /src/database
 import /src/main { with_old_database, with_server }

@@ -1,7 +1,7 @@
 // A slow model of what a cable covers, which lays each strip over each cell.
 import random
 import ../../cable { Cable, Mix, Offset, Range }
-import ../../grid { CellCount, Grid }
+import ../../grid { Grid }
 import ../vessel { Direction, Drift, Heading, Swath, Tow, Vessel }
 
 // A line down the block of lanes that begins at `lane`, between the cell edges `low` and `high`.

@@ -1,6 +1,6 @@
 // Clients who are signed in.
 import json
-import server/scenarios { Reply, TestClient, as_user }
+import server/scenarios { TestClient, as_user }
 import /src/access { Role }
 import /src/main { admin_token }
 
