@@ -54,8 +54,8 @@ pub fn Gaps.fill(edit self, area: Area, adds: Mix) -> Tally {
 
   var removed = Tally {}
   for row in area.first.row..area.last.row + 1 {
-    invariant removed.near == (old self).near() - @near()
-    invariant removed.middle == (old self).middle() - @middle()  // Each range is kept apart,
+    invariant removed.near == (old self).near() - @near()        // Each range is kept apart,
+    invariant removed.middle == (old self).middle() - @middle()  // so each has a line,
     invariant removed.far == (old self).far() - @far()           // and the three are treated alike.
     invariant removed.near + removed.middle + removed.far == (old self).gain_in(adds, area, row)
 

@@ -132,6 +132,7 @@ fn flood(gaps: Gaps, start: Size, edit is_found: [Bool]) -> List<Size> {
   var members: List<Size> = [start], visited = 0
   is_found[start] = true
   while visited < members.size {
+    // What the flood has found so far. Without this, the proof of find_all takes a long search.
     invariant 0 <= visited <= members.size
       and is_flooding(gaps, start, members, old is_found, is_found)
 

@@ -80,7 +80,7 @@ proof fn sweeps_give_gains(
   // No cell has a negative gain, so each range's totals never fall.
   ranges.near.totals.are_sound(gaps, vessel.adds.only(:near), direction)
   ranges.middle.totals.are_sound(gaps, vessel.adds.only(:middle), direction)
-  ranges.far.totals.are_sound(gaps, vessel.adds.only(:far), direction)
+  ranges.far.totals.are_sound(gaps, vessel.adds.only(:far), direction)  // Like the other two.
 }
 
 // ## The best of the four headings is the best of all

@@ -1,21 +1,11 @@
 // The lemmas for the search with a cable.
 part of sweeps
 
-proof fn Sweep.never_falls(self, lane: Int, step: Int, later: Int) {
-  require @totals.never_fall()
-  claim if step <= later { 0 <= @total(lane, step) <= @total(lane, later) }
-  claim if step <= 0 { @total(lane, step) == 0 }
-}
-
 proof fn Sweep.rises(self, shortest: Int, lane: Int, start: Int, end: Int) {
   require @totals.never_fall()
   claim 0 <= @start_total(shortest, lane, start - 1) <= @start_total(shortest, lane, start)
   claim if end + @footprint.end <= 0 { @end_total(shortest, lane, end) == 0 }
   claim @gain(lane, start, end) >= 0
-
-  (first, last) = (start + @footprint.start, end + @footprint.end)
-  @never_falls(lane, first - 1, first)
-  @never_falls(lane, first, last)
 }
 
 // An end with no mark can be moved in by a cell at no loss. If the line is the tier's shortest, all
@@ -215,7 +205,5 @@ proof fn Sweeps.next_lane(self, best_lane: Int, pace: Pace, rate: Rate, span: Sp
     if lane < best_lane and start < end {
       is_below(@gain(lane, start, end), end - start, pace, span.rate)
     }
-  } by {
-    prove @none_beats(lane, pace, rate)
   }
 }
