@@ -1,57 +1,145 @@
 # Holes in a Seabed Survey
 
-An HTTP service, on Postgres, for a survey vessel. Navigators load the readings of each pass, and
-quality staff reject noisy stretches. It finds the connected patches of grid cells that lack the
-required near, middle or far readings, and proposes straight extra passes, ranked by the shortfall
-that they remove per minute of sailing.
+A survey vessel maps the rock beneath the seabed by recording echoes on long towed cables. This HTTP
+service tells its crew where the survey still has holes, and which extra passes would fill them most
+quickly. It keeps its data in Postgres.
+
+## The words that it uses
+- A **pass** is one run of the vessel along a line. On the way it fires a sound source every few
+  seconds, and each firing is a **shot**.
+- A **channel** is one sensor on a cable. Its distance from the source is its **offset**, which puts it
+  in one of the cable's three **ranges**: near, middle or far.
+- A **reading** is what one channel recorded of one shot. Its `x` and `y` are the point that was sounded.
+- A **survey** is a grid of **cells**, each of which requires so many readings from each range.
+- **Navigators** load the readings, and **quality staff** reject noisy ones. They reject a **stretch**,
+  which is a span of time on some or all of the channels. A reading is **accepted**, and counts in its
+  cell, if it's on the grid and in no rejected stretch.
+- A cell's **shortfall** is the readings that it still lacks, in each range. A surplus in one range
+  never makes up for another. A cell that lacks any is **deficient**.
+- A **patch** is a hole in the survey. It's made of deficient cells that are joined by their edges, and
+  not just at a corner. A new survey has no readings, so it's one large patch.
+- A **proposal** is a straight extra pass. The **swath** is the width of the strip that it sounds.
+
+Lengths are in metres, with up to three decimals. Columns count along x and rows along y, from 0.
 
 ## Running it
-Build it with `stet build`. It needs Postgres 14 or later, and creates its own tables.
+This builds the server, and starts it on a new, empty database for trying things out. Postgres 14 or
+later has to be installed.
 
+    stet build
     export ADMIN_TOKEN=$(openssl rand -hex 16)
+    DATA=$(mktemp -d) sh kit/bin/with-database tmp/main &
+
+To use a database of your own, start it like this instead. It creates its own tables.
+
     DATABASE_URL=postgres://user:password@localhost/seabed tmp/main
 
-To try it on a development database, run `sh kit/bin/with-database tmp/main` instead. It listens on
-127.0.0.1:8080, unless you set HOST or PORT. HOSTS lists any other names that it's called by.
+It prints `ready` once it's listening, which is on 127.0.0.1:8080 unless you set HOST or PORT. HOSTS
+lists any other names that it's called by.
 
 ADMIN_TOKEN signs in as account 1, and no route can end it. **To change it,** set a new value and
 restart every copy of the server. Tokens that were issued go on working, so after a leak, look through
 `GET /accounts` and replace or revoke each account's token too, including account 1's.
 
-## A short session
-This needs ADMIN_TOKEN, curl and jq.
+## An example
+Run these in the same shell, which has to be bash. They need curl and jq, and each is followed by
+what it prints.
+
+The admin adds a navigator and one of the quality staff, and gives each a token.
 
 ```sh
-api() { token=$1 path=$2; shift 2; curl -s "127.0.0.1:8080$path" -H "Authorization: Bearer $token" "$@"; echo; }
+api() { curl -s "127.0.0.1:8080$2" -H "Authorization: Bearer $1" "${@:3}"; echo; }
 
 api $ADMIN_TOKEN /accounts --json '{"name": "nils", "role": "navigator"}'
 api $ADMIN_TOKEN /accounts --json '{"name": "kari", "role": "quality"}'
 NILS=$(api $ADMIN_TOKEN /accounts/2/token -X POST | jq -r .token)
 KARI=$(api $ADMIN_TOKEN /accounts/3/token -X POST | jq -r .token)
+```
+```json
+{"id":2,"name":"nils","role":"navigator"}
+{"id":3,"name":"kari","role":"quality"}
+```
 
+The admin then adds a survey of two columns and three rows. The middle range begins at an offset of
+2,000 m and the far one at 4,000 m, and each cell requires one reading from each range.
+
+```sh
 api $ADMIN_TOKEN /surveys --json '{"name": "Troll",
-  "grid": {"origin_x": 0, "origin_y": 0, "cell_width": 25, "cell_height": 25, "columns": 40, "rows": 8},
+  "grid": {"origin_x": 0, "origin_y": 0, "cell_width": 1000, "cell_height": 100, "columns": 2, "rows": 3},
   "cable": {"middle_from": 2000, "far_from": 4000},
-  "required": {"near": 1, "middle": 1, "far": 1}}'
+  "required": {"near": 1, "middle": 1, "far": 1}}' | jq -c '{id, name}'
+```
+```json
+{"id":1,"name":"Troll"}
+```
 
+Nils loads a pass whose two shots fill row 0.
+
+```sh
 api $NILS /surveys/1/passes --json '{"name": "L101", "shots": [
-  {"number": 1001, "fired_at": "2027-01-07T10:00:00Z", "readings": [
-    {"channel": 1, "x": 10, "y": 12.5, "offset": 150},
-    {"channel": 240, "x": 510, "y": 14, "offset": 3100}]}]}'
+  {"number": 1, "fired_at": "2027-01-07T10:00:00Z", "readings": [
+    {"channel": 1, "x": 900, "y": 50, "offset": 150},
+    {"channel": 2, "x": 500, "y": 50, "offset": 3000},
+    {"channel": 3, "x": 100, "y": 50, "offset": 5000}]},
+  {"number": 2, "fired_at": "2027-01-07T10:07:00Z", "readings": [
+    {"channel": 1, "x": 1900, "y": 50, "offset": 150},
+    {"channel": 2, "x": 1500, "y": 50, "offset": 3000},
+    {"channel": 3, "x": 1100, "y": 50, "offset": 5000}]}]}'
+```
+```json
+{"pass":{"id":1,"name":"L101"},"added":6,"repeated":0,"outside_grid":0}
+```
 
+Kari hears noise on channel 3 during the second shot, and rejects that stretch. It has one reading.
+
+```sh
 api $KARI /surveys/1/rejections --json '{"reason": "swell noise", "stretch": {
-  "first_shot": "2027-01-07T10:00:00Z", "last_shot": "2027-01-07T10:05:00Z", "first_channel": 200}}'
+  "first_shot": "2027-01-07T10:05:00Z", "last_shot": "2027-01-07T10:10:00Z",
+  "first_channel": 3, "last_channel": 3}}' | jq -c '{id: .rejection.id, readings}'
+```
+```json
+{"id":1,"readings":1}
+```
 
-api $NILS /surveys/1/patches
-api $NILS '/surveys/1/proposals?knots=4.5&turn_minutes=90&swath=100&near=1&middle=1&far=1'
+That leaves one hole of five cells. It has rows 1 and 2, and the cell that lost its far reading.
+
+```sh
+api $NILS /surveys/1/patches | jq -c 'del(.items), .items[]'
+```
+```json
+{"total_patches":1,"deficient_cells":5,"percent_complete":27.777}
+{"first_cell":{"column":1,"row":0},"cells":5,"bounds":{"first":{"column":0,"row":0},"last":{"column":1,"row":2}},"shortfall":{"near":4,"middle":4,"far":5}}
+```
+
+Nils describes the vessel, and asks for a plan. Two passes would fill the empty rows, and a shorter
+one would replace the rejected reading.
+
+```sh
+VESSEL='knots=4.5&turn_minutes=90&swath=100&near=1&middle=1&far=1'
+api $NILS "/surveys/1/proposals?$VESSEL" | jq -c '.items[] | {start, "end": .end, removes, minutes, percent_after}'
+```
+```json
+{"start":{"x":0,"y":150},"end":{"x":2000,"y":150},"removes":{"near":2,"middle":2,"far":2},"minutes":104.399,"percent_after":61.111}
+{"start":{"x":0,"y":250},"end":{"x":2000,"y":250},"removes":{"near":2,"middle":2,"far":2},"minutes":104.399,"percent_after":94.444}
+{"start":{"x":1000,"y":50},"end":{"x":2000,"y":50},"removes":{"near":0,"middle":0,"far":1},"minutes":97.199,"percent_after":100}
+```
+
+That plan takes the readings to fall under the vessel. With the cable's length, each line runs on for
+3 km, until the tail has passed the last cell. With a target of 90%, the third pass isn't needed.
+
+```sh
+api $NILS "/surveys/1/proposals?$VESSEL&cable_length=6000&target_percent=90" |
+  jq -c '(.items[] | {heading, start, "end": .end, minutes, percent_after}), {target_reached, remaining}'
+```
+```json
+{"heading":"forward","start":{"x":0,"y":150},"end":{"x":5000,"y":150},"minutes":125.997,"percent_after":61.111}
+{"heading":"forward","start":{"x":0,"y":250},"end":{"x":5000,"y":250},"minutes":125.997,"percent_after":94.444}
+{"target_reached":true,"remaining":{"near":0,"middle":0,"far":1}}
 ```
 
 ## Routes
-Lengths are in metres, with up to three decimals. A reading's `x` and `y` are the point that was
-sounded, and its `offset` is the distance from the source to its channel, which decides its range.
-Columns count along x and rows along y, from 0. Anyone with a token may use a GET under /surveys.
-The name of a survey, an account or a pass has 1 to 100 characters, and can't begin or end with a
-space, a tab, a carriage return or a line feed.
+Anyone with a token may use a GET under /surveys. The name of a survey, an account or a pass has 1 to
+100 characters, and can't begin or end with a space, a tab, a carriage return or a line feed.
 
 | Route | Who | What it does |
 |-|-|-|
@@ -72,8 +160,13 @@ space, a tab, a carriage return or a line feed.
 | `GET /healthz` | anyone | Says whether the server is up |
 
 Patches and runs are paged by `skip` and `limit`. Other lists take a `limit`, and the last page's
-`next` as `after`. A name that a route doesn't take, in the query or the body, gets 400 `unknown_name`
-with that name as `field`, even if its value is empty. Only `/healthz` ignores its query.
+`next` as `after`. The greatest `limit` is 100 for accounts, surveys and rejections, 1,000 for passes,
+and 10,000 for patches and runs.
+
+A name that a route doesn't take, in the query or the body, gets 400 `unknown_name` with that name as
+`field`, even if its value is empty. Only `/healthz` ignores its query.
+
+## Loading passes
 
 ### Shot numbers
 Give each shot its `number` from the vessel's files, from 0 to 1,000,000,000, so that a pass whose
@@ -98,54 +191,49 @@ outside the grid too. The message names the shot, the channel and the rejection.
 3. The navigator loads the pass with corrected times, under the same name, numbers and channels.
 4. Quality staff may then withdraw the old rejection, which would still reject any reading at its times.
 
-Counts go by time alone, so withdrawing the corrected stretch later lets its readings count.
+Counts go by time alone. Quality staff may withdraw the corrected stretch later, and its readings then
+count, even if the old rejection still stands.
+
 **This doesn't protect** a pass with no numbers, new numbers, new channels or a new name, or one that was
 removed before the server had holds.
 
-### Proposals
-To get proposals, describe the vessel: its `knots`, the `turn_minutes` that each pass costs, the
-width of its `swath`, and the `near`, `middle` and `far` readings that a pass adds to each cell
-under it. You may add a `direction` (`along_rows` or `along_columns`) and a `limit` (10, up to 100).
-Each proposal is the best on the gaps that the ones before it would leave.
-
-### Times
-On the largest grid, on four cores, a full upload takes about 4 s, the patches 2 s, and each proposal
-0.1 s. Rejecting four million readings takes half a minute, and the survey's other changes wait.
-Rejecting one channel of 400,000 shots, in a survey with 3,000 rejections, takes 8 s. After 12 other
-surveys with as many, it takes 10 s.
-
-A change has five minutes. That's enough to remove a pass of roughly 70 million readings, going by the
-90 s that 23 million took, so load a longer line as several passes. Large changes to ten or more
-surveys at once can take the database's connections, and keep other callers out.
-
-## Progress, and stopping at a target
+## How complete a survey is
 The lists of patches and of proposals both have `percent_complete`. It's the share of its required
 readings that the survey has, over all cells and ranges, rounded down to three decimals. Only accepted
-readings count, and a surplus adds nothing, so it's 100 only when no cell lacks anything. A proposal's
-`percent_after` is that figure once it and those before it have been sailed.
+readings count, and a surplus adds nothing, so it's 100 only when no cell lacks anything.
 
+## Proposals
+Proposals are ranked by the shortfall that they remove per minute of sailing. Each is the best on the
+gaps that the ones before it would leave. A request describes the vessel, and needs the values in the
+first four rows.
+
+| Value | What it is |
+|-|-|
+| `knots` | The vessel's speed |
+| `turn_minutes` | The time that each pass costs, on top of its time on the line |
+| `swath` | The width of the strip that a pass sounds |
+| `near`, `middle`, `far` | The readings that a pass adds to each cell under it |
+| `direction` | `along_rows` or `along_columns`. If it's left out, both are allowed |
+| `limit` | The most proposals to list. It's 10 by default, and up to 100 |
+
+A proposal has its `rank` and `direction`, and the vessel's own `start` and `end`, in the order sailed.
+It has the rectangle of cells that it `covers`, the shortfall that it `removes`, its `minutes` and its
+`removed_per_minute`. Its `percent_after` is how complete the survey would be once it and those before
+it were sailed. The plan has the survey's `shortfall`, and what the listed proposals would leave
+`remaining`.
+
+### Stopping at a target
 If the vessel may leave at an agreed percentage, add a `target_percent`, with or without a cable. It's
-above 0 and at most 100, with up to three decimals. To go on with the session above:
-
-```sh
-api $NILS '/surveys/1/proposals?knots=4.5&turn_minutes=90&swath=100&near=1&middle=1&far=1&target_percent=85' |
-  jq -c '{percent_complete, target_reached, after: [.items[].percent_after], remaining}'
-```
-
-That takes two passes, where filling every gap takes three:
-
-```json
-{"percent_complete":0.104,"target_reached":true,"after":[50.104,87.604],"remaining":{"near":39,"middle":40,"far":40}}
-```
+above 0 and at most 100, with up to three decimals.
 
 The list ends with the first proposal that reaches the target, which isn't shortened, and is empty if
 the survey is there already. It still ends at `limit`, or when no pass would help, so look at
 `target_reached`. That's true if the survey is at the target, or the listed proposals would bring it
-there, and is left out if there's no target. `remaining` is what the listed proposals would leave.
+there, and is left out if there's no target.
 
-## Proposals that allow for the cable
-Readings fall up to half a cable behind the vessel, and a current pushes them aside. Without
-`cable_length`, a proposal takes them to fall under the vessel, and promises more than it will gain.
+### Allowing for the cable
+Readings fall up to half a cable behind the vessel, and a current pushes them aside. **Without
+`cable_length`, a proposal takes them to fall under the vessel, and promises more than it will gain.**
 
 | Value | What it is |
 |-|-|
@@ -158,37 +246,33 @@ and `tail_drift × o / (2 × cable_length)` aside. A range covers a cell if the 
 hold all of it. If no range could cover any cell, the request gets 400 `swath_too_narrow`.
 **Partly covered cells earn nothing, so plan again after each pass.**
 
-To go on with the session above:
-
-```sh
-api $NILS '/surveys/1/proposals?knots=4.5&turn_minutes=90&swath=100&near=1&middle=1&far=1&cable_length=6000&direction=along_rows&tail_drift=150&limit=1'
-```
-
-Its one proposal runs 3 km past the grid, and each range falls a row higher than the one before:
-
-```json
-{"rank": 1, "direction": "along_rows", "heading": "forward",
- "start": {"x": 0.000, "y": 50.000}, "end": {"x": 4000.000, "y": 50.000},
- "covers": {"first": {"column": 0, "row": 1}, "last": {"column": 39, "row": 5}},
- "covers_by_range": {
-   "near": {"first": {"column": 0, "row": 1}, "last": {"column": 39, "row": 3}},
-   "middle": {"first": {"column": 0, "row": 2}, "last": {"column": 39, "row": 4}},
-   "far": {"first": {"column": 0, "row": 3}, "last": {"column": 39, "row": 5}}},
- "removes": {"near": 120, "middle": 120, "far": 120}, "minutes": 118.798, "removed_per_minute": 3.030,
- "percent_after": 37.604}
-```
-
-`start` and `end` are the vessel's own, in the order sailed. `covers_by_range` shows what each range
-covers, even where nothing is lacking or added, and is null for one that covers nothing. `covers` is the
+A proposal with a cable also has its `heading` and `covers_by_range`. That shows what each range covers,
+even where nothing is lacking or added, and is null for one that covers nothing. `covers` is then the
 smallest rectangle around the three.
 
 The best line may leave the grid's ends for later passes, since it earns less per minute while only
 some of its ranges are over the grid. On an empty grid 50 km long, with a 6,000 m cable, it goes from
 2 km to 51 km, and leaves 2 km of each range.
 
-On 2,000 by 2,000 cells of 25 m, ten proposals with a 6,000 m cable took 2.4 s with no readings, and
-3.4 s with one in every cell. A hundred took 26 s. With a cable and a swath of 100 km each, the largest
-grids take up to 2.5 s a proposal, so ask for 40 at most there. After two minutes a request gets 504.
+## How long things take
+These were timed on four cores, on the largest grid, which is 2,000 by 2,000 cells of 25 m.
+
+| Call | Time |
+|-|-|
+| A full upload | 4 s |
+| The list of patches | 2 s |
+| Each proposal with no cable | 0.1 s |
+| Ten proposals with a 6,000 m cable | 2.4 s with no readings, and 3.4 s with one in every cell |
+| A hundred of those | 26 s |
+| Rejecting four million readings | Half a minute, while the survey's other changes wait |
+| Rejecting one channel of 400,000 shots, in a survey with 3,000 rejections | 8 s, or 10 s after 12 other surveys with as many |
+
+- A request for proposals gets 504 after two minutes. With a cable and a swath of 100 km each, the
+  largest grids take up to 2.5 s a proposal, so ask for 40 at most there.
+- A change has five minutes. That's enough to remove a pass of roughly 70 million readings, going by
+  the 90 s that 23 million took, so load a longer line as several passes.
+- Large changes to ten or more surveys at once can take the database's connections, and keep other
+  callers out.
 
 ## What's proved, and what's only tested
 The proofs cover every input on which the code returns an answer. They don't show that it never
@@ -268,20 +352,24 @@ check for quality staff. The compiler lets passes and readings be written only a
 and rejections only after the second. Finding a token's role is only tested, and so is keeping the
 admin's routes to admins.
 
-Also tested:
-- The counts in the database, against a model, over random uploads, rejections and removals, and
-  with races, crashes and lost replies.
-- The counts again, recounted at every commit while generated requests try each route. That finds
-  routes by itself, so it covers any that are added later.
-- That a numbered pass counts once, when pieces on different clocks are sent at the same time.
-- That no upload brings back a rejected reading of a numbered pass, over random clock corrections.
-- The counts and the shot numbers when two copies of the server race, by test/two_copies.py.
-- That a revocation gets 204 just when no token is left that signs in as that account.
-- That the admin is still served while 20 calls to any one route wait for the readings.
-- That no route saves anything for a token that was revoked or replaced while it waited.
-- The patches and the proposals, against slow models.
-- What the routes read and reply, including their pages, and that no reply has a token's hash.
-- That each route takes its own query names, and refuses the others.
-- The largest inputs, by test/largest.py, slow/full_grid.py and slow/long_cable.py.
-- That other surveys' rejections don't slow a survey's calls. test/other_surveys.py counts the rows
-  that they read, and slow/earlier_surveys.py times them. Both need psql.
+The tests also check these things:
+- The counts in the database agree with a model, over random uploads, rejections and removals. They
+  stay right through races, crashes and lost replies.
+- The counts agree with a recount at every commit, while generated requests try each route. That test
+  finds routes by itself, so it covers any that are added later.
+- A numbered pass counts once, when pieces on different clocks are sent at the same time.
+- No upload brings back a rejected reading of a numbered pass, over random clock corrections.
+- The counts and the shot numbers stay right when two copies of the server race (test/two_copies.py).
+- A revocation gets 204 just when no token is left that signs in as that account.
+- The admin is still served while 20 calls to any one route wait for the readings.
+- No route saves anything for a token that was revoked or replaced while it waited.
+- The patches and the proposals agree with slow models.
+- The routes read the right values and give the right replies, page by page. No reply has a token's hash.
+- Each route takes its own query names, and refuses the others.
+- The largest inputs work (test/largest.py, slow/full_grid.py and slow/long_cable.py).
+- Other surveys' rejections don't slow a survey's calls. test/other_surveys.py counts the rows that
+  they read, and slow/earlier_surveys.py times them. Both need psql.
+- The example above prints what it shows (test/readme.py).
+
+To run the proofs and the tests, use `stet prove` and `stet test --scripts`. AGENTS.md is a guide to the
+code, and NOTES.md has the finer rules.
