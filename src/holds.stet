@@ -95,13 +95,14 @@ data JudgedShot is Row { shot: HeldShot, rejected_channels: Text? }
 
 // Takes away the channels that are rejected at a shot's new time, and looks for a holder that has
 // one of the rest. It gives the lowest such shot, its first such holder, and their lowest channel.
+// The `offset` makes Postgres subtract once for each shot, and not again for each rejection.
 fn first_held_reading(survey: Int, shots: sql.Rows<JudgedShot>) -> sql.Statement<HeldReading> {
   """
     select shot.number, lower(unrejected.channels * holder.channels) as channel, holder.id as holder
     from (select * from {shots}) shot,
     lateral (
       select shot.channels - coalesce(shot.rejected_channels, int4multirange()) as channels
-    ) unrejected,
+      offset 0) unrejected,
     lateral (
       select id, int4multirange(int4range(first_channel, last_channel, '[]')) as channels
       from {access.rejections(survey)}
