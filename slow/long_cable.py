@@ -30,7 +30,7 @@ with servers(1, prints_times=True) as [server]:
         plan(survey, f"{VESSEL}&{LONGEST}", 10)
         plan(survey, f"{VESSEL}&{LONGEST}&direction=along_columns&tail_drift=-50000", 10)
 
-    # This takes about a minute, so a hundred wouldn't be done in the route's two.
+    # This takes up to 100 s of the route's two minutes, so a busy machine may get 504.
     plan(survey, f"{VESSEL}&{LONGEST}", 40)
 
     # Along the one row, a line has the greatest gain and the longest time that there can be.
